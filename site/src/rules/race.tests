@@ -1,0 +1,26 @@
+const rabble = Thump { near: 600, landed: 100 }
+const stomp = Thump { near: 600, landed: 500 }
+
+expect rabble.push() == 0
+expect Thump { near: 8, landed: 8 }.push() == 0
+expect Thump { near: 400, landed: 125 }.push() == 15
+
+test "a thump moves its own candidate, and not the other" {
+  var race = Race()
+  race.bounce(rabble, stomp)
+  expect (race.paces(:rhubarb), race.paces(:custard)) == (0, longest_push)
+  expect race.outcome() is none
+}
+
+test "the first candidate home stays the winner" {
+  var race = Race()
+  while race.outcome() is none { race.bounce(stomp, rabble) }
+  for _ in 0..lap { race.bounce(rabble, stomp) }
+  expect race.outcome() == some(:won(:rhubarb))
+}
+
+test "equal thumps end in a dead heat" {
+  var race = Race()
+  while race.outcome() is none { race.bounce(stomp, stomp) }
+  expect race.outcome() == some(:dead_heat)
+}
