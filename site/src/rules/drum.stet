@@ -1,0 +1,34 @@
+// The town drum. It knows nothing of camps, so it's as loud for one side as for the other.
+import ./rhythm { Period, Rhythm }
+import ./spot { Spot }
+
+pub const earshot = 34
+
+// After this many milliseconds, a beat is forgotten.
+pub const memory = 1100
+
+pub data Beat { at: Spot, time: Int, period: Period }
+
+pub type Drum { pub readonly last: Beat? = none }
+
+pub fn Drum.new() -> Drum { Drum {} }
+
+// A tap that comes too soon for anyone to hop to is only a flourish, and leaves the beat as it is.
+pub fn Drum.strike(edit self, at: Spot, time: Int) {
+  gap = if @last is some(last) { time - last.time } else { rhythm.usual_period }
+  if gap < rhythm.quickest { return }
+
+  // People hop twice to each beat of a slow drummer.
+  period = Period.of(gap) else Period.of(gap / 2) else rhythm.usual_period
+  @last = Beat { at, time, period }
+}
+
+pub fn Beat.rhythm(self) -> Rhythm { Rhythm { period: @period, zeal: rhythm.full_zeal } }
+
+// Close up, the drum drowns out a voter's neighbors, who come to about 70 in all.
+pub fn Beat.loudness(self, listener: Spot, now: Int) -> u16 {
+  claim (result > 0) == (listener.is_within(earshot, @at) and now - @time <= memory)
+
+  spare = earshot * earshot - listener.squared_distance(@at)
+  if spare < 0 or now - @time > memory { 0 } else { u16(1 + spare / 6) }
+}

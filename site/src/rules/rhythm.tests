@@ -1,0 +1,30 @@
+const steady = Rhythm { period: 700 }
+
+test nearest_beat {
+  100, 700   => 100
+  600, 700   => -100
+  -1450, 700 => -50
+}
+
+fn after_hearing(other: Rhythm, offset: Int) -> (Rhythm, HopTime) {
+  var heard = Murmur.silence()
+  heard.hear(other, offset, 9)
+  steady.follow(heard, 700)
+}
+
+test "in silence, a voter keeps their own time" {
+  expect steady.follow(Murmur.silence(), 700) == (steady, 700)
+}
+
+test "a voter hurries after an early neighbor, and waits half as much for a late one" {
+  expect after_hearing(steady, -100).1 == 610
+  expect after_hearing(steady, 100).1 == 745
+}
+
+test "tempo and zeal are caught, and wear off in silence" {
+  var rhythm = after_hearing(Rhythm { period: 500, zeal: full_zeal }, 0).0
+  expect rhythm == Rhythm { period: 543, zeal: 787 }
+
+  for _ in 0..60 { rhythm = rhythm.follow(Murmur.silence(), 700).0 }
+  expect rhythm.period >= 696 and rhythm.zeal == 0
+}
