@@ -1,0 +1,91 @@
+// One supporter in a sack.
+import ./camp { Camp }
+import ./drum { Beat }
+import ./rhythm { Murmur, Period, Rhythm }
+import ./spot { Spot }
+
+// A neighbor is anyone within this many spots.
+pub const neighborhood = 4
+pub const longest_fall = 4000
+
+// People mind their own side more, but can't help hearing the other.
+const ally_loudness = 3
+const rival_loudness = 2
+
+pub type FallTime = Int where 1 <= it <= longest_fall
+
+// `stride` is the longest hop in spots, and `clumsiness` is a percentage of the usual.
+pub data Ability { natural: Period, stride: u8, clumsiness: u8 }
+
+// `rising` is the first hop after a fall, which didn't begin with a landing.
+pub type Posture = hopping | fallen | rising
+
+// What a voter would like to do on landing.
+pub type Move = hop(Spot) | trip(FallTime)
+
+// A voter is hopping or lying from the time `since` to the time `until`. `at` is the spot that they
+// hold, which in a hop is the one that they'll land on.
+pub type Voter {
+  pub readonly camp: Camp,
+  pub readonly ability: Ability,
+  pub readonly rhythm: Rhythm,
+  pub readonly posture: Posture,
+  pub readonly from: Spot,
+  pub readonly at: Spot,
+  pub readonly since: Int,
+  pub readonly until: Int,
+}
+  claim @since < @until <= @since + longest_fall
+
+// A voter who is in the air at time 0, and will first land after `delay`.
+pub fn Voter.new(camp: Camp, ability: Ability, at: Spot, delay: Size) -> Voter {
+  claim result.camp == camp and result.ability == ability and result.at == at
+  claim result.since <= 0 < result.until
+
+  until = 1 + delay % ability.natural
+  since = until - ability.natural
+  own = Rhythm { period: ability.natural }
+  Voter { camp, ability, rhythm: own, posture: :rising, from: at, at, since, until }
+}
+
+pub fn Voter.has_landed_after(self, time: Int) -> Bool { @posture == :hopping and @since > time }
+
+// Ends a hop or a fall, and begins the next. Nothing else changes a voter, so a rhythm can only
+// come from these neighbors or from the drum.
+pub fn Voter.carry_on(edit self, move: Move, neighbors: [Voter], beat: Beat?) {
+  proved require every other in neighbors { other.at.is_within(neighborhood, @at) }
+  claim @camp == old @camp and @ability == old @ability and @since == old @until
+  claim @at == old @at or move == :hop(@at)
+  claim (@posture == :rising) == (old @posture == :fallen)
+  claim (@posture == :fallen) == (old @posture == :hopping and move is :trip(_))
+
+  @from = @at
+  var duration: Int = @rhythm.period
+  if @posture == :fallen {
+    @posture = :rising
+  } else if @posture == :hopping and move is :trip(giggling) {
+    (@posture, duration) = (:fallen, giggling)
+    @rhythm = Rhythm { period: @ability.natural }
+  } else {
+    (@rhythm, duration) = @rhythm.follow(@listen(neighbors, beat), @ability.natural)
+    @posture = :hopping
+    if move is :hop(to) { @at = to }
+  }
+
+  (@since, @until) = (@until, @until + duration)
+}
+
+fn Voter.listen(self, neighbors: [Voter], beat: Beat?) -> Murmur {
+  var heard = Murmur.silence()
+  for other in neighbors {
+    if other.posture == :fallen { continue }
+    loudness: u16 = if other.camp == @camp { ally_loudness } else { rival_loudness }
+    heard.hear(other.rhythm, other.until - @until, loudness)
+  }
+
+  if beat is some(boom) {
+    heard.hear(boom.rhythm(), boom.time - @until, boom.loudness(@at, @until))
+  }
+
+  heard
+}
