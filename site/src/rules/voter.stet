@@ -12,7 +12,7 @@ pub const longest_fall = 4000
 const ally_loudness = 3
 const rival_loudness = 2
 
-pub type FallTime = Int where 1 <= it <= longest_fall
+pub type FallTime = Int where 1000 <= it <= longest_fall
 
 // `stride` is the longest hop in spots, and `clumsiness` is a percentage of the usual.
 pub data Ability { natural: Period, stride: u8, clumsiness: u8 }
@@ -52,7 +52,7 @@ pub fn Voter.has_landed_after(self, time: Int) -> Bool { @posture == :hopping an
 
 // Ends a hop or a fall, and begins the next. Nothing else changes a voter, so a rhythm can only
 // come from these neighbors or from the drum.
-pub fn Voter.carry_on(edit self, move: Move, neighbors: [Voter], beat: Beat?) {
+pub fn Voter.carry_on(edit self, move: Move, neighbors: [read Voter], beat: Beat?) {
   proved require every other in neighbors { other.at.is_within(neighborhood, @at) }
   claim @camp == old @camp and @ability == old @ability and @since == old @until
   claim @at == old @at or move == :hop(@at)
@@ -75,7 +75,7 @@ pub fn Voter.carry_on(edit self, move: Move, neighbors: [Voter], beat: Beat?) {
   (@since, @until) = (@until, @until + duration)
 }
 
-fn Voter.listen(self, neighbors: [Voter], beat: Beat?) -> Murmur {
+fn Voter.listen(self, neighbors: [read Voter], beat: Beat?) -> Murmur {
   var heard = Murmur.silence()
   for other in neighbors {
     if other.posture == :fallen { continue }

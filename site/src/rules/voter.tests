@@ -3,7 +3,7 @@ const here = Spot { x: 50, y: 50 }
 const next_door = Spot { x: 51, y: 50 }
 
 // How long a Rhubarb voter's hop takes, after they land at time 300.
-fn hop_time(neighbors: [Voter], beat: Beat?) -> Int {
+fn hop_time(neighbors: [read Voter], beat: Beat?) -> Int {
   var voter = Voter(:rhubarb, able, here, 299)
   voter.carry_on(:hop(here), neighbors, beat)
   voter.until - voter.since
