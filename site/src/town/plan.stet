@@ -107,3 +107,7 @@ fn Plan.on_high_street(self, laps: F32) -> Vec2 {
 
   @squares[0].center
 }
+
+pub fn Plan.is_clockwise(self) -> Bool {
+  (@squares[0].center - size / 2).cross(@squares[1].center - size / 2) > 0
+}
