@@ -3,7 +3,7 @@ import ./camp { Camp }
 
 // The race is one lap of the town, which is this many paces in any town.
 pub const lap = 120_000
-pub const longest_push = 60
+pub const longest_push = 260
 
 // A handful of people can't lift a candidate, however well they land.
 const quorum = 10
@@ -15,11 +15,14 @@ pub type Paces = Int where 0 <= it <= lap
 pub data Thump { near: Size, landed: Size }
 
 // Even in a rabble, about one in six has just landed. It takes over a quarter to make a thump.
+// Beyond that, what counts is the share who land together, so a tight beat beats a loose one.
 pub fn Thump.push(self) -> Int {
-  claim 0 <= result <= min(@landed, longest_push)
+  claim 0 <= result <= longest_push
   claim (result > 0) == (@landed > @near / 4 + quorum)
 
-  (@landed - @near / 4 - quorum).clamp(0, longest_push)
+  spare = @landed - @near / 4 - quorum
+  if spare <= 0 { return 0 }
+  (longest_push * spare / (@near + 100)).clamp(1, longest_push)
 }
 
 pub type Outcome = won(Camp) | dead_heat

@@ -3,12 +3,15 @@ const stomp = Thump { near: 600, landed: 500 }
 
 expect rabble.push() == 0
 expect Thump { near: 8, landed: 8 }.push() == 0
-expect Thump { near: 400, landed: 125 }.push() == 15
+expect Thump { near: 400, landed: 160 }.push() == 26
+
+// One tight thump is worth more than two halves.
+expect Thump { near: 400, landed: 400 }.push() > 2 * Thump { near: 400, landed: 200 }.push()
 
 test "a thump moves its own candidate, and not the other" {
   var race = Race()
   race.bounce(rabble, stomp)
-  expect (race.paces(:rhubarb), race.paces(:custard)) == (0, longest_push)
+  expect (race.paces(:rhubarb), race.paces(:custard)) == (0, 126)
   expect race.outcome() is none
 }
 

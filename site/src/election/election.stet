@@ -1,0 +1,52 @@
+// One sack race, from the starting line until somebody wins.
+import random
+import shading { Vec2 }
+import ../geometry { nearest_spot }
+import ../rules/camp { Camp }
+import ../rules/crowd { Crowd }
+import ../rules/drum { Drum }
+import ../rules/race { Race, Thump }
+import ../rules/spot { Spot }
+import ../town/town { Town }
+import ./lineup
+import ./steering
+
+pub const votes_each = 20_000
+
+pub type Election {
+  pub readonly town: Town,
+  pub readonly crowd: Crowd,
+  pub readonly race: Race,
+  pub readonly drum: Drum,
+}
+
+// Only a test has any reason to lower `votes`.
+pub fn Election.new(seed: u32, votes: Size = votes_each) -> Election {
+  place = Town(seed)
+  var rng = random.stream(seed, 1)
+  voters = Crowd(lineup.pairs(place, votes, edit rng))
+  Election { town: place, crowd: voters, race: Race(), drum: Drum() }
+}
+
+// Moves on by one of the crowd's ticks.
+pub fn Election.step(edit self) {
+  fronts = Camp.all.map(side => @town.signposts.at(@candidate(side)).laps)
+  @crowd.advance(@drum.last, (person, neighbors, floor) => {
+    steering.choose(person, neighbors, floor, @town, fronts[Int(person.camp)])
+  })
+
+  @race.bounce(@thump(:rhubarb), @thump(:custard))
+}
+
+pub fn Election.strike_drum(edit self, at: Spot) { @drum.strike(at, @crowd.now) }
+
+pub fn Election.thump(self, side: Camp) -> Thump { @crowd.thump(side, @candidate(side)) }
+
+pub fn Election.candidate(self, side: Camp) -> Spot {
+  nearest_spot(@lane(side, F32(@race.paces(side))))
+}
+
+// Where a candidate is after this many paces. They keep to opposite sides of the racing line.
+pub fn Election.lane(self, side: Camp, paces: F32) -> Vec2 {
+  @town.plan.route(paces / race.lap, aside: if side == :rhubarb { -9 } else { 9 })
+}

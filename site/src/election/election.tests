@@ -1,0 +1,54 @@
+import ../town/signposts
+
+fn run_for(edit election: Election, seconds: Int, drumming_for: Camp? = none) {
+  for _ in 0..seconds * 1000 / crowd.tick {
+    if drumming_for is some(side) and election.crowd.now % 600 == 0 {
+      election.strike_drum(election.candidate(side))
+    }
+
+    election.step()
+  }
+}
+
+test "twenty thousand of each camp line up in the street, and leave the way ahead clear" {
+  election = Election(each(1, 2))
+  voters = election.crowd.voters
+  for side in Camp.all { expect voters.count(person => person.camp == side) == 20_000 }
+
+  line = election.town.signposts.at(nearest_spot(election.town.plan.route(0))).laps
+  for person in voters {
+    expect election.town.ground.is_street(person.at)
+    expect not (0 < signposts.lead(election.town.signposts.at(person.at).laps, line) < 0.05)
+  }
+}
+
+test "the crowd keeps to the street, and falls mostly on bridges and at corners" {
+  set_time_limit(120s)
+  var election = Election(1)
+  run_for(edit election, 10)
+  (voters, ground) = (election.crowd.voters, election.town.ground)
+  expect voters.all(person => ground.is_street(person.at))
+
+  fallen = voters.filter(person => person.posture == :fallen)
+  expect 300 < fallen.size < 4000
+  expect fallen.count(person => ground.at(person.at).hazard > 0) > fallen.size * 2 / 3
+}
+
+test "a race is won even if nobody touches the drum" {
+  set_time_limit(240s)
+  var election = Election(3, votes: 3000)
+  for _ in 0..600 {
+    if election.race.outcome() is none { run_for(edit election, 1) }
+  }
+
+  expect election.race.outcome() is some(:won(_))
+}
+
+test "drumming beside a candidate speeds them up" {
+  set_time_limit(120s)
+  side = each(Camp.rhubarb, Camp.custard)
+  var helped = Election(1, votes: 3000), alone = Election(1, votes: 3000)
+  run_for(edit helped, 20, drumming_for: side)
+  run_for(edit alone, 20)
+  expect helped.race.paces(side) > alone.race.paces(side) * 5 / 4
+}

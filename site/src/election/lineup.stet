@@ -1,0 +1,66 @@
+// Where everyone stands when the race begins.
+import math { tau }
+import random { Rng }
+import shading { Vec2, fract, noise, vec2 }
+import ../geometry { middle_of, nearest_spot }
+import ../rules/crowd { Pair, Start }
+import ../rules/rhythm
+import ../rules/spot { Spot }
+import ../rules/voter { Ability }
+import ../town/town { Town }
+
+const share_of_spots_taken = 0.6
+
+// The camps are marbled through the streets behind the starting line.
+pub fn pairs(place: Town, count: Size, edit rng: Rng) -> List<Pair> {
+  (across, down) = rng.float32_pair()
+  var leanings = queue(place, 2 * count, edit rng).map(at => {
+    (noise(middle_of(at) / 26 + vec2(across, down) * 100) + F32(rng.float() * 0.45), at)
+  })
+
+  leanings.sort_by(((leaning, _)) => leaning)
+  starts =
+    leanings.map(((_, at)) => Start { at, delay: first_delay(place, middle_of(at), edit rng) })
+  List.filled_by(count, k => Pair {
+    ability: any_ability(edit rng),
+    rhubarb: starts[k],
+    custard: starts[count + k],
+  })
+}
+
+// This many spots, as near behind the starting line as elbow room allows.
+fn queue(place: Town, count: Size, edit rng: Rng) -> List<Spot> {
+  line = place.signposts.at(nearest_spot(place.plan.route(0))).laps
+  var spots = List<(F32, Spot)>()
+  for index in 0..spot.count {
+    at = Spot.from_index(index)
+    if not place.ground.is_street(at) { continue }
+
+    // The gaps go to the back of the queue, so a small town still has room for everyone.
+    penalty: F32 = if rng.chance(share_of_spots_taken) { 0 } else { 1 }
+    spots.push((fract(line - place.signposts.at(at).laps) + penalty, at))
+  }
+
+  spots.sort_by(((behind, _)) => behind)
+  spots[..count].map(((_, at)) => at)
+}
+
+fn any_ability(edit rng: Rng) -> Ability {
+  Ability {
+    natural: rhythm.usual_period + rng.between(-50, 50),
+    stride: u8(rng.between(4, 6)),
+    clumsiness: u8(rng.between(40, 160)),
+  }
+}
+
+// While they waited, each large square had a ragged wave going round it. Those grow into spirals.
+fn first_delay(place: Town, point: Vec2, edit rng: Rng) -> Size {
+  var turns = F32(rng.float() * 0.6)
+  for k, square in place.plan.squares {
+    offset = point - square.center
+    turns += offset.y.atan2(offset.x) / tau * (if k % 2 == 0 { 1 } else { -1 })
+      + min(offset.length(), 70) / 70
+  }
+
+  (fract(turns) * rhythm.usual_period).to_int_clamped(0, rhythm.usual_period)
+}

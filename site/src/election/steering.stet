@@ -1,0 +1,68 @@
+// Where a voter tries to hop next, and whether they trip instead. It's the same for both camps.
+import math { tau }
+import shading { Vec2, direction, random, smoothstep }
+import ../geometry { middle_of, nearest_spot }
+import ../rules/crowd { Floor }
+import ../rules/voter { Move, Voter }
+import ../town/signposts
+import ../town/town { Town }
+
+const tries = 5
+
+// `candidate` is what the signpost says where the voter's own candidate is.
+pub fn choose(
+  person: Voter,
+  neighbors: [read Voter],
+  floor: Floor,
+  place: Town,
+  candidate: F32,
+) -> Move {
+  luck = (person.at.index() * 7919 + person.until) * 8
+  if random(luck) < risk(person, neighbors, place) {
+    return :trip((1800 + random(luck + 1) * 2200).to_int_clamped(1000, voter.longest_fall))
+  }
+
+  // Each try is shorter than the last, until there's somewhere to land.
+  (here, way) = (middle_of(person.at), wish(person, neighbors, place, candidate))
+  for attempt in 0..tries {
+    length = F32(person.ability.stride) * F32(tries - attempt) / tries
+    target = here + way * length + direction(random(luck + 2 + attempt) * tau) * 0.9
+    (to, over) = (nearest_spot(target), nearest_spot(here.mix(target, 0.5)))
+    if floor.is_free(to) and place.ground.is_street(to) and place.ground.is_street(over) {
+      return :hop(to)
+    }
+  }
+
+  :hop(person.at)
+}
+
+// People trip on bridges and at corners, over each other, and when the beat is too fast for them.
+fn risk(person: Voter, neighbors: [read Voter], place: Town) -> F32 {
+  hazard = place.ground.at(person.at).hazard
+  underfoot =
+    neighbors.count(other => other.posture == :fallen and other.at.is_within(2, person.at))
+  frantic = smoothstep(540, 420, F32(person.rhythm.period))
+  chance = hazard * 0.012 + F32(min(underfoot, 4)) * (0.012 + hazard * 0.1) + frantic * 0.1
+  chance * F32(person.ability.clumsiness) / 100
+}
+
+// A voter follows the signposts, edges out of a crush, and likes to be among their own side.
+fn wish(person: Voter, neighbors: [read Voter], place: Town, candidate: F32) -> Vec2 {
+  post = place.signposts.at(person.at)
+  var jostle = Vec2.zero(), in_the_way = 0
+  for other in neighbors {
+    offset = middle_of(other.at) - middle_of(person.at)
+    jostle += offset * (if other.camp == person.camp { 0.002 } else { -0.012 })
+    if offset.dot(post.heading) > 0 { in_the_way += 1 }
+  }
+
+  room = smoothstep(22, 15, F32(in_the_way))
+  way = post.heading * (room * keenness(signposts.lead(post.laps, candidate))) + jostle
+  way / max(way.length(), 1)
+}
+
+// It would be rude to overtake your own candidate, so those who are just ahead wait. Anyone who is
+// much farther ahead is really at the tail of the procession, nearly a lap behind.
+fn keenness(lead: F32) -> F32 {
+  if lead > 0.05 { 1 } else { smoothstep(0.01, 0, lead) }
+}
