@@ -21,3 +21,15 @@ pub fn stroke(point: Vec2, from: Vec2, to: Vec2, radius: F32) -> F32 {
   along = saturate((point - from).dot(to - from) / max((to - from).length_squared(), 0.000001))
   disc(point, from.mix(to, along), radius)
 }
+
+// `half` is half of its width and height, and `rounding` is the radius of its corners.
+pub fn box(point: Vec2, center: Vec2, half: Vec2, rounding: F32 = 0) -> F32 {
+  outside = (point - center).abs() - half + rounding
+  outside.max(Vec2.zero()).length() + min(max(outside.x, outside.y), 0) - rounding
+}
+
+// This is only close to the true distance near the edge, which is all that painting needs.
+pub fn oval(point: Vec2, center: Vec2, radii: Vec2) -> F32 {
+  scaled = (point - center) / radii
+  (scaled.length() - 1) * (scaled.length() + 0.01) / ((scaled / radii).length() + 0.001)
+}

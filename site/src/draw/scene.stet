@@ -1,0 +1,25 @@
+// All that's kept on the GPU. It can be made again from the election at any time.
+import browser
+import graphics { Frame }
+import shading { Camera2d, black }
+import ../election/election { Election }
+import ./hoppers { Hoppers }
+import ./lens { Lens }
+import ./terrain { Terrain }
+
+pub type Scene { terrain: Terrain, hoppers: Hoppers }
+
+pub fn Scene.new(vote: Election) -> Scene {
+  Scene { terrain: Terrain(vote.town), hoppers: Hoppers(vote.crowd) }
+}
+
+pub fn Scene.draw(edit self, canvas: HTMLCanvasElement, vote: Election, view: Camera2d, time: F32) {
+  @hoppers.catch_up(vote.crowd)
+  frame = Frame.new(canvas)
+  eye = Lens { view, pixel: view.size.y / F32(frame.height), time }
+  frame.render_to_screen(black, (edit pass) => {
+    pass.camera = eye.view
+    @terrain.draw(edit pass, eye)
+    @hoppers.draw(edit pass, eye)
+  })
+}
