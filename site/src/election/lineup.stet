@@ -47,7 +47,7 @@ fn queue(place: Town, count: Size, edit rng: Rng) -> List<Spot> {
 
 fn any_ability(edit rng: Rng) -> Ability {
   Ability {
-    natural: rhythm.usual_period + rng.between(-50, 50),
+    natural: i16(rhythm.usual_period + rng.between(-50, 50)),
     stride: u8(rng.between(4, 6)),
     clumsiness: u8(rng.between(40, 160)),
   }

@@ -1,8 +1,8 @@
 // Where a voter tries to hop next, and whether they trip instead. It's the same for both camps.
 import math { tau }
-import shading { Vec2, direction, random, smoothstep }
+import shading { Vec2, direction, random, smoothstep, vec2 }
 import ../geometry { middle_of, nearest_spot }
-import ../rules/crowd { Floor }
+import ../rules/floor { Floor, Lean, Neighbors }
 import ../rules/voter { Move, Voter }
 import ../town/signposts
 import ../town/town { Town }
@@ -12,7 +12,7 @@ const tries = 5
 // `candidate` is what the signpost says where the voter's own candidate is.
 pub fn choose(
   person: Voter,
-  neighbors: [read Voter],
+  neighbors: Neighbors,
   floor: Floor,
   place: Town,
   candidate: F32,
@@ -37,29 +37,25 @@ pub fn choose(
 }
 
 // People trip on bridges and at corners, over each other, and when the beat is too fast for them.
-fn risk(person: Voter, neighbors: [read Voter], place: Town) -> F32 {
+fn risk(person: Voter, neighbors: Neighbors, place: Town) -> F32 {
   hazard = place.ground.at(person.at).hazard
-  underfoot =
-    neighbors.count(other => other.posture == :fallen and other.at.is_within(2, person.at))
   frantic = smoothstep(540, 420, F32(person.rhythm.period))
-  chance = hazard * 0.012 + F32(min(underfoot, 4)) * (0.012 + hazard * 0.1) + frantic * 0.1
+  chance =
+    hazard * 0.012 + F32(min(neighbors.underfoot, 4)) * (0.012 + hazard * 0.1) + frantic * 0.1
   chance * F32(person.ability.clumsiness) / 100
 }
 
 // A voter follows the signposts, edges out of a crush, and likes to be among their own side.
-fn wish(person: Voter, neighbors: [read Voter], place: Town, candidate: F32) -> Vec2 {
+fn wish(person: Voter, neighbors: Neighbors, place: Town, candidate: F32) -> Vec2 {
   post = place.signposts.at(person.at)
-  var jostle = Vec2.zero(), in_the_way = 0
-  for other in neighbors {
-    offset = middle_of(other.at) - middle_of(person.at)
-    jostle += offset * (if other.camp == person.camp { 0.002 } else { -0.012 })
-    if offset.dot(post.heading) > 0 { in_the_way += 1 }
-  }
-
-  room = smoothstep(22, 15, F32(in_the_way))
+  crush = as_vector(neighbors.everyone)
+  jostle = as_vector(neighbors.allies) * 0.005 - crush * 0.008
+  room = smoothstep(44, 30, F32(neighbors.count) + crush.dot(post.heading) * 0.55)
   way = post.heading * (room * keenness(signposts.lead(post.laps, candidate))) + jostle
   way / max(way.length(), 1)
 }
+
+fn as_vector(lean: Lean) -> Vec2 { vec2(F32(lean.x), F32(lean.y)) }
 
 // It would be rude to overtake your own candidate, so those who are just ahead wait. Anyone who is
 // much farther ahead is really at the tail of the procession, nearly a lap behind.

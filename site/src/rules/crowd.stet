@@ -1,6 +1,7 @@
 // Everyone who voted. The crowd keeps its rules whatever moves are chosen for it.
 import ./camp { Camp }
 import ./drum { Beat }
+import ./floor { Floor, Neighbors }
 import ./race { Thump }
 import ./spot { Spot }
 import ./voter { Ability, Move, Voter }
@@ -18,11 +19,6 @@ pub data Start { at: Spot, delay: Size }
 // Voters enter in twos, one from each camp, which is what keeps the camps equal.
 pub data Pair { ability: Ability, rhubarb: Start, custard: Start }
 
-// Which voter holds each spot.
-pub type Floor { holders: List<Size?> } where holders.size == spot.count
-
-pub fn Floor.is_free(self, at: Spot) -> Bool { @holders[at.index()] is none }
-
 pub type Crowd { pub readonly voters: List<Voter>, floor: Floor, pub readonly now: Int = 0 }
 
 // It's a bug to start two voters on one spot.
@@ -33,50 +29,41 @@ pub fn Crowd.new(pairs: [Pair]) -> Crowd {
     voters.push(Voter(:custard, pair.ability, pair.custard.at, pair.custard.delay))
   }
 
-  var holders = List<Size?>.filled(spot.count, none)
+  var ground = Floor()
   for id, person in voters {
-    if holders[person.at.index()] is not none { panic("two voters start on one spot") }
-    holders[person.at.index()] = id
+    if not ground.is_free(person.at) { panic("two voters start on one spot") }
+    ground.put(id, person)
   }
 
-  Crowd { voters, floor: Floor { holders } }
+  Crowd { voters, floor: ground }
 }
 
 // Moves on by a tick. Only the few who come down in that time have anything to do, and `choose`
 // is shown each of them, with their neighbors.
-pub fn Crowd.advance(edit self, beat: Beat?, choose: fn(Voter, [read Voter], Floor) -> Move) {
+pub fn Crowd.advance(edit self, beat: Beat?, choose: fn(Voter, Neighbors, Floor) -> Move) {
   @now += tick
-  for id in 0..@voters.size {
-    if @voters[id].until > @now { continue }
-    var person = @voters[id]
-    @floor.holders[person.at.index()] = none
-    neighbors = around(@voters, @floor, person.at, voter.neighborhood)
+  for id, edit person in @voters {
+    if person.until > @now { continue }
+    @floor.vacate(person.at)
+    neighbors = @floor.around(person.at, person.camp, person.until)
     var move = choose(person, neighbors, @floor)
     if move is :hop(to) and not @floor.is_free(to) { move = :hop(person.at) }
-    person.carry_on(move, neighbors, beat)
-    @floor.holders[person.at.index()] = id
-    @voters[id] = person
+    person.carry_on(move, neighbors.murmur, beat)
+    @floor.put(id, person)
   }
 }
 
 pub fn Crowd.thump(self, side: Camp, candidate: Spot) -> Thump {
-  near = around(@voters, @floor, candidate, thump_reach)
-  Thump {
-    near: near.count(person => person.camp == side),
-    landed: near.count(person => person.camp == side and person.has_landed_after(@now - together)),
-  }
-}
-
-fn around(voters: [Voter], floor: Floor, center: Spot, reach: u8) -> List<read Voter> {
-  var found = List<read Voter>()
-  for y in max(center.y - reach, 0)..=min(center.y + reach, spot.rows - 1) {
-    for x in max(center.x - reach, 0)..=min(center.x + reach, spot.columns - 1) {
+  var near = 0, landed = 0
+  for y in max(candidate.y - thump_reach, 0)..=min(candidate.y + thump_reach, spot.rows - 1) {
+    for x in max(candidate.x - thump_reach, 0)..=min(candidate.x + thump_reach, spot.columns - 1) {
       at = Spot { x, y }
-      if at.is_within(reach, center) and floor.holders[at.index()] is some(id) {
-        found.push(voters[id])
-      }
+      id = @floor.holders[at.index()] else continue
+      if not at.is_within(thump_reach, candidate) or @voters[id].camp != side { continue }
+      near += 1
+      if @voters[id].has_landed_after(@now - together) { landed += 1 }
     }
   }
 
-  found
+  Thump { near, landed }
 }

@@ -11,7 +11,7 @@ fn rabble(corners: [Spot]) -> Crowd {
     for k in 0..200 {
       (x, y) = (corner.x + k % 10 * 2, corner.y + k / 10)
       pairs.push(Pair {
-        ability: Ability { natural: rng.between(680, 760), stride: 4, clumsiness: 100 },
+        ability: Ability { natural: i16(rng.between(680, 760)), stride: 4, clumsiness: 100 },
         rhubarb: Start { at: Spot { x, y }, delay: rng.below(720) },
         custard: Start { at: Spot { x: x + 1, y }, delay: rng.below(720) },
       })

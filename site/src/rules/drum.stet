@@ -1,5 +1,5 @@
 // The town drum. It knows nothing of camps, so it's as loud for one side as for the other.
-import ./rhythm { Period, Rhythm }
+import ./rhythm { Period }
 import ./spot { Spot }
 
 pub const earshot = 34
@@ -23,12 +23,10 @@ pub fn Drum.strike(edit self, at: Spot, time: Int) {
   @last = Beat { at, time, period }
 }
 
-pub fn Beat.rhythm(self) -> Rhythm { Rhythm { period: @period, zeal: rhythm.full_zeal } }
-
 // Close up, the drum drowns out a voter's neighbors, who come to about 70 in all.
-pub fn Beat.loudness(self, listener: Spot, now: Int) -> u16 {
+pub fn Beat.loudness(self, listener: Spot, now: Int) -> u8 {
   claim (result > 0) == (listener.is_within(earshot, @at) and now - @time <= memory)
 
   spare = earshot * earshot - listener.squared_distance(@at)
-  if spare < 0 or now - @time > memory { 0 } else { u16(1 + spare / 6) }
+  if spare < 0 or now - @time > memory { 0 } else { u8(1 + spare / 6) }
 }

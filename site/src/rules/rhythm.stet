@@ -7,41 +7,40 @@ pub const usual_period = 720
 pub const full_zeal = 1000
 
 // The time from one landing to the next.
-pub type Period = Int where quickest <= it <= slowest
+pub type Period = i16 where quickest <= it <= slowest
 
 // A single hop can be well short of the period or over it, to fall in with a beat.
 pub type HopTime = Int where 250 <= it <= 1400
 
 // How much of a rhythm came from the drum. It fades as it's passed on.
-pub type Zeal = Int where 0 <= it <= full_zeal
+pub type Zeal = i16 where 0 <= it <= full_zeal
 
 pub data Rhythm { period: Period, zeal: Zeal = 0 }
 
 // All that a voter hears as they land. The other fields are sums that are weighted by loudness.
-pub type Murmur { loudness: Size = 0, nudge: Int = 0, period: Int = 0, zeal: Int = 0 }
+pub type Murmur { loudness: i32 = 0, nudge: i32 = 0, period: i32 = 0, zeal: i32 = 0 }
 
 pub fn Murmur.silence() -> Murmur { Murmur {} }
 
 // Adds a rhythm that has a beat `offset` after the listener's landing, or before it if negative.
-pub fn Murmur.hear(edit self, rhythm: Rhythm, offset: Int, loudness: u16) {
+pub fn Murmur.hear(edit self, offset: i16, period: Period, zeal: Zeal, loudness: u8) {
   @loudness += loudness
-  @nudge += nudge(nearest_beat(offset, rhythm.period), rhythm.period) * loudness
-  @period += rhythm.period * loudness
-  @zeal += rhythm.zeal * loudness
+  @nudge += nudge(nearest_beat(offset, period), period) * loudness
+  @period += i32(period) * loudness
+  @zeal += i32(zeal) * loudness
 }
 
 // The offset of whichever beat of a steady rhythm is nearest to now.
-pub fn nearest_beat(offset: Int, period: Period) -> Int {
+pub fn nearest_beat(offset: i16, period: Period) -> i32 {
   claim 2 * result.abs() <= period
 
-  (offset + period / 2).floor_mod(period) - period / 2
+  (i32(offset) + period / 2).floor_mod(period) - period / 2
 }
 
 // A beat pulls hardest from a third of a period away, and can't say which way to go from halfway.
 // People would rather hurry than wait. That bias is what makes bands roll and spirals wind.
-fn nudge(gap: Int, period: Period) -> Int {
-  pull = min(gap.abs(), period - 2 * gap.abs())
-  if gap < 0 { -pull } else { pull / 2 }
+fn nudge(gap: i32, period: Period) -> i32 {
+  if gap < 0 { -min(-gap, period + 2 * gap) } else { min(gap, period - 2 * gap) / 2 }
 }
 
 // Returns the voter's new rhythm and the length of their next hop. `natural` is the period that
@@ -49,7 +48,7 @@ fn nudge(gap: Int, period: Period) -> Int {
 pub fn Rhythm.follow(self, heard: Murmur, natural: Period) -> (Rhythm, HopTime) {
   total = heard.loudness + 1
   shared = (heard.period + @period + total / 2) / total
-  period = ((7 * shared + natural + 4) / 8).clamp(quickest, slowest)
-  zeal = ((heard.zeal + @zeal) / total * 7 / 8).clamp(0, full_zeal)
+  period = i16(((7 * shared + natural + 4) / 8).clamp(quickest, slowest))
+  zeal = i16(((heard.zeal + @zeal) / total * 7 / 8).clamp(0, full_zeal))
   (Rhythm { period, zeal }, (period + heard.nudge / total).clamp(250, 1400))
 }

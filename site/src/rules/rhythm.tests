@@ -6,9 +6,9 @@ test nearest_beat {
   -1450, 700 => -50
 }
 
-fn after_hearing(other: Rhythm, offset: Int) -> (Rhythm, HopTime) {
+fn after_hearing(other: Rhythm, offset: i16) -> (Rhythm, HopTime) {
   var heard = Murmur.silence()
-  heard.hear(other, offset, 9)
+  heard.hear(offset, other.period, other.zeal, 9)
   steady.follow(heard, 700)
 }
 

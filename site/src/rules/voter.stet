@@ -4,13 +4,7 @@ import ./drum { Beat }
 import ./rhythm { Murmur, Period, Rhythm }
 import ./spot { Spot }
 
-// A neighbor is anyone within this many spots.
-pub const neighborhood = 4
 pub const longest_fall = 4000
-
-// People mind their own side more, but can't help hearing the other.
-const ally_loudness = 3
-const rival_loudness = 2
 
 pub type FallTime = Int where 1000 <= it <= longest_fall
 
@@ -51,9 +45,8 @@ pub fn Voter.new(camp: Camp, ability: Ability, at: Spot, delay: Size) -> Voter {
 pub fn Voter.has_landed_after(self, time: Int) -> Bool { @posture == :hopping and @since > time }
 
 // Ends a hop or a fall, and begins the next. Nothing else changes a voter, so a rhythm can only
-// come from these neighbors or from the drum.
-pub fn Voter.carry_on(edit self, move: Move, neighbors: [read Voter], beat: Beat?) {
-  proved require every other in neighbors { other.at.is_within(neighborhood, @at) }
+// come from their neighbors' murmur or from the drum.
+pub fn Voter.carry_on(edit self, move: Move, murmur: Murmur, beat: Beat?) {
   claim @camp == old @camp and @ability == old @ability and @since == old @until
   claim @at == old @at or move == :hop(@at)
   claim (@posture == :rising) == (old @posture == :fallen)
@@ -67,7 +60,7 @@ pub fn Voter.carry_on(edit self, move: Move, neighbors: [read Voter], beat: Beat
     (@posture, duration) = (:fallen, giggling)
     @rhythm = Rhythm { period: @ability.natural }
   } else {
-    (@rhythm, duration) = @rhythm.follow(@listen(neighbors, beat), @ability.natural)
+    (@rhythm, duration) = @rhythm.follow(@listen(murmur, beat), @ability.natural)
     @posture = :hopping
     if move is :hop(to) { @at = to }
   }
@@ -75,17 +68,15 @@ pub fn Voter.carry_on(edit self, move: Move, neighbors: [read Voter], beat: Beat
   (@since, @until) = (@until, @until + duration)
 }
 
-fn Voter.listen(self, neighbors: [read Voter], beat: Beat?) -> Murmur {
-  var heard = Murmur.silence()
-  for other in neighbors {
-    if other.posture == :fallen { continue }
-    loudness: u16 = if other.camp == @camp { ally_loudness } else { rival_loudness }
-    heard.hear(other.rhythm, other.until - @until, loudness)
-  }
-
+fn Voter.listen(self, take murmur: Murmur, beat: Beat?) -> Murmur {
   if beat is some(boom) {
-    heard.hear(boom.rhythm(), boom.time - @until, boom.loudness(@at, @until))
+    murmur.hear(
+      i16.wrap(boom.time - @until),
+      boom.period,
+      rhythm.full_zeal,
+      boom.loudness(@at, @until),
+    )
   }
 
-  heard
+  murmur
 }

@@ -1,34 +1,30 @@
 const able = Ability { natural: 700, stride: 4, clumsiness: 100 }
+const silence = Murmur.silence()
 const here = Spot { x: 50, y: 50 }
 const next_door = Spot { x: 51, y: 50 }
 
 // How long a Rhubarb voter's hop takes, after they land at time 300.
-fn hop_time(neighbors: [read Voter], beat: Beat?) -> Int {
+fn hop_time(beat: Beat?) -> Int {
   var voter = Voter(:rhubarb, able, here, 299)
-  voter.carry_on(:hop(here), neighbors, beat)
+  voter.carry_on(:hop(here), silence, beat)
   voter.until - voter.since
 }
 
-test "a voter follows either side, but their own a little more" {
-  expect hop_time([], none) == 700
-  expect hop_time([Voter(:rhubarb, able, next_door, 179)], none) == 610
-  expect hop_time([Voter(:custard, able, next_door, 179)], none) == 620
-}
-
 test "a voter follows the drum only within earshot" {
-  expect hop_time([], Beat { at: next_door, time: 200, period: 700 }) == 601
-  expect hop_time([], Beat { at: Spot { x: 85, y: 50 }, time: 200, period: 700 }) == 700
+  expect hop_time(none) == 700
+  expect hop_time(Beat { at: next_door, time: 200, period: 700 }) == 601
+  expect hop_time(Beat { at: Spot { x: 85, y: 50 }, time: 200, period: 700 }) == 700
 }
 
 test "a voter who trips lies still, gets up, and can't be tripped on the way up" {
   var voter = Voter(:rhubarb, able, here, 0)
-  voter.carry_on(:hop(next_door), [], none)
-  voter.carry_on(:trip(3000), [], none)
+  voter.carry_on(:hop(next_door), silence, none)
+  voter.carry_on(:trip(3000), silence, none)
   expect (voter.posture, voter.until) == (:fallen, 3701)
-  expect not voter.has_landed_after(0) and hop_time([voter], none) == 700
+  expect not voter.has_landed_after(0)
 
-  voter.carry_on(:hop(here), [], none)
+  voter.carry_on(:hop(here), silence, none)
   expect (voter.posture, voter.at) == (:rising, next_door)
-  voter.carry_on(:trip(3000), [], none)
+  voter.carry_on(:trip(3000), silence, none)
   expect voter.has_landed_after(4400) and not voter.has_landed_after(4401)
 }
