@@ -116,16 +116,16 @@ fn Hopper.color_at(self, on_card: Vec2, eye: Lens) -> Rgba? {
   // From afar, outlines would turn the confetti to mud.
   detail = smoothstep(0.28, 0.08, eye.pixel)
   var paint = Paint { blur: eye.pixel * 0.8, line: detail * 0.2 - 0.14 }
-  sack = palette.of(@camp).mix(palette.cream, sprawl * 0.45)
+
+  // A sack is brightest when it's freshly floured.
+  glow = max(smoothstep(0.7, 0.2, @progress(eye.time)), max(sprawl, detail * 0.6))
+  sack = palette.shade_of(@camp).mix(palette.of(@camp), glow).mix(palette.cream, sprawl * 0.25)
   paint.outlined(
     box(point, vec2(0, -0.55), vec2(0.5 + point.y * 0.12, 0.55), 0.28),
     sack * (0.9 - point.x * 0.35),
   )
   paint.fill(stroke(point, vec2(-0.33, -0.88), vec2(0.33, -0.88), 0.04), palette.ink, detail * 0.6)
-  paint.outlined(
-    disc(point, vec2(0, -1.3), 0.33),
-    sack.mix(palette.skin(@looks), 0.25 + detail * 0.75),
-  )
+  paint.outlined(disc(point, vec2(0, -1.3), 0.33), sack.mix(palette.skin(@looks), detail))
   @paint_face(edit paint, point - vec2(0, -1.3), detail, sprawl)
   paint.finish()
 }

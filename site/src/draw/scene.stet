@@ -3,6 +3,7 @@ import browser
 import graphics { Frame }
 import shading { Camera2d, black }
 import ../election/election { Election }
+import ./flour
 import ./hoppers { Hoppers }
 import ./lens { Lens }
 import ./terrain { Terrain }
@@ -15,11 +16,13 @@ pub fn Scene.new(vote: Election) -> Scene {
 
 pub fn Scene.draw(edit self, canvas: HTMLCanvasElement, vote: Election, view: Camera2d, time: F32) {
   @hoppers.catch_up(vote.crowd)
-  frame = Frame.new(canvas)
+  var frame = Frame.new(canvas)
   eye = Lens { view, pixel: view.size.y / F32(frame.height), time }
+  puffs = flour.gather(edit frame, @hoppers, eye)
   frame.render_to_screen(black, (edit pass) => {
     pass.camera = eye.view
     @terrain.draw(edit pass, eye)
     @hoppers.draw(edit pass, eye)
+    flour.draw(edit pass, puffs, eye)
   })
 }

@@ -1,12 +1,13 @@
 // One sack race, from the starting line until somebody wins.
 import random
-import shading { Vec2 }
+import shading { Vec2, mix }
 import ../geometry { nearest_spot }
 import ../rules/camp { Camp }
 import ../rules/crowd { Crowd }
 import ../rules/drum { Drum }
 import ../rules/race { Race, Thump }
 import ../rules/spot { Spot }
+import ../town/plan
 import ../town/town { Town }
 import ./lineup
 import ./steering
@@ -48,5 +49,6 @@ pub fn Election.candidate(self, side: Camp) -> Spot {
 
 // Where a candidate is after this many paces. They keep to opposite sides of the racing line.
 pub fn Election.lane(self, side: Camp, paces: F32) -> Vec2 {
-  @town.plan.route(paces / race.lap, aside: if side == :rhubarb { -9 } else { 9 })
+  laps = mix(plan.starting_line, 1, paces / race.finish)
+  @town.plan.route(laps, aside: if side == :rhubarb { -9 } else { 9 })
 }

@@ -15,7 +15,7 @@ test "twenty thousand of each camp line up in the street, and leave the way ahea
   voters = election.crowd.voters
   for side in Camp.all { expect voters.count(person => person.camp == side) == 20_000 }
 
-  line = election.town.signposts.at(nearest_spot(election.town.plan.route(0))).laps
+  line = election.town.signposts.at(nearest_spot(election.town.plan.route(plan.starting_line))).laps
   for person in voters {
     expect election.town.ground.is_street(person.at)
     expect not (0 < signposts.lead(election.town.signposts.at(person.at).laps, line) < 0.05)

@@ -7,6 +7,7 @@ import ../rules/crowd { Pair, Start }
 import ../rules/rhythm
 import ../rules/spot { Spot }
 import ../rules/voter { Ability }
+import ../town/plan
 import ../town/town { Town }
 
 const share_of_spots_taken = 0.6
@@ -14,13 +15,16 @@ const share_of_spots_taken = 0.6
 // The camps are marbled through the streets behind the starting line.
 pub fn pairs(place: Town, count: Size, edit rng: Rng) -> List<Pair> {
   (across, down) = rng.float32_pair()
-  var leanings = queue(place, 2 * count, edit rng).map(at => {
-    (noise(middle_of(at) / 26 + vec2(across, down) * 100) + F32(rng.float() * 0.45), at)
-  })
+  spots = queue(place, 2 * count, edit rng)
+  leanings =
+    spots.map(at => noise(middle_of(at) / 40 + vec2(across, down) * 100) + F32(rng.float() * 0.9))
 
-  leanings.sort_by(((leaning, _)) => leaning)
+  // Half go to each camp. Keeping each half in the queue's order keeps neighbors close in memory.
+  var order = List.filled_by(spots.size, k => k).sorted_by(k => leanings[k])
+  order[..count].sort()
+  order[count..].sort()
   starts =
-    leanings.map(((_, at)) => Start { at, delay: first_delay(place, middle_of(at), edit rng) })
+    order.map(k => Start { at: spots[k], delay: first_delay(place, middle_of(spots[k]), edit rng) })
   List.filled_by(count, k => Pair {
     ability: any_ability(edit rng),
     rhubarb: starts[k],
@@ -30,7 +34,7 @@ pub fn pairs(place: Town, count: Size, edit rng: Rng) -> List<Pair> {
 
 // This many spots, as near behind the starting line as elbow room allows.
 fn queue(place: Town, count: Size, edit rng: Rng) -> List<Spot> {
-  line = place.signposts.at(nearest_spot(place.plan.route(0))).laps
+  line = place.signposts.at(nearest_spot(place.plan.route(plan.starting_line))).laps
   var spots = List<(F32, Spot)>()
   for index in 0..spot.count {
     at = Spot.from_index(index)
@@ -48,7 +52,7 @@ fn queue(place: Town, count: Size, edit rng: Rng) -> List<Spot> {
 fn any_ability(edit rng: Rng) -> Ability {
   Ability {
     natural: i16(rhythm.usual_period + rng.between(-50, 50)),
-    stride: u8(rng.between(4, 6)),
+    stride: u8(rng.between(5, 6)),
     clumsiness: u8(rng.between(40, 160)),
   }
 }
@@ -59,7 +63,7 @@ fn first_delay(place: Town, point: Vec2, edit rng: Rng) -> Size {
   for k, square in place.plan.squares {
     offset = point - square.center
     turns += offset.y.atan2(offset.x) / tau * (if k % 2 == 0 { 1 } else { -1 })
-      + min(offset.length(), 70) / 70
+      + min(offset.length(), 60) / 45
   }
 
   (fract(turns) * rhythm.usual_period).to_int_clamped(0, rhythm.usual_period)

@@ -26,7 +26,7 @@ pub fn choose(
   (here, way) = (middle_of(person.at), wish(person, neighbors, place, candidate))
   for attempt in 0..tries {
     length = F32(person.ability.stride) * F32(tries - attempt) / tries
-    target = here + way * length + direction(random(luck + 2 + attempt) * tau) * 0.9
+    target = here + way * length + direction(random(luck + 2 + attempt) * tau) * 0.7
     (to, over) = (nearest_spot(target), nearest_spot(here.mix(target, 0.5)))
     if floor.is_free(to) and place.ground.is_street(to) and place.ground.is_street(over) {
       return :hop(to)
@@ -49,9 +49,9 @@ fn risk(person: Voter, neighbors: Neighbors, place: Town) -> F32 {
 fn wish(person: Voter, neighbors: Neighbors, place: Town, candidate: F32) -> Vec2 {
   post = place.signposts.at(person.at)
   crush = as_vector(neighbors.everyone)
-  jostle = as_vector(neighbors.allies) * 0.005 - crush * 0.008
-  room = smoothstep(44, 30, F32(neighbors.count) + crush.dot(post.heading) * 0.55)
-  way = post.heading * (room * keenness(signposts.lead(post.laps, candidate))) + jostle
+  jostle = as_vector(neighbors.allies) * 0.002 - crush * 0.009
+  room = smoothstep(48, 32, F32(neighbors.count) + crush.dot(post.heading) * 0.55)
+  way = post.heading * (post.haste * room * keenness(signposts.lead(post.laps, candidate))) + jostle
   way / max(way.length(), 1)
 }
 
@@ -60,5 +60,5 @@ fn as_vector(lean: Lean) -> Vec2 { vec2(F32(lean.x), F32(lean.y)) }
 // It would be rude to overtake your own candidate, so those who are just ahead wait. Anyone who is
 // much farther ahead is really at the tail of the procession, nearly a lap behind.
 fn keenness(lead: F32) -> F32 {
-  if lead > 0.05 { 1 } else { smoothstep(0.01, 0, lead) }
+  if lead > 0.05 { 1 } else { smoothstep(0.014, 0.002, lead) }
 }

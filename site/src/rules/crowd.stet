@@ -11,7 +11,7 @@ pub const tick = 20
 
 // Landings make one thump if they're within this many milliseconds, and this near the candidate.
 pub const together = 120
-pub const thump_reach = 22
+pub const thump_reach = 12
 
 // A place in the line-up, and the wait before the first landing there.
 pub data Start { at: Spot, delay: Size }

@@ -29,13 +29,13 @@ fn hop_in_place(edit crowd: Crowd, milliseconds: Int, drum_at: Spot? = none) {
   }
 }
 
-// The most Rhubarb voters who land together in the next second.
-fn best_thump(edit crowd: Crowd, corner: Spot) -> Int {
+// The most Rhubarb voters who land together in this much time.
+fn best_thump(edit crowd: Crowd, corner: Spot, milliseconds: Int) -> Int {
   var best = 0
-  for _ in 0..50 {
+  for _ in 0..milliseconds / tick {
     hop_in_place(edit crowd, tick)
     thump = crowd.thump(:rhubarb, Spot { x: corner.x + 10, y: corner.y + 10 })
-    expect thump.near == 200
+    expect thump.near == 187  // The other 13 are in the corners, out of reach.
     best = max(best, thump.landed)
   }
 
@@ -44,9 +44,9 @@ fn best_thump(edit crowd: Crowd, corner: Spot) -> Int {
 
 test "neighbors gradually fall into step" {
   var crowd = rabble([west])
-  expect best_thump(edit crowd, west) < 60
+  expect best_thump(edit crowd, west, 500) < 60  // These are first landings, before anyone listens.
   hop_in_place(edit crowd, 60_000)
-  expect best_thump(edit crowd, west) > 150
+  expect best_thump(edit crowd, west, 1000) > 150
 }
 
 test "the drum sets the tempo of both camps, and changes nothing for those who can't hear" {

@@ -19,8 +19,8 @@ fn hop_time(other: Voter) -> Int {
 }
 
 test "a voter follows either side, but their own a little more" {
-  expect hop_time(early(:rhubarb, 2, 50)) == 610
-  expect hop_time(early(:custard, 2, 50)) == 620
+  expect hop_time(early(:rhubarb, 2, 50)) == 607
+  expect hop_time(early(:custard, 2, 50)) == 617
 }
 
 test "a neighborhood is round, and doesn't wrap at the edge of the map" {

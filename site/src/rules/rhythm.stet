@@ -22,10 +22,19 @@ pub type Murmur { loudness: i32 = 0, nudge: i32 = 0, period: i32 = 0, zeal: i32 
 
 pub fn Murmur.silence() -> Murmur { Murmur {} }
 
-// Adds a rhythm that has a beat `offset` after the listener's landing, or before it if negative.
+// Adds a neighbor who has a beat `offset` after the listener's landing, or before it if negative.
 pub fn Murmur.hear(edit self, offset: i16, period: Period, zeal: Zeal, loudness: u8) {
+  @add(nudge(nearest_beat(offset, period), period), period, zeal, loudness)
+}
+
+// There's no mistaking the drum, so a voter aims straight for its nearest beat.
+pub fn Murmur.hear_drum(edit self, offset: i16, period: Period, loudness: u8) {
+  @add(nearest_beat(offset, period), period, full_zeal, loudness)
+}
+
+fn Murmur.add(edit self, shift: i32, period: Period, zeal: Zeal, loudness: u8) {
   @loudness += loudness
-  @nudge += nudge(nearest_beat(offset, period), period) * loudness
+  @nudge += shift * loudness
   @period += i32(period) * loudness
   @zeal += i32(zeal) * loudness
 }
@@ -37,10 +46,12 @@ pub fn nearest_beat(offset: i16, period: Period) -> i32 {
   (i32(offset) + period / 2).floor_mod(period) - period / 2
 }
 
-// A beat pulls hardest from a third of a period away, and can't say which way to go from halfway.
-// People would rather hurry than wait. That bias is what makes bands roll and spirals wind.
+// A neighbor's beat pulls a voter toward it, unless it's so far off that it could be early or late.
+// But being out of step also flusters people into hurrying, and that's what winds up the spirals.
 fn nudge(gap: i32, period: Period) -> i32 {
-  if gap < 0 { -min(-gap, period + 2 * gap) } else { min(gap, period - 2 * gap) / 2 }
+  pull = if gap < 0 { -min(-gap, period / 2 + gap) } else { min(gap, period / 2 - gap) }
+  fluster = min(gap * gap / 220, 180)
+  pull / 2 - fluster
 }
 
 // Returns the voter's new rhythm and the length of their next hop. `natural` is the period that

@@ -16,9 +16,10 @@ test "in silence, a voter keeps their own time" {
   expect steady.follow(Murmur.silence(), 700) == (steady, 700)
 }
 
-test "a voter hurries after an early neighbor, and waits half as much for a late one" {
-  expect after_hearing(steady, -100).1 == 610
-  expect after_hearing(steady, 100).1 == 745
+test "a voter hurries after an early neighbor, waits a little for a late one, and is flustered by a very late one" {
+  expect after_hearing(steady, -100).1 == 615
+  expect after_hearing(steady, 50).1 == 712
+  expect after_hearing(steady, 300).1 == 561
 }
 
 test "tempo and zeal are caught, and wear off in silence" {

@@ -70,12 +70,7 @@ pub fn Voter.carry_on(edit self, move: Move, murmur: Murmur, beat: Beat?) {
 
 fn Voter.listen(self, take murmur: Murmur, beat: Beat?) -> Murmur {
   if beat is some(boom) {
-    murmur.hear(
-      i16.wrap(boom.time - @until),
-      boom.period,
-      rhythm.full_zeal,
-      boom.loudness(@at, @until),
-    )
+    murmur.hear_drum(i16.wrap(boom.time - @until), boom.period, boom.loudness(@at, @until))
   }
 
   murmur

@@ -5,6 +5,10 @@ import ../geometry { Circle, disc, stroke }
 import ../rules/spot
 
 pub const size = vec2(spot.columns, spot.rows)
+
+// The race begins this far round the ring, and ends back at the town hall.
+pub const starting_line = 0.5
+
 pub const high_street_radius = 23.0
 const lane_radius = 10.0
 const river_radius = 10.0
@@ -77,7 +81,7 @@ pub fn Plan.distance_to_squares(self, point: Vec2) -> F32 {
 
 // The council saved money on the bridges, so a street narrows as it nears the river.
 pub fn Plan.distance_to_streets(self, point: Vec2) -> F32 {
-  width = mix(0.68, 1, smoothstep(4, 20, @river.distance(point)))
+  width = mix(0.78, 1, smoothstep(4, 20, @river.distance(point)))
   min(distance_to(@high_street, point, width), distance_to(@lanes, point, width))
 }
 

@@ -15,7 +15,7 @@ test "the race crosses the river twice, where the street is narrow" (seed: u16) 
     (here, next) = (plan.route(F32(k) / 500), plan.route(F32(k + 1) / 500))
     if plan.river.distance(here) >= 0 and plan.river.distance(next) < 0 {
       crossings += 1
-      expect plan.distance_to_streets(next) > -16 and plan.distance_to_squares(next) > 0
+      expect plan.distance_to_streets(next) > -18 and plan.distance_to_squares(next) > 0
     }
   }
 

@@ -11,8 +11,9 @@ const spacing = 4
 const columns = spot.columns / spacing
 const count = columns * (spot.rows / spacing)
 
-// `laps` goes up by one in a trip round the town, so only its fraction means anything.
-pub data Signpost { laps: F32, heading: Vec2 }
+// `laps` goes up by one in a trip round the town, so only its fraction means anything. `haste`
+// is 1 in the narrows, and less where there's room to spread out.
+pub data Signpost { laps: F32, heading: Vec2, haste: F32 }
 
 pub type Signposts { posts: List<Signpost> } where posts.size == count
 
@@ -27,7 +28,11 @@ pub fn Signposts.new(underfoot: Ground) -> Signposts {
   posts = List.filled_by(count, k => {
     var slope = Vec2.zero()
     for link in links[k] { slope += link.way * lead(laps[link.to], laps[k]) }
-    Signpost { laps: laps[k], heading: slope.normalize_or_zero() }
+    Signpost {
+      laps: laps[k],
+      heading: slope.normalize_or_zero(),
+      haste: (slope.length() * 85).clamp(0.3, 1),
+    }
   })
 
   Signposts { posts }
@@ -38,7 +43,7 @@ pub fn Signposts.at(self, place: Spot) -> Signpost { @posts[post_for(place)] }
 // Turns every post round, for a race that's run the other way.
 pub fn Signposts.reverse(edit self) {
   for edit post in @posts {
-    post = Signpost { laps: -post.laps, heading: post.heading * -1 }
+    post = Signpost { ..post, laps: -post.laps, heading: post.heading * -1 }
   }
 }
 

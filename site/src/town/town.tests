@@ -26,8 +26,8 @@ test "every spot in the street has a way on, and only a bridge is over the river
     if town.plan.river.distance(middle_of(here)) < 0 { over_water += 1 }
   }
 
-  // The four bridges are 20 long, and about 90 wide between them.
-  expect 1500 < over_water < 2100
+  // The four bridges are 20 long, and about 105 wide between them.
+  expect 1800 < over_water < 2400
   expect not town.ground.is_street(nearest_spot(vec2(town.plan.river.x_at(185), 185)))
 }
 
