@@ -1,7 +1,7 @@
 // Each landing puffs flour. One puff is next to nothing, but those that come together add up to a
 // cloud, so the clouds are a picture of who agrees with whom.
 import graphics { Frame, RenderPass, Texture }
-import shading { Quad, Rgba, Vec2, noise, rgba, smoothstep, transparent, vec2 }
+import shading { Quad, Rgba, Vec2, direction, noise, rgba, smoothstep, transparent, vec2 }
 import ./hoppers { Hopper, Hoppers }
 import ./lens { Lens }
 import ./palette
@@ -50,8 +50,19 @@ pub fn draw(edit pass: RenderPass, flour: Texture, eye: Lens) {
 fn cloud(found: Rgba, eye: Lens) -> Rgba {
   thickness = found.r + found.g + 0.0001
   tint = palette.rhubarb.mix(palette.custard, smoothstep(0.25, 0.8, found.g / thickness))
-  color = tint.mix(palette.cream, 0.1 + smoothstep(0.4, 1.5, thickness) * 0.6)
+  color = tint.mix(palette.cream, 0.2 + smoothstep(0.3, 1.3, thickness) * 0.6)
   rim = smoothstep(0.1, 0.5, found.b / thickness) * smoothstep(0.9, 0.4, thickness)
   opacity = smoothstep(0.15, 0.7, thickness) * (0.6 + 0.33 * smoothstep(0.04, 0.25, eye.pixel))
   color.mix(palette.drum, rim * 0.7).with_alpha(opacity)
+}
+
+// How hard the crowd is landing at this distance round a point, from 0 to 1.
+pub fn tremor(flour: Texture, point: Vec2, distance: F32, eye: Lens) -> F32 {
+  var total: F32 = 0
+  for k in 0..6 {
+    found = flour.sample((point + direction(F32(k)) * distance - eye.view.top_left) / eye.view.size)
+    total += found.r + found.g
+  }
+
+  smoothstep(0.2, 1.5, total)
 }

@@ -1,17 +1,24 @@
 // All that's kept on the GPU. It can be made again from the election at any time.
 import browser
+import gpu
 import graphics { Frame }
 import shading { Camera2d, black }
 import ../election/election { Election }
+import ../town/buildings { Building }
 import ./flour
 import ./hoppers { Hoppers }
+import ./houses
 import ./lens { Lens }
 import ./terrain { Terrain }
 
-pub type Scene { terrain: Terrain, hoppers: Hoppers }
+pub type Scene { terrain: Terrain, buildings: gpu.Buffer<Building>, hoppers: Hoppers }
 
 pub fn Scene.new(vote: Election) -> Scene {
-  Scene { terrain: Terrain(vote.town), hoppers: Hoppers(vote.crowd) }
+  Scene {
+    terrain: Terrain(vote.town),
+    buildings: gpu.Buffer.of(vote.town.buildings),
+    hoppers: Hoppers(vote.crowd),
+  }
 }
 
 pub fn Scene.draw(edit self, canvas: HTMLCanvasElement, vote: Election, view: Camera2d, time: F32) {
@@ -22,6 +29,7 @@ pub fn Scene.draw(edit self, canvas: HTMLCanvasElement, vote: Election, view: Ca
   frame.render_to_screen(black, (edit pass) => {
     pass.camera = eye.view
     @terrain.draw(edit pass, eye)
+    houses.draw(edit pass, @buildings, puffs, eye)
     @hoppers.draw(edit pass, eye)
     flour.draw(edit pass, puffs, eye)
   })

@@ -34,6 +34,22 @@ test "the crowd keeps to the street, and falls mostly on bridges and at corners"
   expect fallen.count(person => ground.at(person.at).hazard > 0) > fallen.size * 2 / 3
 }
 
+test "nobody is left stuck in a nook" {
+  set_time_limit(120s)
+  var election = Election(1)
+  starts = election.crowd.voters.map(person => person.at)
+  run_for(edit election, 100)
+  laps = Camp.all.map(side => election.town.signposts.at(election.candidate(side)).laps)
+  for id, person in election.crowd.voters {
+    if not person.at.is_within(10, starts[id]) { continue }
+
+    // It's fair to be held up by a crowd, or to be waiting for one's candidate.
+    lead = signposts.lead(election.town.signposts.at(person.at).laps, laps[Int(person.camp)])
+    expect Camp.all.sum(side => election.crowd.thump(side, person.at).near) >= 60
+      or 0 < lead <= 0.05
+  }
+}
+
 test "a race is won even if nobody touches the drum" {
   set_time_limit(240s)
   var election = Election(3, votes: 3000)

@@ -22,11 +22,12 @@ pub fn choose(
     return :trip((1800 + random(luck + 1) * 2200).to_int_clamped(1000, voter.longest_fall))
   }
 
-  // Each try is shorter than the last, until there's somewhere to land.
+  // Each try is shorter and wilder than the last, until there's somewhere to land.
   (here, way) = (middle_of(person.at), wish(person, neighbors, place, candidate))
   for attempt in 0..tries {
     length = F32(person.ability.stride) * F32(tries - attempt) / tries
-    target = here + way * length + direction(random(luck + 2 + attempt) * tau) * 0.7
+    target =
+      here + way * length + direction(random(luck + 2 + attempt) * tau) * (0.7 + 0.2 * F32(attempt))
     (to, over) = (nearest_spot(target), nearest_spot(here.mix(target, 0.5)))
     if floor.is_free(to) and place.ground.is_street(to) and place.ground.is_street(over) {
       return :hop(to)
@@ -49,7 +50,9 @@ fn risk(person: Voter, neighbors: Neighbors, place: Town) -> F32 {
 fn wish(person: Voter, neighbors: Neighbors, place: Town, candidate: F32) -> Vec2 {
   post = place.signposts.at(person.at)
   crush = as_vector(neighbors.everyone)
-  jostle = as_vector(neighbors.allies) * 0.002 - crush * 0.009
+  jostle = as_vector(neighbors.allies) * 0.002
+    - crush * 0.009
+    + place.ground.away_from_curb(person.at) * 0.25
   room = smoothstep(48, 32, F32(neighbors.count) + crush.dot(post.heading) * 0.55)
   way = post.heading * (post.haste * room * keenness(signposts.lead(post.laps, candidate))) + jostle
   way / max(way.length(), 1)

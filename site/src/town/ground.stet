@@ -1,7 +1,7 @@
 // What's underfoot at each spot. The voters and the shaders read the same survey, so the street
 // that's drawn is the street that's hopped on.
 import shading { Vec2, smoothstep, vec2 }
-import ../geometry { disc, middle_of }
+import ../geometry { disc, middle_of, nearest_spot }
 import ../rules/spot { Spot }
 import ./monuments { Monument }
 import ./plan { Plan }
@@ -36,5 +36,16 @@ fn survey(streets: Plan, obstacles: [Monument], point: Vec2) -> Patch {
 }
 
 pub fn Ground.at(self, place: Spot) -> Patch { @patches[place.index()] }
+
+// This is zero unless the curb is close.
+pub fn Ground.away_from_curb(self, place: Spot) -> Vec2 {
+  var slope = Vec2.zero()
+  if @at(place).clearance > 2 { return slope }
+  for way in [vec2(1, 0), vec2(-1, 0), vec2(0, 1), vec2(0, -1)] {
+    slope += way * @at(nearest_spot(middle_of(place) + way)).clearance
+  }
+
+  slope.normalize_or_zero()
+}
 
 pub fn Ground.is_street(self, place: Spot) -> Bool { @at(place).clearance > 0.5 }

@@ -35,7 +35,7 @@ pub fn Signposts.new(underfoot: Ground) -> Signposts {
     }
   })
 
-  Signposts { posts }
+  Signposts { posts: List.filled_by(count, k => posts[stand_in(place_of(k), underfoot)]) }
 }
 
 pub fn Signposts.at(self, place: Spot) -> Signpost { @posts[post_for(place)] }
@@ -62,12 +62,24 @@ fn bearing(place: Spot) -> F32 {
   offset.y.atan2(offset.x) / tau
 }
 
-// A post that's just off the street takes part too, since it serves the spots along the curb.
+// A post that's off the street still serves the spots along the curb, so it copies a neighbor.
+fn stand_in(place: Spot, underfoot: Ground) -> Size {
+  var best = place
+  for k in 0..9 {
+    next =
+      Spot.on_map(place.x + (k % 3 - 1) * spacing, place.y + (k / 3 - 1) * spacing) else continue
+    if underfoot.at(next).clearance > underfoot.at(best).clearance { best = next }
+  }
+
+  post_for(if underfoot.is_street(place) { place } else { best })
+}
+
 fn links_from(place: Spot, underfoot: Ground) -> List<Link> {
-  if underfoot.at(place).clearance < -3 { return [] }
+  if not underfoot.is_street(place) { return [] }
   [(1, 0), (-1, 0), (0, 1), (0, -1)].filter_map(((across, down)) => {
     next = try Spot.on_map(place.x + across * spacing, place.y + down * spacing)
-    if underfoot.at(next).clearance < -3 { return none }
+    between = Spot { x: (place.x + next.x) / 2, y: (place.y + next.y) / 2 }
+    if not underfoot.is_street(next) or not underfoot.is_street(between) { return none }
     Link { to: post_for(next), way: vec2(F32(across), F32(down)) }
   })
 }

@@ -35,3 +35,13 @@ test "a seed always gives the same town, and another seed gives another" {
   expect Town(5).monuments == Town(5).monuments
   expect Town(5).monuments != Town(6).monuments
 }
+
+test "there are hundreds of houses, and none stands in the street or the river" {
+  town = Town(each(1, 2))
+  expect town.buildings.count(building => building.kind == :house) > 300
+  for building in town.buildings {
+    expect town.plan.distance_to_streets(building.foot) > 0
+    expect town.plan.distance_to_squares(building.foot) > 0
+    expect town.plan.river.distance(building.foot) > 0
+  }
+}
