@@ -2,12 +2,14 @@
 import browser
 import gpu
 import graphics
-import shading { Camera2d, vec2 }
 import ./draw/scene { Scene }
-import ./town/plan
-import ./world { World }
+import ./election/election { Election }
+import ./input
+import ./world { Subject, World }
 
 var screen: HTMLCanvasElement? = none
+var subject: Subject? = none
+var clock = 0
 var has_gpu: Bool? = none
 
 // A browser may take its GPU away, as after a long sleep, and then have none for a while.
@@ -23,33 +25,60 @@ task find_gpu {
   }
 }
 
-task play {
-  run while @has_gpu == true and @screen is some(canvas)
+// An address such as /?town=7 always gives the same town.
+fn first_seed() -> u32 { seed_in(Window.address()) else u32(1 + Random.below(9999)) }
 
-  var world = World(1), scene = Scene(world.election)
+fn seed_in(address: Str) -> u32? {
+  value = try address.cut_text("town=").1
+  u32.of(try value.cut('&').0.to_int())
+}
+
+// The world is on the CPU, so it only pauses while the GPU is away.
+task play {
+  run while @screen is some(canvas)
+
+  var world = World(Election(first_seed())), picture: Scene? = none
   var last_frame = await Window.next_frame()
   loop {
     now = await Window.next_frame()
-    world.advance(F32(now - last_frame))
-    last_frame = now
+    passed = F32(now - replace(edit last_frame, now))
+    if @has_gpu != true {
+      picture = none
+      continue
+    }
+
     graphics.resize_to_display(canvas)
-    size = vec2(F32(canvas.width) / F32(canvas.height), 1) * 360
-    scene.draw(
-      canvas,
-      world.election,
-      Camera2d { top_left: (plan.size - size) / 2, size },
-      world.seconds(),
-    )
+    world.resize(F32(max(canvas.width, 1)) / F32(max(canvas.height, 1)))
+    for command in input.take_commands() { world.obey(command) }
+    world.advance(passed)
+    (@subject, @clock) = (world.subject, world.election.crowd.now)
+    if picture is none { picture = Scene(world.election) }
+    if edit picture is some(shown) { shown.draw(canvas, world) }
   }
 }
 
 view Page() {
-  <main>
+  <main class="light">
     <canvas
       role="img"
       aria-label="A town full of voters in sacks"
       on.mount={@screen = element}
+      on.pointerdown={input.press(event)}
+      on.pointermove={input.move(event)}
+      on.pointerup={input.lift(event)}
+      on.pointercancel={input.cancel(event)}
+      on.wheel.prevent={input.turn_wheel(event)}
     ></canvas>
-    if @has_gpu == false { <p>"This page needs WebGPU."</p> }
+    if @has_gpu == false { <p class="panel notice">"This page needs WebGPU."</p> }
+    <footer class="panel controls">
+      <time class="number">"{(F64(@clock) / 1000).to_fixed(1)} s"</time>
+      <div class="segmented" role="group" aria-label="What to watch">
+        for choice in Subject.all {
+          <button aria-pressed={@subject == choice} on.click={input.send(:watch(choice))}>
+            {choice.label}
+          </button>
+        }
+      </div>
+    </footer>
   </main>
 }

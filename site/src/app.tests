@@ -1,57 +1,90 @@
-import test_tabs { BrowserTab, TestColor, css, open_blank_tab, open_tab, wait }
+import shading { Vec2, vec2 }
+import test_tabs { open_tab, wait }
+import ./geometry { middle_of }
+import ./rules/camp { Camp }
+import ./rules/spot { Spot }
+import ./town/plan
+import ./visit { Visit, looks_like }
 
 with test_tabs
 
-fn open_town(width: Int = 800, height: Int = 500) -> BrowserTab {
-  tab = open_blank_tab()
-  tab.add_gpu()
-  tab.resize(width, height)
-  tab.set_frame_rate(10)
-  tab.visit("/")
-  wait(200ms)
-  tab
+// How many voters are within five spots, and how many of those have landed in this span of time.
+fn landings(world: World, at: Spot, newest: Int, oldest: Int) -> (Int, Int) {
+  everyone = world.election.crowd
+  ages = everyone.voters.filter(it => it.from.is_within(5, at)).map(it => everyone.now - it.since)
+  (ages.size, ages.count(age => newest <= age <= oldest))
 }
 
-// Drawing is slow in a test, so this draws only the last two frames.
-fn skip(tab: BrowserTab, time: Duration) {
-  tab.set_gpu_drawing(false)
-  wait(time - 200ms)
-  tab.set_gpu_drawing(true)
-  wait(200ms)
+fn first_spot(matches: fn(Spot) -> Bool) -> Spot {
+  spots = List.filled_by(400, k => Spot { x: 60 + k % 20 * 2, y: 55 + k / 20 * 2 })
+  spots.first_where(matches) else panic("no spot in the square will do")
 }
 
-fn is_rhubarb(c: TestColor) -> Bool { c.r > 160 and c.g < 110 and 80 < c.b < 170 }
-fn is_custard(c: TestColor) -> Bool { c.r > 190 and c.g > 120 and c.b < 90 }
-fn is_flour(c: TestColor) -> Bool { c.r > 235 and c.g > 160 and c.b > 140 }
-fn is_wall(c: TestColor) -> Bool { 140 < c.r < 232 and c.g > 150 and c.b > 165 }
-fn is_water(c: TestColor) -> Bool { c.r < 70 and c.b > 150 and c.g < 180 }
+// Twelve points in a line, closer together than voters are.
+fn sweep(middle: Vec2) -> List<Vec2> {
+  List.filled_by(12, k => middle + vec2(0.45, 0.2) * F32(k - 6))
+}
 
-// How much of a rectangle has a color. Reading a pixel is slow, so this goes by 25 of them.
-fn percent(tab: BrowserTab, area: (Int, Int, Int, Int), matches: fn(TestColor) -> Bool) -> Int {
-  (left, top, width, height) = area
-  var found = 0
-  for k in 0..25 {
-    (x, y) = (left + k * width / 25, top + k * 7 % 25 * height / 25)
-    if matches(tab.color_at(css("canvas"), F64(x), F64(y))) { found += 4 }
+test "the town has cobbles, a river and houses" {
+  set_time_limit(4m)
+  var page = Visit(1)
+  town = copy page.twin.election.town
+  page.draw()
+  expect looks_like(page.color_at(town.plan.route(0.56, aside: 12)), 0x352f55)
+  expect looks_like(page.color_at(vec2(town.plan.river.x_at(185), 185)), 0x2274b5)
+
+  house = town.buildings
+      .filter(it => it.kind == :house)
+      .min_by(it => (it.foot - plan.size / 2).length())
+    else panic("no house")
+  page.zoom_in_on(house.foot, 7)
+  page.draw()
+  window = house.foot + vec2(house.half_width * 0.55 + 0.35, -1.35)
+  expect looks_like(page.color_at(window), 0x33457a)
+}
+
+test "flour hangs where people have just landed together, and elsewhere both camps show" {
+  set_time_limit(4m)
+  var page = Visit(1)
+  page.zoom_in_on(vec2(80, 75), 6)
+  wait(4s)
+  page.draw()
+  thump = first_spot(at => landings(page.twin, at, 40, 140).1 > 36)
+  flour = page.color_at(middle_of(thump))
+  expect flour.r > 210 and flour.g > 165 and flour.b > 140
+
+  lull = first_spot(at => landings(page.twin, at, 0, 300) is (50..=99, 0))
+  colors = sweep(middle_of(lull)).map(point => page.color_at(point))
+  expect colors.any(color => looks_like(color, 0xe03070))
+  expect colors.any(color => looks_like(color, 0xeab024))
+}
+
+test "the camera follows the race until it's told otherwise" {
+  set_time_limit(4m)
+  var page = Visit(1)
+  wait(3s)
+  page.catch_up()
+  expect page.twin.camera.view().size.y < 200
+  for side in Camp.all {
+    expect (page.twin.camera.to_window(page.twin.election.whereabouts(side)) - 0.5).length() < 0.3
   }
 
-  found
+  expect page.tab.attribute("Race", "aria-pressed") == "true"
+  page.zoom_in_on(vec2(300, 100), 1)
+  expect page.tab.attribute("Race", "aria-pressed") == "false"
+  page.act(:watch(:town), tab => tab.click("Town"))
+  expect page.tab.attribute("Town", "aria-pressed") == "true"
 }
 
-test "both camps fill the streets, between the houses and over the river" {
-  set_time_limit(120s)
-  tab = open_town()
-  expect percent(tab, (70, 150, 60, 120), is_rhubarb) > 10
-  expect percent(tab, (70, 150, 60, 120), is_custard) > 10
-  expect percent(tab, (380, 230, 40, 70), is_water) > 40
-  expect percent(tab, (205, 165, 50, 90), is_wall) > 10
-}
-
-test "flour covers part of a crowded square, and not all of it" {
-  set_time_limit(120s)
-  tab = open_town()
-  skip(tab, 5s)
-  expect 4 < percent(tab, (65, 55, 90, 90), is_flour) < 60
+test "the race carries on where it was once a lost GPU is back" {
+  set_time_limit(4m)
+  var page = Visit(1)
+  wait(1s)
+  page.tab.lose_gpu(missing_for: 3s)
+  wait(4200ms)
+  page.draw()
+  expect 1.1 < page.twin.seconds() < 2
+  expect looks_like(page.color_at(page.twin.election.town.plan.route(0.54, aside: 12)), 0x352f55)
 }
 
 test "without a GPU, the page says so" {

@@ -12,7 +12,7 @@ const puff_seconds = 0.3
 // both.
 pub fn gather(edit frame: Frame, crowd: Hoppers, eye: Lens) -> Texture {
   // Flour is soft, so about one texel for each spot is plenty.
-  size = eye.view.size * 1.5
+  size = eye.view.size
   (width, height) = (size.x.to_int_clamped(64, 1024), size.y.to_int_clamped(64, 1024))
   frame.render_to_texture(width, height, transparent, (edit pass) => {
     pass.camera = eye.view
@@ -27,13 +27,13 @@ pub fn gather(edit frame: Frame, crowd: Hoppers, eye: Lens) -> Texture {
 
 fn puff_radius(hopper: Hopper, time: F32) -> F32 {
   age = (time - hopper.since) / puff_seconds
-  if hopper.posture == :hopping and age < 1 { 2.2 + age * 1.2 } else { 0 }
+  if hopper.posture == :hopping and age < 1 { 2.8 + age * 1.4 } else { 0 }
 }
 
 fn puff(hopper: Hopper, uv: Vec2, time: F32) -> Rgba {
   age = (time - hopper.since) / puff_seconds
   amount = smoothstep(0.5, 0, (uv - 0.5).length()) * smoothstep(0, 0.15, age)
-    * smoothstep(1, 0.2, age) * 0.25
+    * smoothstep(1, 0.2, age) * 0.2
   share: F32 = if hopper.camp == :rhubarb { 1 } else { 0 }
   rgba(share, 1 - share, hopper.zeal, 0) * amount
 }
@@ -42,7 +42,8 @@ pub fn draw(edit pass: RenderPass, flour: Texture, eye: Lens) {
   pass.fill_with_alpha(:alpha, pixel => {
     point = pixel.position_2d()
     billow = vec2(noise(point * 0.5 + eye.time), noise(point * 0.5 - eye.time + 40)) - 0.5
-    cloud(pixel.sample(flour, pixel.uv + billow * 1.6 / eye.view.size), eye)
+    grain = 0.82 + noise(point * 7) * 0.36
+    cloud(pixel.sample(flour, pixel.uv + billow * 1.6 / eye.view.size) * grain, eye)
   })
 }
 
@@ -50,9 +51,9 @@ pub fn draw(edit pass: RenderPass, flour: Texture, eye: Lens) {
 fn cloud(found: Rgba, eye: Lens) -> Rgba {
   thickness = found.r + found.g + 0.0001
   tint = palette.rhubarb.mix(palette.custard, smoothstep(0.25, 0.8, found.g / thickness))
-  color = tint.mix(palette.cream, 0.2 + smoothstep(0.3, 1.3, thickness) * 0.6)
+  color = tint.mix(palette.cream, 0.22 + smoothstep(0.2, 1.1, thickness) * 0.55)
   rim = smoothstep(0.1, 0.5, found.b / thickness) * smoothstep(0.9, 0.4, thickness)
-  opacity = smoothstep(0.15, 0.7, thickness) * (0.6 + 0.33 * smoothstep(0.04, 0.25, eye.pixel))
+  opacity = smoothstep(0.1, 0.6, thickness) * (0.7 + 0.24 * smoothstep(0.04, 0.25, eye.pixel))
   color.mix(palette.drum, rim * 0.7).with_alpha(opacity)
 }
 

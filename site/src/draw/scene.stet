@@ -2,9 +2,10 @@
 import browser
 import gpu
 import graphics { Frame }
-import shading { Camera2d, black }
+import shading { black }
 import ../election/election { Election }
 import ../town/buildings { Building }
+import ../world { World }
 import ./flour
 import ./hoppers { Hoppers }
 import ./houses
@@ -21,10 +22,11 @@ pub fn Scene.new(vote: Election) -> Scene {
   }
 }
 
-pub fn Scene.draw(edit self, canvas: HTMLCanvasElement, vote: Election, view: Camera2d, time: F32) {
+pub fn Scene.draw(edit self, canvas: HTMLCanvasElement, world: World) {
+  (vote, view) = (world.election, world.camera.view())
   @hoppers.catch_up(vote.crowd)
   var frame = Frame.new(canvas)
-  eye = Lens { view, pixel: view.size.y / F32(frame.height), time }
+  eye = Lens { view, pixel: view.size.y / F32(frame.height), time: world.seconds() }
   puffs = flour.gather(edit frame, @hoppers, eye)
   frame.render_to_screen(black, (edit pass) => {
     pass.camera = eye.view

@@ -43,8 +43,11 @@ pub fn Election.strike_drum(edit self, at: Spot) { @drum.strike(at, @crowd.now) 
 
 pub fn Election.thump(self, side: Camp) -> Thump { @crowd.thump(side, @candidate(side)) }
 
-pub fn Election.candidate(self, side: Camp) -> Spot {
-  nearest_spot(@lane(side, F32(@race.paces(side))))
+pub fn Election.candidate(self, side: Camp) -> Spot { nearest_spot(@whereabouts(side)) }
+
+// Where a candidate is, or was `lag` paces ago.
+pub fn Election.whereabouts(self, side: Camp, lag: F32 = 0) -> Vec2 {
+  @lane(side, F32(@race.paces(side)) - lag)
 }
 
 // Where a candidate is after this many paces. They keep to opposite sides of the racing line.

@@ -1,0 +1,81 @@
+// Helpers for the page's tests. A world depends only on its seed and its commands, so a test keeps
+// a twin of the one in the tab, and asks the twin where to look in the picture.
+import shading { Vec2, exp, vec2 }
+import test_tabs { BrowserTab, TestColor, css, open_blank_tab, wait }
+import ./election/election { Election }
+import ./world { Command, World }
+
+const window = vec2(480, 400)
+
+pub data Visit { tab: BrowserTab, twin: World }
+
+pub fn open_town(seed: u32, width: Int, height: Int) -> BrowserTab {
+  tab = open_blank_tab()
+  tab.add_gpu()
+  tab.resize(width, height)
+  tab.set_frame_rate(10)
+  tab.set_gpu_drawing(false)
+  tab.visit("/?town={seed}")
+  tab
+}
+
+// Drawing is slow in a test, so it's off except for these two frames.
+pub fn draw_frames(tab: BrowserTab) {
+  tab.set_gpu_drawing(true)
+  wait(200ms)
+  tab.set_gpu_drawing(false)
+}
+
+pub fn Visit.new(seed: u32) -> Visit {
+  var twin = World(Election(seed))
+  twin.resize(window.x / window.y)
+  Visit { tab: open_town(seed, 480, 400), twin }
+}
+
+// Runs the twin until it agrees with the page's stopwatch.
+pub fn Visit.catch_up(edit self) {
+  seconds = @tab.texts(css("time"))[0].cut(' ').0.to_float() else panic("there's no stopwatch")
+  while F64(@twin.seconds()) < seconds - 0.05 { @twin.advance(100) }
+}
+
+pub fn Visit.draw(edit self) {
+  draw_frames(@tab)
+  @catch_up()
+}
+
+// Takes a step in the tab, which ought to amount to this command.
+pub fn Visit.act(edit self, command: Command, step: fn(BrowserTab)) {
+  @catch_up()
+  step(@tab)
+  @twin.obey(command)
+  wait(100ms)
+}
+
+// Drags a point of the town to the middle of the window, and zooms in by turns of the wheel.
+pub fn Visit.zoom_in_on(edit self, point: Vec2, turns: Int) {
+  (middle, canvas) = (vec2(0.5, 0.5), css("canvas"))
+  @catch_up()
+  drag = ((middle - @twin.camera.to_window(point)) * window).map(F32.round)
+  @act(:look(middle + drag / window, drag / window, 1), tab => {
+    tab.point_at(canvas, 240.0, 200.0)
+    tab.pointer_down()
+    tab.point_at(canvas, 240.0 + F64(drag.x), 200.0 + F64(drag.y))
+    tab.pointer_up()
+  })
+
+  @act(:look(middle, Vec2.zero(), exp(0.3 * F32(turns))), tab => {
+    for _ in 0..turns { tab.scroll_by(canvas, 0.0, -100.0) }
+  })
+}
+
+pub fn Visit.color_at(self, in_town: Vec2) -> TestColor {
+  seen = @twin.camera.to_window(in_town) * window
+  @tab.color_at(css("canvas"), F64(seen.x), F64(seen.y))
+}
+
+// Whether a color is close to one that's written as in CSS. There's slack for shading.
+pub fn looks_like(seen: TestColor, hex: Int) -> Bool {
+  [seen.r - (hex >> 16), seen.g - ((hex >> 8) & 255), seen.b - (hex & 255)].all(
+    gap => gap.abs() <= 32
+  )
+}
