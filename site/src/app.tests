@@ -3,6 +3,7 @@ import test_tabs { open_tab, wait }
 import ./geometry { middle_of }
 import ./rules/camp { Camp }
 import ./rules/spot { Spot }
+import ./town/buildings
 import ./town/plan
 import ./visit { Visit, looks_like }
 
@@ -41,6 +42,28 @@ test "the town has cobbles, a river and houses" {
   page.draw()
   window = house.foot + vec2(house.half_width * 0.55 + 0.35, -1.35)
   expect looks_like(page.color_at(window), 0x33457a)
+}
+
+test "the town hall and every monument stand where they should" {
+  set_time_limit(4m)
+  var page = Visit(1)
+  town = copy page.twin.election.town
+  page.act(:watch(:town), tab => tab.click("Town"))
+  wait(2s)
+  page.draw()
+  expect looks_like(page.color_at(buildings.town_hall_steps(town.plan) - vec2(1, 41)), 0x4fc4b0)
+  for monument in town.monuments {
+    (offset, color) = match monument.kind {
+      :cheese => (vec2(7.5, 0), 0xf7e08c)
+      :teapot => (vec2(0, -9.5), 0x3d6fd6)
+      :jelly => (vec2(0, 0), 0x58cc70)
+      :duck => (vec2(-2, -10), 0xf7e08c)
+      :cat => (vec2(6, 1), 0x9c9fc2)
+      :cake => (vec2(0, 3.8), 0xb9a0f5)
+    }
+
+    expect looks_like(page.color_at(monument.at + offset), color)
+  }
 }
 
 test "flour hangs where people have just landed together, and elsewhere both camps show" {

@@ -8,6 +8,7 @@ pub const drum = srgb(0x4df3ff)
 pub const ink = srgb(0x221a38)
 pub const cream = srgb(0xfff6e3)
 pub const stone = srgb(0xb4b3cf)
+pub const beak = srgb(0xff8a2b)
 pub const water = srgb(0x2f9fd0)
 
 const stewed_rhubarb = srgb(0xb81e63)

@@ -5,19 +5,28 @@ import graphics { Frame }
 import shading { black }
 import ../election/election { Election }
 import ../town/buildings { Building }
+import ../town/monuments { Monument }
 import ../world { World }
 import ./flour
 import ./hoppers { Hoppers }
 import ./houses
 import ./lens { Lens }
+import ./statues
 import ./terrain { Terrain }
+import ./town_hall
 
-pub type Scene { terrain: Terrain, buildings: gpu.Buffer<Building>, hoppers: Hoppers }
+pub type Scene {
+  terrain: Terrain,
+  buildings: gpu.Buffer<Building>,
+  monuments: gpu.Buffer<Monument>,
+  hoppers: Hoppers,
+}
 
 pub fn Scene.new(vote: Election) -> Scene {
   Scene {
     terrain: Terrain(vote.town),
     buildings: gpu.Buffer.of(vote.town.buildings),
+    monuments: gpu.Buffer.of(vote.town.monuments),
     hoppers: Hoppers(vote.crowd),
   }
 }
@@ -32,7 +41,9 @@ pub fn Scene.draw(edit self, canvas: HTMLCanvasElement, world: World) {
     pass.camera = eye.view
     @terrain.draw(edit pass, eye)
     houses.draw(edit pass, @buildings, puffs, eye)
+    town_hall.draw(edit pass, buildings.town_hall_steps(vote.town.plan), eye)
     @hoppers.draw(edit pass, eye)
     flour.draw(edit pass, puffs, eye)
+    statues.draw(edit pass, @monuments, puffs, eye)
   })
 }

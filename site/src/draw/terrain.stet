@@ -17,13 +17,20 @@ const cobble = srgb(0x352f55)
 const plank = srgb(0x6b4a48)
 const deep_water = srgb(0x2274b5)
 
-pub type Terrain { patches: Grid<Patch>, river: River }
+// The race crosses `finish` in the direction `forward`.
+pub type Terrain { patches: Grid<Patch>, river: River, finish: Vec2, forward: Vec2 }
 
 pub fn Terrain.new(place: Town) -> Terrain {
   survey = gpu.Buffer.of(place.ground.patches)
-  var patches = Grid.filled(spot.columns, spot.rows, Patch { clearance: 0, hazard: 0 })
+  var patches = Grid.filled(spot.columns, spot.rows, Patch { clearance: 0, hazard: 0, square: 0 })
   patches.update((x, y, edit patch) => { patch = survey.items()[y * spot.columns + x] })
-  Terrain { patches, river: place.plan.river }
+  (finish, beyond) = (place.plan.route(0), place.plan.route(0.001))
+  Terrain {
+    patches,
+    river: place.plan.river,
+    finish,
+    forward: (beyond - finish).normalize_or_zero(),
+  }
 }
 
 pub fn Terrain.draw(self, edit pass: RenderPass, eye: Lens) {
@@ -45,15 +52,35 @@ fn Terrain.color_at(self, point: Vec2, eye: Lens) -> Rgb {
     paint.fill(street, plank * (0.6 + 0.5 * smoothstep(0, 0.3, fract(bank / 1.6))))
   } else if street < 3 {
     paint.fill(street - 1.6, palette.stone * 0.8)
-    paint.fill(street, cobbles(point, eye.pixel))
+    paint.fill(street, cobbles(point, eye.pixel) * @paving(point))
+    @chalk_finish(edit paint, point, street)
   }
 
   paint.color.rgb()
 }
 
+fn Terrain.patch_at(self, point: Vec2) -> Patch {
+  @patches.sample(point / plan.size, (a, b, t) => a + (b - a) * t)
+}
+
 fn Terrain.distance_to_street(self, point: Vec2) -> F32 {
-  patch = @patches.sample(point / plan.size, (a, b, t) => a + (b - a) * t)
-  max(-patch.clearance, box(point, plan.size / 2, plan.size / 2))
+  max(-@patch_at(point).clearance, box(point, plan.size / 2, plan.size / 2))
+}
+
+// How light the cobbles are. Squares are laid in rings, corners are worn, and gutters are dark.
+fn Terrain.paving(self, point: Vec2) -> F32 {
+  patch = @patch_at(point)
+  rings = step(patch.square, 0) * smoothstep(0.3, 0.4, sin(patch.square * -0.55))
+  (1 + rings * 0.5 + patch.hazard * 0.8) * (0.55 + 0.55 * smoothstep(0, 4, patch.clearance))
+}
+
+fn Terrain.chalk_finish(self, edit paint: Paint, point: Vec2, street: F32) {
+  offset = vec2((point - @finish).dot(@forward), (point - @finish).cross(@forward))
+  is_white = step(0.25, fract((floor(offset.x / 2.5) + floor(offset.y / 2.5)) / 2))
+  paint.fill(
+    max(box(offset, Vec2.zero(), vec2(2.5, 60)), street),
+    palette.ink.mix(palette.cream, is_white),
+  )
 }
 
 fn grass(point: Vec2) -> Rgb {

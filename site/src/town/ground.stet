@@ -7,8 +7,8 @@ import ./monuments { Monument }
 import ./plan { Plan }
 
 // `clearance` is the distance to the nearest curb, and is negative off the street. `hazard` runs
-// from 0 on easy going to 1 where people trip most.
-pub data Patch { clearance: F32, hazard: F32 }
+// from 0 on easy going to 1 where people trip most. `square` is the distance to the nearest square.
+pub data Patch { clearance: F32, hazard: F32, square: F32 }
 pub Patch is vector
 
 pub type Ground { pub readonly patches: List<Patch> } where patches.size == spot.count
@@ -32,7 +32,7 @@ fn survey(streets: Plan, obstacles: [Monument], point: Vec2) -> Patch {
   // There's a corner wherever a street's curb meets a square's.
   corner = smoothstep(11, 4, vec2(square, street).length())
   bridge = smoothstep(4, -4, streets.river.distance(point))
-  Patch { clearance, hazard: max(corner, bridge * 0.6) }
+  Patch { clearance, hazard: max(corner, bridge * 0.6), square }
 }
 
 pub fn Ground.at(self, place: Spot) -> Patch { @patches[place.index()] }
