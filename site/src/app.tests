@@ -82,10 +82,21 @@ test "flour hangs where people have just landed together, and elsewhere both cam
   expect colors.any(color => looks_like(color, 0xeab024))
 }
 
+test "each candidate is drawn in their own color, as far on as they've been thumped" {
+  set_time_limit(4m)
+  var page = Visit(1)
+  page.zoom_in_on(page.twin.election.whereabouts(:rhubarb), 4)
+  wait(8s)
+  page.draw()
+  expect page.twin.election.race.paces(:rhubarb) > 600
+  expect looks_like(page.color_on(:rhubarb, vec2(-1.3, -4)), 0xff3d7f)
+  expect looks_like(page.color_on(:custard, vec2(-1.6, -3.5)), 0xffcf33)
+}
+
 test "the camera follows the race until it's told otherwise" {
   set_time_limit(4m)
   var page = Visit(1)
-  wait(3s)
+  wait(8s)
   page.catch_up()
   expect page.twin.camera.view().size.y < 200
   for side in Camp.all {

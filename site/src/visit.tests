@@ -1,7 +1,8 @@
 // Helpers for the page's tests. A world depends only on its seed and its commands, so a test keeps
 // a twin of the one in the tab, and asks the twin where to look in the picture.
-import shading { Vec2, exp, vec2 }
+import shading { Vec2, direction, exp, vec2 }
 import test_tabs { BrowserTab, TestColor, css, open_blank_tab, wait }
+import ./cast/figure
 import ./election/election { Election }
 import ./world { Command, World }
 
@@ -71,6 +72,14 @@ pub fn Visit.zoom_in_on(edit self, point: Vec2, turns: Int) {
 pub fn Visit.color_at(self, in_town: Vec2) -> TestColor {
   seen = @twin.camera.to_window(in_town) * window
   @tab.color_at(css("canvas"), F64(seen.x), F64(seen.y))
+}
+
+// The color at a point of the first figure of this kind, however it's being thrown about.
+pub fn Visit.color_on(self, kind: figure.Kind, point: Vec2) -> TestColor {
+  shown = @twin.figures().first_where(it => it.kind == kind) else panic("there's no such figure")
+  from_waist = point * vec2(1 + shown.squash, 1 - shown.squash) + vec2(0, 5)
+  turned = (from_waist.rotate(direction(shown.tilt)) - vec2(0, 5)) * vec2(shown.facing, 1)
+  @color_at(shown.foot + turned * shown.scale - vec2(0, shown.lift))
 }
 
 // Whether a color is close to one that's written as in CSS. There's slack for shading.

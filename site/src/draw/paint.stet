@@ -3,7 +3,8 @@ import shading { Rgb, Rgba, saturate, transparent }
 import ./palette
 
 // `blur` is the width of a pixel, and `line` the width of an outline. `color` is premultiplied.
-pub data Paint { blur: F32, line: F32, color: Rgba = transparent }
+// `silhouette` is the distance to the nearest shape that has an outline.
+pub data Paint { blur: F32, line: F32, color: Rgba = transparent, silhouette: F32 = 1000 }
 
 pub fn Paint.fill(edit self, distance: F32, color: Rgb, opacity: F32 = 1) {
   @color = @color.mix(color.opaque(), saturate(0.5 - distance / @blur) * opacity)
@@ -12,6 +13,7 @@ pub fn Paint.fill(edit self, distance: F32, color: Rgb, opacity: F32 = 1) {
 pub fn Paint.outlined(edit self, distance: F32, color: Rgb) {
   @fill(distance - @line, palette.ink)
   @fill(distance, color)
+  @silhouette = min(@silhouette, distance)
 }
 
 // A pixel that's nearly clear is left alone, so that it doesn't hide what's behind it.

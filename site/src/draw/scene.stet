@@ -7,6 +7,7 @@ import ../election/election { Election }
 import ../town/buildings { Building }
 import ../town/monuments { Monument }
 import ../world { World }
+import ./figures
 import ./flour
 import ./hoppers { Hoppers }
 import ./houses
@@ -45,5 +46,6 @@ pub fn Scene.draw(edit self, canvas: HTMLCanvasElement, world: World) {
     @hoppers.draw(edit pass, eye)
     flour.draw(edit pass, puffs, eye)
     statues.draw(edit pass, @monuments, puffs, eye)
+    figures.draw(edit pass, world.figures(), eye)
   })
 }

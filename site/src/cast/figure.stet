@@ -1,0 +1,17 @@
+// How one of the leading characters stands at this moment.
+import shading { Vec2 }
+
+pub type Kind = rhubarb | custard
+
+// `tilt` is in radians, `facing` is 1 for right and -1 for left, and `fuss` runs from 0 for calm to
+// 1 for flailing.
+pub data Figure {
+  kind: Kind,
+  foot: Vec2,
+  lift: F32 = 0,
+  tilt: F32 = 0,
+  squash: F32 = 0,
+  facing: F32 = 1,
+  fuss: F32 = 0,
+  scale: F32 = 1,
+}

@@ -1,0 +1,46 @@
+// The leading characters, who are drawn over everything else so that they can't be lost.
+import gpu
+import graphics { RenderPass }
+import shading { Quad, Rgba, Vec2, direction, vec2 }
+import ../cast/figure { Figure }
+import ../geometry { oval }
+import ./lens { Lens }
+import ./paint { Paint }
+import ./palette
+import ./politicians
+
+// A figure turns about this point.
+const waist = vec2(0, -5)
+
+pub fn draw(edit pass: RenderPass, all: [Figure], eye: Lens) {
+  // From far off, they're drawn larger than life.
+  boost = max(min(eye.view.size.x, eye.view.size.y) / 230, 1)
+  sized = all.map(figure => Figure { ..figure, scale: figure.scale * boost })
+  pass.draw_quads(
+    gpu.Buffer.of(sized.sorted_by(figure => figure.foot.y)),
+    :premultiplied,
+    figure => Quad.rectangle(
+      figure.foot + waist * figure.scale - vec2(0, figure.lift / 2),
+      vec2(20, 20) * figure.scale + vec2(0, figure.lift),
+      0,
+    ),
+    (pixel, figure) => color_at(figure, (pixel.position_2d() - figure.foot) / figure.scale, eye),
+  )
+}
+
+fn color_at(figure: Figure, on_ground: Vec2, eye: Lens) -> Rgba {
+  raised = vec2(on_ground.x * figure.facing, on_ground.y + figure.lift / figure.scale)
+  point = ((raised - waist).rotate(direction(-figure.tilt)) + waist)
+    / vec2(1 + figure.squash, 1 - figure.squash)
+  var body = Paint { blur: eye.pixel / figure.scale, line: 0.28 }
+  match figure.kind {
+    :rhubarb => politicians.rhubarb(edit body, point, figure.fuss, eye.time)
+    :custard => politicians.custard(edit body, point, figure.fuss, eye.time)
+  }
+
+  // A shadow and a sticker's white border lift the figure out of the confetti.
+  var backing = Paint { blur: body.blur, line: 0 }
+  backing.fill(oval(on_ground, Vec2.zero(), vec2(4.4, 1.7)), palette.ink, 0.75)
+  backing.fill(body.silhouette - 0.7, palette.cream)
+  body.color + backing.color * (1 - body.color.a)
+}
