@@ -22,4 +22,17 @@ canvas { position: fixed; inset: 0; width: 100%; height: 100%; touch-action: non
 }
 
 .notice { position: fixed; top: 50%; left: 50%; translate: -50% -50%; }
-.controls { position: fixed; bottom: 0.8rem; left: 50%; translate: -50%; }
+
+.controls {
+  position: fixed;
+  inset: auto 0.5rem 0.8rem;
+  width: fit-content;
+  margin: auto;
+  display: flex;
+  flex-wrap: wrap;
+  justify-content: center;
+  gap: 0.3rem;
+  touch-action: manipulation;
+}
+
+.controls .ghost[aria-pressed="true"] { color: var(--ink); background: #4df3ff; }

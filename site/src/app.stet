@@ -2,6 +2,8 @@
 import browser
 import gpu
 import graphics
+import ./cast/drummer { Mood }
+import ./controls { Controls }
 import ./draw/scene { Scene }
 import ./election/election { Election }
 import ./input
@@ -9,6 +11,7 @@ import ./world { Subject, World }
 
 var screen: HTMLCanvasElement? = none
 var subject: Subject? = none
+var mood = Mood.ready
 var clock = 0
 var has_gpu: Bool? = none
 
@@ -51,14 +54,14 @@ task play {
     world.resize(F32(max(canvas.width, 1)) / F32(max(canvas.height, 1)))
     for command in input.take_commands() { world.obey(command) }
     world.advance(passed)
-    (@subject, @clock) = (world.subject, world.election.crowd.now)
+    (@mood, @subject, @clock) = (world.drummer.mood, world.subject, world.election.crowd.now)
     if picture is none { picture = Scene(world.election) }
     if edit picture is some(shown) { shown.draw(canvas, world) }
   }
 }
 
 view Page() {
-  <main class="light">
+  <main class="light" on.keydown={input.key_down(event)} on.keyup={input.key_up(event)}>
     <canvas
       role="img"
       aria-label="A town full of voters in sacks"
@@ -70,15 +73,7 @@ view Page() {
       on.wheel.prevent={input.turn_wheel(event)}
     ></canvas>
     if @has_gpu == false { <p class="panel notice">"This page needs WebGPU."</p> }
-    <footer class="panel controls">
-      <time class="number">"{(F64(@clock) / 1000).to_fixed(1)} s"</time>
-      <div class="segmented" role="group" aria-label="What to watch">
-        for choice in Subject.all {
-          <button aria-pressed={@subject == choice} on.click={input.send(:watch(choice))}>
-            {choice.label}
-          </button>
-        }
-      </div>
-    </footer>
+    <time class="number">"{(F64(@clock) / 1000).to_fixed(1)} s"</time>
+    <Controls mood={@mood} subject={@subject}/>
   </main>
 }

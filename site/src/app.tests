@@ -1,5 +1,5 @@
 import shading { Vec2, vec2 }
-import test_tabs { open_tab, wait }
+import test_tabs { css, open_tab, wait }
 import ./geometry { middle_of }
 import ./rules/camp { Camp }
 import ./rules/spot { Spot }
@@ -91,6 +91,47 @@ test "each candidate is drawn in their own color, as far on as they've been thum
   expect page.twin.election.race.paces(:rhubarb) > 600
   expect looks_like(page.color_on(:rhubarb, vec2(-1.3, -4)), 0xff3d7f)
   expect looks_like(page.color_on(:custard, vec2(-1.6, -3.5)), 0xffcf33)
+}
+
+test "a tap beats the drum and walks the drummer there, and the keys do as much" {
+  set_time_limit(4m)
+  var page = Visit(1)
+  page.zoom_in_on(page.twin.drummer.at, 4)
+  page.tab.point_at(css("canvas"), 360.0, 200.0)
+  page.act(:touch, tab => tab.pointer_down())
+  page.act(:walk_to(vec2(0.75, 0.5)), tab => tab.pointer_up())
+  wait(1s)
+  page.act(:steer(vec2(0, 1)), tab => tab.key_down("down"))
+  page.act(:steer(Vec2.zero()), tab => tab.key_up("down"))
+  page.act(:beat, tab => tab.press("space"))
+  page.draw()
+  expect looks_like(page.color_on(:drummer, vec2(-3.4, -9.8)), 0x4df3ff)
+
+  // Three tenths of a second after a beat, its ripple is 28 spots out.
+  ripple = page.color_at(page.twin.drummer.at - vec2(27.8, 0))
+  expect ripple.b > 190 and ripple.g > 180 and ripple.b > ripple.r
+}
+
+test "the drum's buttons keep time and put it down" {
+  set_time_limit(4m)
+  var page = Visit(1)
+  page.zoom_in_on(page.twin.drummer.at, 5)
+  page.act(:beat, tab => tab.click("Beat"))
+  wait(500ms)
+  page.act(:beat, tab => tab.click("Beat"))
+  page.act(:toggle(:keeping_time), tab => tab.click("Keep time"))
+
+  // Just after a beat, all who can hear it are in a cloud of flour.
+  wait(2900ms)
+  page.draw()
+  for offset in [vec2(-12, 0), vec2(12, 0), vec2(0, 10), vec2(-9, -10)] {
+    expect page.color_at(page.twin.drummer.at + offset).b > 160
+  }
+
+  page.act(:toggle(:napping), tab => tab.click("Drum down"))
+  page.draw()
+  expect page.tab.attribute("Keep time", "aria-pressed") == "false"
+  expect looks_like(page.color_on(:sleeper, vec2(-5.5, -0.8)), 0x4df3ff)
 }
 
 test "the camera follows the race until it's told otherwise" {

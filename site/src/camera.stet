@@ -32,6 +32,13 @@ pub fn Camera.pan_and_zoom(edit self, at: Vec2, drag: Vec2, scale: F32) {
   @center = (@center + held - @to_town(at)).max(Vec2.zero()).min(plan.size)
 }
 
+// Eases toward showing all of these points, with this much to spare.
+pub fn Camera.frame(edit self, points: [Vec2], spare: Vec2, seconds: F32) {
+  var low = plan.size, high = Vec2.zero()
+  for point in points { (low, high) = (low.min(point), high.max(point)) }
+  @glide(low.mix(high, 0.5), high - low + spare, seconds)
+}
+
 // Eases toward showing all of a rectangle.
 pub fn Camera.glide(edit self, center: Vec2, size: Vec2, seconds: F32) {
   ease = 1 - exp(seconds * -1.2)

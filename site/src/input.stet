@@ -4,23 +4,68 @@ import extra/gestures { Motion, Pointers }
 import ./world { Command }
 
 var waiting: List<Command> = []
+var held_keys: List<Text> = []
 var pointers = Pointers.new()
 
 pub fn send(command: Command) { @waiting.push(command) }
 
 pub fn take_commands() -> List<Command> { replace(edit @waiting, []) }
 
-pub fn press(event: PointerEvent) { @pointers.press(event) }
+pub fn press(event: PointerEvent) {
+  @pointers.press(event)
+  if @pointers.count() == 1 { send(:touch) }
+}
 
 pub fn move(event: PointerEvent) {
   if @pointers.move(event) is some(motion) { look(motion, event) }
 }
 
-pub fn lift(event: PointerEvent) { @pointers.lift(event) }
+pub fn lift(event: PointerEvent) {
+  if @pointers.lift(event) { send(:walk_to(in_window(event.x, event.y, event))) }
+}
 
 pub fn cancel(event: PointerEvent) { @pointers.cancel(event) }
 
 pub fn turn_wheel(event: PointerEvent) { look(gestures.wheel(event, always_zooms: true), event) }
+
+table way_of(code: Str) -> Vec2? {
+  "ArrowLeft" or "KeyA"  => vec2(-1, 0)
+  "ArrowRight" or "KeyD" => vec2(1, 0)
+  "ArrowUp" or "KeyW"    => vec2(0, -1)
+  "ArrowDown" or "KeyS"  => vec2(0, 1)
+  else                   => none
+}
+
+// Space is always the drum, even when a button has the focus. Enter presses that.
+pub fn key_down(event: KeyEvent) {
+  if event.ctrl or event.meta or event.alt { return }
+  if event.key == " " {
+    event.prevent_default()
+    if not event.repeat { send(:beat) }
+  } else if way_of(event.code) is not none and not @held_keys.has(event.code) {
+    hold(@held_keys + [event.code])
+  }
+}
+
+pub fn key_up(event: KeyEvent) {
+  if event.key == " " { event.prevent_default() }
+  if @held_keys.has(event.code) { hold(@held_keys.filter(code => code != event.code)) }
+}
+
+// A key that's let go in another window is never reported.
+task release_keys {
+  loop {
+    await Window.wait_for(["blur"])
+    if not @held_keys.is_empty() { hold([]) }
+  }
+}
+
+fn hold(take codes: List<Text>) {
+  var way = Vec2.zero()
+  for step in codes.filter_map(code => way_of(code)) { way += step }
+  @held_keys = codes
+  send(:steer(way))
+}
 
 fn look(motion: Motion, event: PointerEvent) {
   (at, drag) = (in_window(motion.x, motion.y, event), in_window(motion.dx, motion.dy, event))

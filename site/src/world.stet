@@ -2,8 +2,10 @@
 import shading { Vec2, vec2 }
 import ./camera { Camera }
 import ./cast/candidate { Candidate }
+import ./cast/drummer { Drummer, Mood }
 import ./cast/figure { Figure }
 import ./election/election { Election }
+import ./geometry { nearest_spot }
 import ./rules/camp { Camp }
 import ./rules/crowd
 import ./town/plan
@@ -18,15 +20,26 @@ const opening_seconds = 5.0
 pub table Subject | label: Str {
   town            | "Town"
   race            | "Race"
+  you             | "You"
 }
 
 // What a person can ask for. Places are in the window, as the camera has them.
-pub type Command = watch(Subject) | look(at: Vec2, drag: Vec2, scale: F32)
+// A `touch` of the town is a beat only if the drummer is ready, since it may be the start of a
+// drag.
+pub type Command =
+  | beat
+  | touch
+  | walk_to(Vec2)
+  | steer(Vec2)
+  | toggle(Mood)
+  | watch(Subject)
+  | look(at: Vec2, drag: Vec2, scale: F32)
 
 // There's no subject once the camera has been moved by hand. `unspent` is the milliseconds that
 // have passed since the last tick.
 pub type World {
   pub readonly election: Election,
+  pub readonly drummer: Drummer,
   pub readonly camera: Camera,
   pub readonly subject: Subject? = :race,
   candidates: List<Candidate>,
@@ -35,6 +48,7 @@ pub type World {
 
 pub fn World.new(take vote: Election) -> World {
   World {
+    drummer: Drummer(vote.town.plan.route(plan.starting_line - 0.04)),
     election: vote,
     camera: Camera(plan.size / 2, plan.size.y),
     candidates: Camp.all.map(side => Candidate(side)),
@@ -47,6 +61,17 @@ pub fn World.resize(edit self, aspect: F32) { @camera.resize(aspect) }
 
 pub fn World.obey(edit self, command: Command) {
   match command {
+    :beat => {
+      @drummer.mood = :ready
+      @strike_drum()
+    }
+    :touch => if @drummer.mood == :ready { @strike_drum() }
+    :walk_to(place) => @drummer.walk_to(@camera.to_town(place))
+    :steer(way) => {
+      @drummer.steer(way)
+      if @subject != :town { @subject = :you }
+    }
+    :toggle(mood) => @drummer.mood = if @drummer.mood == mood { :ready } else { mood }
     :watch(subject) => @subject = subject
     :look(at, drag, scale) => {
       @subject = none
@@ -55,11 +80,20 @@ pub fn World.obey(edit self, command: Command) {
   }
 }
 
+fn World.strike_drum(edit self) {
+  @drummer.swing()
+  @election.strike_drum(nearest_spot(@drummer.at))
+}
+
 pub fn World.advance(edit self, milliseconds: F32) {
   passed = milliseconds.clamp(0, longest_frame)
   @unspent += passed
   while @unspent >= crowd.tick {
     @election.step()
+    if @drummer.mood == :keeping_time and @election.drum.is_due(@election.crowd.now) {
+      @strike_drum()
+    }
+
     @unspent -= crowd.tick
   }
 
@@ -67,20 +101,24 @@ pub fn World.advance(edit self, milliseconds: F32) {
     @candidates[Int(side)].advance(@election.race.paces(side), passed / 1000)
   }
 
+  @drummer.advance(passed / 1000)
   @aim_camera(passed / 1000)
 }
 
-pub fn World.figures(self) -> List<Figure> { @candidates.map(hopeful => hopeful.figure(@election)) }
+pub fn World.figures(self) -> List<Figure> {
+  @candidates.map(hopeful => hopeful.figure(@election)) + [@drummer.figure(@seconds())]
+}
 
 fn World.aim_camera(edit self, seconds: F32) {
   match @subject else return {
     :town => @camera.glide(plan.size / 2, plan.size + vec2(20, 60), seconds)
+    :you => @camera.glide(@drummer.at, vec2(100, 110), seconds * 2)
     :race if @seconds() < opening_seconds => @camera.glide(plan.size / 2, plan.size, seconds)
     :race => {
       // It hangs back a little, since the crowd is behind the candidates.
-      (first, second) =
-        (@election.whereabouts(:rhubarb, lag: 3000), @election.whereabouts(:custard, lag: 3000))
-      @camera.glide(first.mix(second, 0.5), (first - second).abs() + vec2(140, 150), seconds)
+      var points = Camp.all.map(side => @election.whereabouts(side, lag: 2000))
+      if @drummer.mood == :keeping_time { points.push(@drummer.at) }
+      @camera.frame(points, vec2(130, 150), seconds)
     }
   }
 }

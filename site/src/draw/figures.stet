@@ -4,6 +4,7 @@ import graphics { RenderPass }
 import shading { Quad, Rgba, Vec2, direction, vec2 }
 import ../cast/figure { Figure }
 import ../geometry { oval }
+import ./latecomer
 import ./lens { Lens }
 import ./paint { Paint }
 import ./palette
@@ -36,6 +37,8 @@ fn color_at(figure: Figure, on_ground: Vec2, eye: Lens) -> Rgba {
   match figure.kind {
     :rhubarb => politicians.rhubarb(edit body, point, figure.fuss, eye.time)
     :custard => politicians.custard(edit body, point, figure.fuss, eye.time)
+    :drummer => latecomer.drumming(edit body, point, figure.fuss)
+    :sleeper => latecomer.napping(edit body, point, eye.time)
   }
 
   // A shadow and a sticker's white border lift the figure out of the confetti.

@@ -11,6 +11,7 @@ import ./figures
 import ./flour
 import ./hoppers { Hoppers }
 import ./houses
+import ./latecomer
 import ./lens { Lens }
 import ./statues
 import ./terrain { Terrain }
@@ -46,6 +47,7 @@ pub fn Scene.draw(edit self, canvas: HTMLCanvasElement, world: World) {
     @hoppers.draw(edit pass, eye)
     flour.draw(edit pass, puffs, eye)
     statues.draw(edit pass, @monuments, puffs, eye)
+    latecomer.draw_earshot(edit pass, world.drummer, eye)
     figures.draw(edit pass, world.figures(), eye)
   })
 }

@@ -23,6 +23,12 @@ pub fn Drum.strike(edit self, at: Spot, time: Int) {
   @last = Beat { at, time, period }
 }
 
+// Whether it's time for another beat, to keep the tempo of the last.
+pub fn Drum.is_due(self, now: Int) -> Bool {
+  last = @last else return true
+  now - last.time >= last.period
+}
+
 // Close up, the drum drowns out a voter's neighbors, who come to about 70 in all.
 pub fn Beat.loudness(self, listener: Spot, now: Int) -> u8 {
   claim (result > 0) == (listener.is_within(earshot, @at) and now - @time <= memory)

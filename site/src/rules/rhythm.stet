@@ -59,7 +59,7 @@ fn nudge(gap: i32, period: Period) -> i32 {
 pub fn Rhythm.follow(self, heard: Murmur, natural: Period) -> (Rhythm, HopTime) {
   total = heard.loudness + 1
   shared = (heard.period + @period + total / 2) / total
-  period = i16(((7 * shared + natural + 4) / 8).clamp(quickest, slowest))
-  zeal = i16(((heard.zeal + @zeal) / total * 7 / 8).clamp(0, full_zeal))
+  period = i16(((15 * shared + natural + 8) / 16).clamp(quickest, slowest))
+  zeal = i16(((heard.zeal + @zeal) / total * 15 / 16).clamp(0, full_zeal))
   (Rhythm { period, zeal }, (period + heard.nudge / total).clamp(250, 1400))
 }

@@ -24,8 +24,8 @@ test "a voter hurries after an early neighbor, waits a little for a late one, an
 
 test "tempo and zeal are caught, and wear off in silence" {
   var rhythm = after_hearing(Rhythm { period: 500, zeal: full_zeal }, 0).0
-  expect rhythm == Rhythm { period: 543, zeal: 787 }
+  expect rhythm == Rhythm { period: 531, zeal: 843 }
 
-  for _ in 0..60 { rhythm = rhythm.follow(Murmur.silence(), 700).0 }
-  expect rhythm.period >= 696 and rhythm.zeal == 0
+  for _ in 0..120 { rhythm = rhythm.follow(Murmur.silence(), 700).0 }
+  expect rhythm.period >= 692 and rhythm.zeal == 0
 }

@@ -1,0 +1,50 @@
+fn small_world() -> World { World(Election(1, votes: 200)) }
+
+fn run_for(edit world: World, tenths: Int) {
+  for _ in 0..tenths { world.advance(100) }
+}
+
+fn last_beat(world: World) -> (Int, Int)? {
+  beat = try world.election.drum.last
+  (beat.time, beat.period)
+}
+
+test "the drummer walks to a tap, and the drum is heard from where they are" {
+  var world = small_world()
+  world.obey(:walk_to(world.camera.to_window(vec2(300.5, 120.5))))
+  run_for(edit world, 30)
+  expect last_beat(world) is none
+  world.obey(:touch)
+  expect world.election.drum.last?.at == nearest_spot(vec2(300, 120))
+}
+
+test "the drummer can't be steered off the map" {
+  var world = small_world()
+  world.obey(:steer(vec2(-1, -1)))
+  run_for(edit world, 150)
+  expect world.drummer.at == Vec2.zero()
+}
+
+test "keeping time repeats the last tempo, and a touch doesn't upset it" {
+  var world = small_world()
+  world.obey(:beat)
+  run_for(edit world, 6)
+  world.obey(:beat)
+  world.obey(:toggle(:keeping_time))
+  run_for(edit world, 11)
+  world.obey(:touch)
+  run_for(edit world, 10)
+  expect last_beat(world) == some((2400, 600))
+}
+
+test "a drum that's been put down is silent, even if the town is dragged about" {
+  var world = small_world()
+  world.obey(:toggle(:keeping_time))
+  world.obey(:toggle(:napping))
+  world.obey(:touch)
+  run_for(edit world, 20)
+  expect last_beat(world) is none
+
+  world.obey(:beat)
+  expect world.drummer.mood == :ready and last_beat(world) is not none
+}
