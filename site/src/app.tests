@@ -1,5 +1,6 @@
 import shading { Vec2, vec2 }
 import test_tabs { css, open_tab, wait }
+import ./election/geese
 import ./geometry { middle_of }
 import ./rules/camp { Camp }
 import ./rules/spot { Spot }
@@ -132,6 +133,24 @@ test "the drum's buttons keep time and put it down" {
   page.draw()
   expect page.tab.attribute("Keep time", "aria-pressed") == "false"
   expect looks_like(page.color_on(:sleeper, vec2(-5.5, -0.8)), 0x4df3ff)
+}
+
+test "a goose leaves a heap of floury, giggling bodies" {
+  set_time_limit(4m)
+  var page = Visit(1)
+  wake = geese.whereabouts(page.twin.election.town.plan, 0, 2.4)
+  page.zoom_in_on(wake, 8)
+  wait(2s)
+  page.draw()
+  expect looks_like(page.color_on(:goose, vec2(-0.8, -3.6)), 0xb4b3cf)
+
+  // The fallen are paler than anyone who's still on their feet.
+  fallen =
+    page.twin.election.crowd.voters.filter(it => it.posture == :fallen and it.camp == :rhubarb)
+  in_front = fallen
+    .map(it => middle_of(it.at))
+    .sorted_by(at => ((at - wake - vec2(0, 3.5)).length() * 100).to_int_clamped())
+  expect in_front[..8].any(at => looks_like(page.color_at(at - vec2(0, 1.2)), 0xf58f9c))
 }
 
 test "the camera follows the race until it's told otherwise" {

@@ -4,6 +4,7 @@ import ./camera { Camera }
 import ./cast/candidate { Candidate }
 import ./cast/drummer { Drummer, Mood }
 import ./cast/figure { Figure }
+import ./cast/gaggle
 import ./election/election { Election }
 import ./geometry { nearest_spot }
 import ./rules/camp { Camp }
@@ -106,7 +107,9 @@ pub fn World.advance(edit self, milliseconds: F32) {
 }
 
 pub fn World.figures(self) -> List<Figure> {
-  @candidates.map(hopeful => hopeful.figure(@election)) + [@drummer.figure(@seconds())]
+  @candidates.map(hopeful => hopeful.figure(@election))
+    + [@drummer.figure(@seconds())]
+    + gaggle.figures(@election.town.plan, @seconds())
 }
 
 fn World.aim_camera(edit self, seconds: F32) {

@@ -4,6 +4,7 @@ import graphics { RenderPass }
 import shading { Quad, Rgba, Vec2, direction, vec2 }
 import ../cast/figure { Figure }
 import ../geometry { oval }
+import ./goose
 import ./latecomer
 import ./lens { Lens }
 import ./paint { Paint }
@@ -38,6 +39,7 @@ fn color_at(figure: Figure, on_ground: Vec2, eye: Lens) -> Rgba {
     :rhubarb => politicians.rhubarb(edit body, point, figure.fuss, eye.time)
     :custard => politicians.custard(edit body, point, figure.fuss, eye.time)
     :drummer => latecomer.drumming(edit body, point, figure.fuss)
+    :goose => goose.paint(edit body, point, figure.fuss)
     :sleeper => latecomer.napping(edit body, point, eye.time)
   }
 

@@ -134,7 +134,10 @@ fn Hopper.paint_face(self, edit paint: Paint, point: Vec2, detail: F32, laughter
   cap = min(max(point.length() - 0.37, point.y + 0.11), disc(point, vec2(0, -0.43), 0.1))
 
   // A cap turns the drum's color while its wearer has the drum's rhythm.
-  paint.fill(cap, palette.of(@camp).mix(palette.drum, smoothstep(0.05, 0.2, @zeal) * detail * detail))
+  paint.fill(
+    cap,
+    palette.of(@camp).mix(palette.drum, smoothstep(0.05, 0.2, @zeal) * detail * detail),
+  )
   eyes = disc(vec2(abs(point.x), point.y), vec2(0.12, -0.01), 0.045)
   mouth = max(disc(point, vec2(0, 0.09), 0.1 + laughter * 0.09), 0.1 - point.y)
   paint.fill(min(eyes, mouth), palette.ink, detail)

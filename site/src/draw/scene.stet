@@ -9,6 +9,7 @@ import ../town/monuments { Monument }
 import ../world { World }
 import ./figures
 import ./flour
+import ./giggles
 import ./hoppers { Hoppers }
 import ./houses
 import ./latecomer
@@ -47,6 +48,7 @@ pub fn Scene.draw(edit self, canvas: HTMLCanvasElement, world: World) {
     @hoppers.draw(edit pass, eye)
     flour.draw(edit pass, puffs, eye)
     statues.draw(edit pass, @monuments, puffs, eye)
+    giggles.draw(edit pass, @hoppers, eye)
     latecomer.draw_earshot(edit pass, world.drummer, eye)
     figures.draw(edit pass, world.figures(), eye)
   })

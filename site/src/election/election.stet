@@ -9,6 +9,7 @@ import ../rules/race { Race, Thump }
 import ../rules/spot { Spot }
 import ../town/plan
 import ../town/town { Town }
+import ./geese
 import ./lineup
 import ./steering
 
@@ -32,7 +33,11 @@ pub fn Election.new(seed: u32, votes: Size = votes_each) -> Election {
 // Moves on by one of the crowd's ticks.
 pub fn Election.step(edit self) {
   fronts = Camp.all.map(side => @town.signposts.at(@candidate(side)).laps)
+  seconds = F32(@crowd.now) / 1000
+  birds =
+    List.filled_by(geese.families, k => nearest_spot(geese.whereabouts(@town.plan, k, seconds)))
   @crowd.advance(@drum.last, (person, neighbors, floor) => {
+    if birds.any(bird => bird.is_within(geese.wingspan, person.at)) { return :trip(2500) }
     steering.choose(person, neighbors, floor, @town, fronts[Int(person.camp)])
   })
 

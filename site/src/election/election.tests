@@ -22,7 +22,7 @@ test "twenty thousand of each camp line up in the street, and leave the way ahea
   }
 }
 
-test "the crowd keeps to the street, and falls mostly on bridges and at corners" {
+test "the crowd keeps to the street, and falls mostly on bridges and at corners, and for geese" {
   set_time_limit(120s)
   var election = Election(1)
   run_for(edit election, 10)
@@ -32,6 +32,9 @@ test "the crowd keeps to the street, and falls mostly on bridges and at corners"
   fallen = voters.filter(person => person.posture == :fallen)
   expect 300 < fallen.size < 4000
   expect fallen.count(person => ground.at(person.at).hazard > 0) > fallen.size * 2 / 3
+
+  goose = nearest_spot(geese.whereabouts(election.town.plan, 0, 9))
+  expect fallen.count(person => person.at.is_within(4, goose)) > 15
 }
 
 test "nobody is left stuck in a nook" {

@@ -50,12 +50,14 @@ fn risk(person: Voter, neighbors: Neighbors, place: Town) -> F32 {
 fn wish(person: Voter, neighbors: Neighbors, place: Town, candidate: F32) -> Vec2 {
   post = place.signposts.at(person.at)
   crush = as_vector(neighbors.everyone)
-  jostle = as_vector(neighbors.allies) * 0.002
-    - crush * 0.009
-    + place.ground.away_from_curb(person.at) * 0.25
+  jostle = as_vector(neighbors.allies) * 0.002 - crush * 0.009
   room = smoothstep(48, 32, F32(neighbors.count) + crush.dot(post.heading) * 0.55)
   way = post.heading * (post.haste * room * keenness(signposts.lead(post.laps, candidate))) + jostle
-  way / max(way.length(), 1)
+
+  // By a curb, they slide along it and edge away, or a crush would pin them there.
+  away = place.ground.away_from_curb(person.at)
+  sliding = way + away * (max(-way.dot(away), 0) + 0.15)
+  sliding / max(sliding.length(), 1)
 }
 
 fn as_vector(lean: Lean) -> Vec2 { vec2(F32(lean.x), F32(lean.y)) }

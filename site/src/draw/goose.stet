@@ -1,0 +1,31 @@
+import shading { Vec2, abs, vec2 }
+import ../geometry { disc, oval, stroke }
+import ./paint { Paint }
+import ./palette { beak, cream, ink }
+
+// A goose that faces right, and opens its beak as `honk` goes from 0 to 1.
+pub fn paint(edit canvas: Paint, point: Vec2, honk: F32) {
+  legs = vec2(abs(point.x + 0.5), point.y)
+  canvas.outlined(
+    min(
+      stroke(legs, vec2(1, -2), vec2(1, -0.3), 0.25),
+      oval(legs, vec2(1.3, -0.2), vec2(0.9, 0.35)),
+    ),
+    beak,
+  )
+
+  head = vec2(2.4 + honk, -9.6 + honk * 0.6)
+  jaws = vec2(point.x - head.x, abs(point.y - head.y - 0.2))
+  canvas.outlined(stroke(jaws, vec2(0.8, 0), vec2(2.8, honk * 0.9), 0.42), beak)
+  body = min(
+    oval(point, vec2(-0.4, -3.8), vec2(3.7, 2.3)),
+    stroke(point, vec2(-3, -4), vec2(-4.8, -5.6), 0.6),
+  )
+  canvas.outlined(
+    min(body, min(stroke(point, vec2(2, -4.5), head, 0.85), disc(point, head, 1.3))),
+    cream,
+  )
+  canvas.fill(max(oval(point, vec2(-0.8, -4.4), vec2(2.3, 1.7)), -4.4 - point.y), palette.stone)
+  canvas.fill(disc(point, head + vec2(0.3, -0.2), 0.25), ink)
+  canvas.fill(stroke(point, head + vec2(-0.3, -0.9), head + vec2(0.8, -0.45), 0.12), ink)
+}
