@@ -36,3 +36,36 @@ canvas { position: fixed; inset: 0; width: 100%; height: 100%; touch-action: non
 }
 
 .controls .ghost[aria-pressed="true"] { color: var(--ink); background: #4df3ff; }
+.hint { width: 0; min-width: 100%; text-align: center; }
+
+.top {
+  position: fixed;
+  inset: 0.7rem 0.7rem auto;
+  display: flex;
+  flex-wrap: wrap;
+  justify-content: space-between;
+  align-items: start;
+  gap: 0.5rem;
+  pointer-events: none;
+}
+
+.scoreboard { width: 21rem; display: grid; grid-template-columns: 1fr auto; align-items: baseline; gap: 0.2rem; }
+.scoreboard h1 { margin: 0; font-size: 1rem; font-weight: 700; }
+.scoreboard :is(time, output) { font-variant-numeric: tabular-nums; }
+
+.runner { grid-column: 1 / -1; display: grid; grid-template-columns: 1fr auto; gap: 0.1rem; }
+.runner small { padding: 0 0.35rem; border-radius: 6px; font-weight: 700; color: var(--ink); background: var(--camp); }
+.runner.rhubarb { --camp: #ff3d7f; }
+.runner.custard { --camp: #ffcf33; }
+.runner progress { grid-column: 1 / -1; width: 100%; height: 0.5rem; appearance: none; border: 0; background: #352f55; }
+.runner ::-webkit-progress-bar { background: none; }
+.runner ::-webkit-progress-value { background: var(--camp); }
+.runner ::-moz-progress-bar { background: var(--camp); }
+
+.crier { max-width: 24rem; font: italic 1.1rem/1.3 var(--font-heading); }
+.crier:empty { display: none; }
+
+@media (max-width: 640px) {
+  .scoreboard, .crier { width: 100%; max-width: none; }
+  .crier { font-size: 0.95rem; }
+}

@@ -2,17 +2,15 @@
 import browser
 import gpu
 import graphics
-import ./cast/drummer { Mood }
 import ./controls { Controls }
 import ./draw/scene { Scene }
 import ./election/election { Election }
 import ./input
-import ./world { Subject, World }
+import ./scoreboard { Scoreboard }
+import ./world { Report, World }
 
 var screen: HTMLCanvasElement? = none
-var subject: Subject? = none
-var mood = Mood.ready
-var clock = 0
+var report: Report? = none
 var has_gpu: Bool? = none
 
 // A browser may take its GPU away, as after a long sleep, and then have none for a while.
@@ -54,7 +52,7 @@ task play {
     world.resize(F32(max(canvas.width, 1)) / F32(max(canvas.height, 1)))
     for command in input.take_commands() { world.obey(command) }
     world.advance(passed)
-    (@mood, @subject, @clock) = (world.drummer.mood, world.subject, world.election.crowd.now)
+    @report = world.report()
     if picture is none { picture = Scene(world.election) }
     if edit picture is some(shown) { shown.draw(canvas, world) }
   }
@@ -64,7 +62,7 @@ view Page() {
   <main class="light" on.keydown={input.key_down(event)} on.keyup={input.key_up(event)}>
     <canvas
       role="img"
-      aria-label="A town full of voters in sacks"
+      aria-label="A town full of voters in sacks. Tap to drum and to walk, or use Space and the arrow keys."
       on.mount={@screen = element}
       on.pointerdown={input.press(event)}
       on.pointermove={input.move(event)}
@@ -73,7 +71,12 @@ view Page() {
       on.wheel.prevent={input.turn_wheel(event)}
     ></canvas>
     if @has_gpu == false { <p class="panel notice">"This page needs WebGPU."</p> }
-    <time class="number">"{(F64(@clock) / 1000).to_fixed(1)} s"</time>
-    <Controls mood={@mood} subject={@subject}/>
+    if @report is some(report) {
+      <div class="top">
+        <Scoreboard names={report.names} standings={report.race} tenths={report.tenths}/>
+        <p class="panel crier" role="status">{report.bulletin}</p>
+      </div>
+      <Controls mood={report.mood} subject={report.subject}/>
+    }
   </main>
 }

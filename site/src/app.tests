@@ -1,5 +1,5 @@
 import shading { Vec2, vec2 }
-import test_tabs { css, open_tab, wait }
+import test_tabs { becomes_true, css, open_tab, wait }
 import ./election/geese
 import ./geometry { middle_of }
 import ./rules/camp { Camp }
@@ -151,6 +151,27 @@ test "a goose leaves a heap of floury, giggling bodies" {
     .map(it => middle_of(it.at))
     .sorted_by(at => ((at - wake - vec2(0, 3.5)).length() * 100).to_int_clamped())
   expect in_front[..8].any(at => looks_like(page.color_at(at - vec2(0, 1.2)), 0xf58f9c))
+}
+
+test "the scoreboard and the crier follow the race" {
+  set_time_limit(4m)
+  var page = Visit(1)
+  wait(1s)
+  expect page.tab.texts(css("h1")) == ["The Nether Deadlock Sack Race"]
+  expect page.tab.has_text(css(".crier"), "you slept through it")
+  wait(8s)
+  expect page.tab.texts(css(".runner span"))
+    == ["Rhubarb Aunt Agatha Tart", "Custard Uncle Monty Dollop"]
+  expect page.tab.has_text(css(".crier"), "Neither candidate can hop")
+
+  // A tie would hide a mix-up between the two.
+  expect becomes_true(
+    60s,
+    () => page.tab.texts(css("output")) is [first, second] and first != second,
+  )
+  page.catch_up()
+  expect page.tab.texts(css("output"))
+    == Camp.all.map(side => "{page.twin.election.race.paces(side) / 560}%")
 }
 
 test "the camera follows the race until it's told otherwise" {

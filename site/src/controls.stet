@@ -4,8 +4,15 @@ import ./cast/drummer { Mood }
 import ./input
 import ./world { Subject }
 
+table hint(mood: Mood) -> Str {
+  :ready        => "Tap a steady beat on the town, or use Space and the arrow keys."
+  :keeping_time => "You're holding your last tempo. Tap anywhere to march there."
+  :napping      => "You've gone back to bed. Tap the town to pick the drum up."
+}
+
 pub view Controls(mood: Mood, subject: Subject?) {
   <footer class="panel controls">
+    <small class="hint">{hint(mood)}</small>
     <button
       class="primary"
       on.pointerdown={input.send(:beat)}

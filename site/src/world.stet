@@ -7,8 +7,10 @@ import ./cast/figure { Figure }
 import ./cast/gaggle
 import ./election/election { Election }
 import ./geometry { nearest_spot }
+import ./news { Names }
 import ./rules/camp { Camp }
 import ./rules/crowd
+import ./rules/race { Race }
 import ./town/plan
 
 // A hidden tab gets no frames, and a slow machine few, so no frame counts for more than this.
@@ -16,6 +18,9 @@ const longest_frame = 100.0
 
 // The camera shows the whole town for this long, before it closes in on the race.
 const opening_seconds = 5.0
+
+// The crier speaks this often, in milliseconds.
+const bulletin_time = 8000
 
 // What the camera keeps in view.
 pub table Subject | label: Str {
@@ -43,6 +48,8 @@ pub type World {
   pub readonly drummer: Drummer,
   pub readonly camera: Camera,
   pub readonly subject: Subject? = :race,
+  names: Names,
+  bulletin: Text = "",
   candidates: List<Candidate>,
   unspent: F32 = 0,
 }
@@ -50,6 +57,7 @@ pub type World {
 pub fn World.new(take vote: Election) -> World {
   World {
     drummer: Drummer(vote.town.plan.route(plan.starting_line - 0.04)),
+    names: Names(vote.town.seed),
     election: vote,
     camera: Camera(plan.size / 2, plan.size.y),
     candidates: Camp.all.map(side => Candidate(side)),
@@ -90,11 +98,7 @@ pub fn World.advance(edit self, milliseconds: F32) {
   passed = milliseconds.clamp(0, longest_frame)
   @unspent += passed
   while @unspent >= crowd.tick {
-    @election.step()
-    if @drummer.mood == :keeping_time and @election.drum.is_due(@election.crowd.now) {
-      @strike_drum()
-    }
-
+    @tick()
     @unspent -= crowd.tick
   }
 
@@ -104,6 +108,39 @@ pub fn World.advance(edit self, milliseconds: F32) {
 
   @drummer.advance(passed / 1000)
   @aim_camera(passed / 1000)
+}
+
+fn World.tick(edit self) {
+  now = @election.crowd.now
+  if now % bulletin_time == 0 {
+    @bulletin = news.bulletin(now / bulletin_time, @election, @names)
+  }
+
+  @election.step()
+  if @drummer.mood == :keeping_time and @election.drum.is_due(@election.crowd.now) {
+    @strike_drum()
+  }
+}
+
+// All that the page shows in words.
+pub data Report {
+  names: Names,
+  race: Race,
+  tenths: Int,
+  bulletin: Text,
+  mood: Mood,
+  subject: Subject?,
+}
+
+pub fn World.report(self) -> Report {
+  Report {
+    names: @names,
+    race: @election.race,
+    tenths: @election.crowd.now / 100,
+    bulletin: @bulletin,
+    mood: @drummer.mood,
+    subject: @subject,
+  }
 }
 
 pub fn World.figures(self) -> List<Figure> {
@@ -119,7 +156,7 @@ fn World.aim_camera(edit self, seconds: F32) {
     :race if @seconds() < opening_seconds => @camera.glide(plan.size / 2, plan.size, seconds)
     :race => {
       // It hangs back a little, since the crowd is behind the candidates.
-      var points = Camp.all.map(side => @election.whereabouts(side, lag: 2000))
+      var points = Camp.all.map(side => @election.whereabouts(side, lag: 3200))
       if @drummer.mood == :keeping_time { points.push(@drummer.at) }
       @camera.frame(points, vec2(130, 150), seconds)
     }

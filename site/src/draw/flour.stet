@@ -47,14 +47,16 @@ pub fn draw(edit pass: RenderPass, flour: Texture, eye: Lens) {
   })
 }
 
-// Thick flour is paler. Close up it's more sheer, so that the people show through.
+// Thick flour is paler, and the drum's is edged in blue. Close up it's more sheer, so that the
+// people show through.
 fn cloud(found: Rgba, eye: Lens) -> Rgba {
-  thickness = found.r + found.g + 0.0001
-  tint = palette.rhubarb.mix(palette.custard, smoothstep(0.25, 0.8, found.g / thickness))
+  both = found.r + found.g + 0.0001
+  thickness = both + found.b * 0.5
+  tint = palette.rhubarb.mix(palette.custard, smoothstep(0.25, 0.8, found.g / both))
   color = tint.mix(palette.cream, 0.22 + smoothstep(0.2, 1.1, thickness) * 0.55)
-  rim = smoothstep(0.1, 0.5, found.b / thickness) * smoothstep(0.9, 0.4, thickness)
+  rim = smoothstep(0.1, 0.5, found.b / both) * smoothstep(0.65, 0.35, thickness)
   opacity = smoothstep(0.1, 0.6, thickness) * (0.7 + 0.24 * smoothstep(0.04, 0.25, eye.pixel))
-  color.mix(palette.drum, rim * 0.7).with_alpha(opacity)
+  color.mix(palette.drum + 0.25, rim * 0.8).with_alpha(opacity)
 }
 
 // How hard the crowd is landing at this distance round a point, from 0 to 1.

@@ -1,0 +1,92 @@
+// The names, and what the town crier has to say.
+import random { Rng }
+import ./election/election { Election }
+import ./election/geese
+import ./rules/camp { Camp }
+import ./rules/race
+
+const prefixes = ["Much", "Little", "Nether", "Upper", "Great", "Chipping", "Long"]
+const towns = ["Dithering", "Quibbling", "Wavering", "Deadlock", "Shrugging", "Muddling", "Umming"]
+
+const rhubarbs = [
+  "Dame Prudence Stalk",
+  "Dr. Tabitha Crumble",
+  "Aunt Agatha Tart",
+  "Judge Myrtle Fool",
+]
+
+const custards = [
+  "Sir Humphrey Trifle",
+  "Col. Barnaby Lump",
+  "Rev. Percy Flan",
+  "Uncle Monty Dollop",
+]
+
+pub data Names { town: Text, rhubarb: Text, custard: Text }
+
+pub fn Names.new(seed: u32) -> Names {
+  var rng = random.stream(seed, 2)
+  Names {
+    town: "{one_of(prefixes, edit rng)} {one_of(towns, edit rng)}",
+    rhubarb: one_of(rhubarbs, edit rng),
+    custard: one_of(custards, edit rng),
+  }
+}
+
+fn one_of(words: [Str], edit rng: Rng) -> Text { words[rng.below(words.size)] }
+
+pub fn Names.candidate(self, side: Camp) -> Str {
+  if side == :rhubarb { @rhubarb } else { @custard }
+}
+
+// The crier's bulletins are numbered from 0, and take the candidates in turn.
+pub fn bulletin(number: Size, vote: Election, names: Names) -> Text {
+  if number == 0 {
+    return "Twenty thousand votes each, and you slept through it. Here, take the drum!"
+  }
+
+  if number == 1 {
+    return "Neither candidate can hop. When their side lands together, the thump does it for them."
+  }
+
+  side = Camp.all[number % 2]
+  if sighting(vote, side) is some(deed) { return "{names.candidate(side)} {deed}" }
+  if number % 3 == 0 { gossip(vote) } else { standings(vote, names) }
+}
+
+fn sighting(vote: Election, side: Camp) -> Text? {
+  (at, streets) = (vote.whereabouts(side), vote.town.plan)
+  if vote.race.paces(side) > race.finish * 9 / 10 { return "can see the town hall, on the way up." }
+  if vote.thump(side).near < 25 { return "has run out of supporters, and is waiting for more." }
+  if streets.river.distance(at) < 12 { return "is crossing that bridge, having come to it." }
+  for family in 0..geese.families {
+    goose = geese.whereabouts(streets, family, F32(vote.crowd.now) / 1000)
+    if (goose - at).length() < 16 { return "is taking questions from a goose." }
+  }
+
+  monument = try vote.town.monuments.first_where(it => (it.at - at).length() < 36)
+  "bounces past {monument.kind.title}, and promises a bigger one."
+}
+
+fn gossip(vote: Election) -> Text {
+  followers = vote.crowd.voters.count(person => person.rhythm.zeal > 50)
+  if followers > 500 {
+    return "{followers.with_commas()} people have caught your beat. So much for staying out of it."
+  }
+
+  fallen = vote.crowd.voters.count(person => person.posture == :fallen)
+  "The latest poll finds {fallen.with_commas()} on the floor, giggling."
+}
+
+// A sack's length, in paces.
+const sack = 200
+
+fn standings(vote: Election, names: Names) -> Text {
+  lead = (vote.race.paces(:rhubarb) - vote.race.paces(:custard)) / sack
+  if lead.abs() < 3 {
+    return "It's sack and sack! {names.town} may never make up its mind."
+  }
+
+  leader: Camp = if lead > 0 { :rhubarb } else { :custard }
+  "{names.candidate(leader)} leads by {lead.abs()} sacks, and is taking the credit."
+}

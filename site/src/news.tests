@@ -1,0 +1,23 @@
+const names = Names { town: "Umming", rhubarb: "Ann", custard: "Bo" }
+
+test "a seed always gives the same names" { expect Names(1) == Names(1) and Names(1) != Names(2) }
+
+test "the crier names whoever is really ahead, and counts who has caught the beat" {
+  set_time_limit(120s)
+  var vote = Election(1, votes: 3000)
+  expect standings(vote, names).starts_with("It's sack and sack!")
+  expect gossip(vote) == "The latest poll finds 0 on the floor, giggling."
+
+  while (vote.race.paces(:rhubarb) - vote.race.paces(:custard)).abs() < 3 * sack {
+    if vote.crowd.now % 600 == 0 { vote.strike_drum(vote.candidate(:rhubarb)) }
+    vote.step()
+  }
+
+  leader = if vote.race.paces(:rhubarb) > vote.race.paces(:custard) { "Ann" } else { "Bo" }
+  expect standings(vote, names) == "{leader} leads by 3 sacks, and is taking the credit."
+  expect gossip(vote).contains("people have caught your beat")
+}
+
+test "the crier notices a candidate who has nobody behind them" {
+  expect bulletin(3, Election(1, votes: 5), names).starts_with("Bo has run out of supporters")
+}
