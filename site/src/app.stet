@@ -2,6 +2,7 @@
 import browser
 import gpu
 import graphics
+import ./address
 import ./controls { Controls }
 import ./draw/scene { Scene }
 import ./election/election { Election }
@@ -26,19 +27,13 @@ task find_gpu {
   }
 }
 
-// An address such as /?town=7 always gives the same town.
-fn first_seed() -> u32 { seed_in(Window.address()) else u32(1 + Random.below(9999)) }
-
-fn seed_in(address: Str) -> u32? {
-  value = try address.cut_text("town=").1
-  u32.of(try value.cut('&').0.to_int())
-}
-
 // The world is on the CPU, so it only pauses while the GPU is away.
 task play {
   run while @screen is some(canvas)
 
-  var world = World(Election(first_seed())), picture: Scene? = none
+  seed = address.seed(Window.address()) else u32(Random.below(100_000))
+  votes = address.votes(Window.address())
+  var world = World(Election(seed, votes)), picture: Scene? = none
   var last_frame = await Window.next_frame()
   loop {
     now = await Window.next_frame()
@@ -46,6 +41,10 @@ task play {
     if @has_gpu != true {
       picture = none
       continue
+    }
+
+    if world.is_over {
+      (world, picture) = (World(Election(world.election.town.seed +% 1, votes)), none)
     }
 
     graphics.resize_to_display(canvas)

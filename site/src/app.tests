@@ -2,6 +2,7 @@ import shading { Vec2, vec2 }
 import test_tabs { becomes_true, css, open_tab, wait }
 import ./election/geese
 import ./geometry { middle_of }
+import ./news { Names }
 import ./rules/camp { Camp }
 import ./rules/spot { Spot }
 import ./town/buildings
@@ -158,7 +159,7 @@ test "the scoreboard and the crier follow the race" {
   var page = Visit(1)
   wait(1s)
   expect page.tab.texts(css("h1")) == ["The Nether Deadlock Sack Race"]
-  expect page.tab.has_text(css(".crier"), "you slept through it")
+  expect page.tab.has_text(css(".crier"), "20,000 votes each, and you slept through it")
   wait(8s)
   expect page.tab.texts(css(".runner span"))
     == ["Rhubarb Aunt Agatha Tart", "Custard Uncle Monty Dollop"]
@@ -172,6 +173,33 @@ test "the scoreboard and the crier follow the race" {
   page.catch_up()
   expect page.tab.texts(css("output"))
     == Camp.all.map(side => "{page.twin.election.race.paces(side) / 560}%")
+}
+
+test "a race ends with the winner under the hat, and the next town begins afresh" {
+  set_time_limit(15m)
+  var page = Visit(1, votes: 3000)
+  for _ in 0..6000 {
+    if page.twin.ceremony_seconds < 7 { page.twin.advance(100) }
+  }
+
+  some(:won(side)) = page.twin.election.race.outcome() else panic("nobody won")
+  wait(Duration.from_ms(page.twin.election.crowd.now))
+  page.draw()
+  expect page.tab.texts(css("output"))[Int(side)] == "100%"
+  expect page.tab.has_text(css(".crier"), "nothing but the honk")
+  sack = page.twin.steps() + vec2(1.5, -3.8)
+  expect looks_like(page.color_at(sack), [0xff3d7f, 0xffcf33][Int(side)])
+
+  wait(11s)
+  page.draw()
+  expect looks_like(page.color_at(page.twin.steps() - vec2(0, 9)), 0x7a4fd0)
+
+  wait(18s)
+  expect page.tab.texts(css("h1")) == ["The {Names(2).town} Sack Race"]
+  page.tab.click("Next town")
+  wait(300ms)
+  expect page.tab.texts(css("h1")) == ["The {Names(3).town} Sack Race"]
+  expect page.tab.texts(css("output")) == ["0%", "0%"]
 }
 
 test "the camera follows the race until it's told otherwise" {

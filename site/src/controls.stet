@@ -1,5 +1,6 @@
 // The buttons along the bottom of the page.
 import icons { Icon }
+import widgets/tooltips
 import ./cast/drummer { Mood }
 import ./input
 import ./world { Subject }
@@ -37,5 +38,14 @@ pub view Controls(mood: Mood, subject: Subject?) {
         </button>
       }
     </div>
+    <button
+      class="ghost icon"
+      aria-label="Next town"
+      data-tip="Next town"
+      on.click={input.send(:leave_town)}
+    >
+      <Icon name={icons.signpost}/>
+    </button>
+    <tooltips.Tooltips/>
   </footer>
 }

@@ -3,7 +3,7 @@ import random { Rng }
 import ./election/election { Election }
 import ./election/geese
 import ./rules/camp { Camp }
-import ./rules/race
+import ./rules/race { Outcome }
 
 const prefixes = ["Much", "Little", "Nether", "Upper", "Great", "Chipping", "Long"]
 const towns = ["Dithering", "Quibbling", "Wavering", "Deadlock", "Shrugging", "Muddling", "Umming"]
@@ -42,7 +42,7 @@ pub fn Names.candidate(self, side: Camp) -> Str {
 // The crier's bulletins are numbered from 0, and take the candidates in turn.
 pub fn bulletin(number: Size, vote: Election, names: Names) -> Text {
   if number == 0 {
-    return "Twenty thousand votes each, and you slept through it. Here, take the drum!"
+    return "{(vote.crowd.voters.size / 2).with_commas()} votes each, and you slept through it. Here, take the drum!"
   }
 
   if number == 1 {
@@ -89,4 +89,20 @@ fn standings(vote: Election, names: Names) -> Text {
 
   leader: Camp = if lead > 0 { :rhubarb } else { :custard }
   "{names.candidate(leader)} leads by {lead.abs()} sacks, and is taking the credit."
+}
+
+// What the crier says at each line of the swearing-in.
+pub fn proclamation(line: Int, outcome: Outcome, names: Names, has_drummed: Bool) -> Text {
+  match (line, outcome) {
+    (0, :won(side)) => "{names.candidate(side)} wins for {side.label}, without a single hop!"
+    (0, :dead_heat) => "A dead heat! Under the town's charter, the goose is mayor."
+    (1, _) => "“Do you solemnly swear,” asks the goose, “to honk, the whole honk, and nothing but the honk?”"
+    (2, _) => "“Honk,” says the new Mayor of {names.town}. Bring down the Hat of Office!"
+    (3, _) => "It's a big job. They'll grow into it."
+    (4, _) => "Good heavens. The mayor can hop."
+    (5, _) if has_drummed =>
+      "Historians agree that you, who didn't vote, had nothing to do with it."
+    (5, _) => "You have now slept through two elections."
+    else => "Word comes from the next town. You'll never guess how their vote went."
+  }
 }

@@ -10,13 +10,13 @@ const window = vec2(480, 400)
 
 pub data Visit { tab: BrowserTab, twin: World }
 
-pub fn open_town(seed: u32, width: Int, height: Int) -> BrowserTab {
+pub fn open_town(seed: u32, width: Int, height: Int, votes: Size = 20_000) -> BrowserTab {
   tab = open_blank_tab()
   tab.add_gpu()
   tab.resize(width, height)
   tab.set_frame_rate(10)
   tab.set_gpu_drawing(false)
-  tab.visit("/?town={seed}")
+  tab.visit("/?town={seed}&votes={votes}")
   tab
 }
 
@@ -27,10 +27,10 @@ pub fn draw_frames(tab: BrowserTab) {
   tab.set_gpu_drawing(false)
 }
 
-pub fn Visit.new(seed: u32) -> Visit {
-  var twin = World(Election(seed))
+pub fn Visit.new(seed: u32, votes: Size = 20_000) -> Visit {
+  var twin = World(Election(seed, votes))
   twin.resize(window.x / window.y)
-  Visit { tab: open_town(seed, 480, 400), twin }
+  Visit { tab: open_town(seed, 480, 400, votes), twin }
 }
 
 // Runs the twin until it agrees with the page's stopwatch.

@@ -2,6 +2,7 @@
 import shading { Vec2, vec2 }
 import ./camera { Camera }
 import ./cast/candidate { Candidate }
+import ./cast/ceremony
 import ./cast/drummer { Drummer, Mood }
 import ./cast/figure { Figure }
 import ./cast/gaggle
@@ -11,6 +12,7 @@ import ./news { Names }
 import ./rules/camp { Camp }
 import ./rules/crowd
 import ./rules/race { Race }
+import ./town/buildings
 import ./town/plan
 
 // A hidden tab gets no frames, and a slow machine few, so no frame counts for more than this.
@@ -38,6 +40,7 @@ pub type Command =
   | walk_to(Vec2)
   | steer(Vec2)
   | toggle(Mood)
+  | leave_town
   | watch(Subject)
   | look(at: Vec2, drag: Vec2, scale: F32)
 
@@ -48,6 +51,8 @@ pub type World {
   pub readonly drummer: Drummer,
   pub readonly camera: Camera,
   pub readonly subject: Subject? = :race,
+  pub readonly ceremony_seconds: F32 = 0,
+  pub readonly is_over: Bool = false,
   names: Names,
   bulletin: Text = "",
   candidates: List<Candidate>,
@@ -81,6 +86,7 @@ pub fn World.obey(edit self, command: Command) {
       if @subject != :town { @subject = :you }
     }
     :toggle(mood) => @drummer.mood = if @drummer.mood == mood { :ready } else { mood }
+    :leave_town => @is_over = true
     :watch(subject) => @subject = subject
     :look(at, drag, scale) => {
       @subject = none
@@ -107,6 +113,7 @@ pub fn World.advance(edit self, milliseconds: F32) {
   }
 
   @drummer.advance(passed / 1000)
+  @hold_ceremony(passed / 1000)
   @aim_camera(passed / 1000)
 }
 
@@ -121,6 +128,16 @@ fn World.tick(edit self) {
     @strike_drum()
   }
 }
+
+fn World.hold_ceremony(edit self, seconds: F32) {
+  outcome = @election.race.outcome() else return
+  @ceremony_seconds += seconds
+  line = (@ceremony_seconds / ceremony.line_seconds).to_int_clamped()
+  @bulletin = news.proclamation(line, outcome, @names, has_drummed: @election.drum.last is not none)
+  if line >= ceremony.line_count { @is_over = true }
+}
+
+pub fn World.steps(self) -> Vec2 { buildings.town_hall_steps(@election.town.plan) }
 
 // All that the page shows in words.
 pub data Report {
@@ -144,15 +161,20 @@ pub fn World.report(self) -> Report {
 }
 
 pub fn World.figures(self) -> List<Figure> {
-  @candidates.map(hopeful => hopeful.figure(@election))
-    + [@drummer.figure(@seconds())]
-    + gaggle.figures(@election.town.plan, @seconds())
+  var cast = @candidates.map(hopeful => hopeful.figure(@election))
+  if @election.race.outcome() is some(outcome) {
+    winner: Figure? = if outcome is :won(side) { cast.remove(Int(side)) } else { none }
+    cast += ceremony.figures(winner, @steps(), @ceremony_seconds)
+  }
+
+  cast + [@drummer.figure(@seconds())] + gaggle.figures(@election.town.plan, @seconds())
 }
 
 fn World.aim_camera(edit self, seconds: F32) {
   match @subject else return {
     :town => @camera.glide(plan.size / 2, plan.size + vec2(20, 60), seconds)
     :you => @camera.glide(@drummer.at, vec2(100, 110), seconds * 2)
+    :race if @ceremony_seconds > 0 => @camera.glide(@steps() + vec2(0, 6), vec2(80, 120), seconds)
     :race if @seconds() < opening_seconds => @camera.glide(plan.size / 2, plan.size, seconds)
     :race => {
       // It hangs back a little, since the crowd is behind the candidates.

@@ -48,3 +48,25 @@ test "a drum that's been put down is silent, even if the town is dragged about" 
   world.obey(:beat)
   expect world.drummer.mood == :ready and last_beat(world) is not none
 }
+
+test "the winner is sworn in, and then it's time for the next town" {
+  set_time_limit(240s)
+  var world = World(Election(3, votes: 3000))
+  for _ in 0..6000 {
+    if world.election.race.outcome() is none { world.advance(100) }
+  }
+
+  some(:won(side)) = world.election.race.outcome() else panic("nobody won")
+  run_for(edit world, 45)
+  expect world.bulletin.starts_with("{world.names.candidate(side)} wins for {side.label}")
+  on_steps = world.figures().filter(it => (it.foot - world.steps()).length() < 0.01)
+  expect on_steps.map(it => it.kind.name) == [side.name] and not world.is_over
+
+  run_for(edit world, 310)
+  expect world.is_over
+}
+
+test "with no winner, the goose goes under the hat" {
+  cast = ceremony.figures(none, vec2(50, 50), 18)
+  expect cast.map(it => (it.kind, it.foot.x)) == [(:goose, 50), (:hat, 50)] and cast[1].lift < 2
+}

@@ -1,7 +1,7 @@
 // How one of the leading characters stands at this moment.
 import shading { Vec2 }
 
-pub type Kind = rhubarb | custard | drummer | sleeper | goose
+pub type Kind = rhubarb | custard | drummer | sleeper | goose | hat
 
 // `tilt` is in radians, `facing` is 1 for right and -1 for left, and `fuss` runs from 0 for calm to
 // 1 for flailing.

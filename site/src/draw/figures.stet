@@ -10,6 +10,7 @@ import ./lens { Lens }
 import ./paint { Paint }
 import ./palette
 import ./politicians
+import ./pomp
 
 // A figure turns about this point.
 const waist = vec2(0, -5)
@@ -39,6 +40,7 @@ fn color_at(figure: Figure, on_ground: Vec2, eye: Lens) -> Rgba {
     :rhubarb => politicians.rhubarb(edit body, point, figure.fuss, eye.time)
     :custard => politicians.custard(edit body, point, figure.fuss, eye.time)
     :drummer => latecomer.drumming(edit body, point, figure.fuss)
+    :hat => pomp.hat(edit body, point, eye.time)
     :goose => goose.paint(edit body, point, figure.fuss)
     :sleeper => latecomer.napping(edit body, point, eye.time)
   }

@@ -14,6 +14,7 @@ import ./hoppers { Hoppers }
 import ./houses
 import ./latecomer
 import ./lens { Lens }
+import ./pomp
 import ./statues
 import ./terrain { Terrain }
 import ./town_hall
@@ -44,12 +45,15 @@ pub fn Scene.draw(edit self, canvas: HTMLCanvasElement, world: World) {
     pass.camera = eye.view
     @terrain.draw(edit pass, eye)
     houses.draw(edit pass, @buildings, puffs, eye)
-    town_hall.draw(edit pass, buildings.town_hall_steps(vote.town.plan), eye)
+    town_hall.draw(edit pass, world.steps(), eye)
     @hoppers.draw(edit pass, eye)
     flour.draw(edit pass, puffs, eye)
     statues.draw(edit pass, @monuments, puffs, eye)
     giggles.draw(edit pass, @hoppers, eye)
     latecomer.draw_earshot(edit pass, world.drummer, eye)
     figures.draw(edit pass, world.figures(), eye)
+    if vote.race.outcome() is some(outcome) {
+      pomp.draw_confetti(edit pass, outcome, world.ceremony_seconds, eye)
+    }
   })
 }

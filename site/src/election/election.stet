@@ -32,7 +32,7 @@ pub fn Election.new(seed: u32, votes: Size = votes_each) -> Election {
 
 // Moves on by one of the crowd's ticks.
 pub fn Election.step(edit self) {
-  fronts = Camp.all.map(side => @town.signposts.at(@candidate(side)).laps)
+  fronts = Camp.all.map(side => @town.signposts.at(@rallying_point(side)).laps)
   seconds = F32(@crowd.now) / 1000
   birds =
     List.filled_by(geese.families, k => nearest_spot(geese.whereabouts(@town.plan, k, seconds)))
@@ -42,6 +42,11 @@ pub fn Election.step(edit self) {
   })
 
   @race.bounce(@thump(:rhubarb), @thump(:custard))
+}
+
+// Once the race is over, both camps make for the finish, to see the swearing-in.
+fn Election.rallying_point(self, side: Camp) -> Spot {
+  if @race.outcome() is none { @candidate(side) } else { nearest_spot(@lane(side, race.finish)) }
 }
 
 pub fn Election.strike_drum(edit self, at: Spot) { @drum.strike(at, @crowd.now) }
