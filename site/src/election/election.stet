@@ -11,7 +11,7 @@ import ../town/plan
 import ../town/town { Town }
 import ./geese
 import ./lineup
-import ./steering
+import ./steering { Fronts }
 
 pub const votes_each = 20_000
 
@@ -22,7 +22,6 @@ pub type Election {
   pub readonly drum: Drum,
 }
 
-// Only a test has any reason to lower `votes`.
 pub fn Election.new(seed: u32, votes: Size = votes_each) -> Election {
   place = Town(seed)
   var rng = random.stream(seed, 1)
@@ -32,7 +31,8 @@ pub fn Election.new(seed: u32, votes: Size = votes_each) -> Election {
 
 // Moves on by one of the crowd's ticks.
 pub fn Election.step(edit self) {
-  fronts = Camp.all.map(side => @town.signposts.at(@rallying_point(side)).laps)
+  laps = Camp.all.map(side => @town.signposts.at(@rallying_point(side)).laps)
+  fronts = Camp.all.map(side => Fronts { own: laps[Int(side)], rival: laps[Int(side.rival())] })
   seconds = F32(@crowd.now) / 1000
   birds =
     List.filled_by(geese.families, k => nearest_spot(geese.whereabouts(@town.plan, k, seconds)))

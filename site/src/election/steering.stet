@@ -9,13 +9,15 @@ import ../town/town { Town }
 
 const tries = 5
 
-// `candidate` is what the signpost says where the voter's own candidate is.
+// The laps on the signposts where a voter's own candidate is, and where the other one is.
+pub data Fronts { own: F32, rival: F32 }
+
 pub fn choose(
   person: Voter,
   neighbors: Neighbors,
   floor: Floor,
   place: Town,
-  candidate: F32,
+  fronts: Fronts,
 ) -> Move {
   luck = (person.at.index() * 7919 + person.until) * 8
   if random(luck) < risk(person, neighbors, place) {
@@ -23,7 +25,7 @@ pub fn choose(
   }
 
   // Each try is shorter and wilder than the last, until there's somewhere to land.
-  (here, way) = (middle_of(person.at), wish(person, neighbors, place, candidate))
+  (here, way) = (middle_of(person.at), wish(person, neighbors, place, fronts))
   for attempt in 0..tries {
     length = F32(person.ability.stride) * F32(tries - attempt) / tries
     target =
@@ -47,12 +49,12 @@ fn risk(person: Voter, neighbors: Neighbors, place: Town) -> F32 {
 }
 
 // A voter follows the signposts, edges out of a crush, and likes to be among their own side.
-fn wish(person: Voter, neighbors: Neighbors, place: Town, candidate: F32) -> Vec2 {
+fn wish(person: Voter, neighbors: Neighbors, place: Town, fronts: Fronts) -> Vec2 {
   post = place.signposts.at(person.at)
   crush = as_vector(neighbors.everyone)
   jostle = as_vector(neighbors.allies) * 0.002 - crush * 0.009
   room = smoothstep(48, 32, F32(neighbors.count) + crush.dot(post.heading) * 0.55)
-  way = post.heading * (post.haste * room * keenness(signposts.lead(post.laps, candidate))) + jostle
+  way = post.heading * (post.haste * room * keenness(post.laps, fronts)) + jostle
 
   // By a curb, they slide along it and edge away, or a crush would pin them there.
   away = place.ground.away_from_curb(person.at)
@@ -64,6 +66,18 @@ fn as_vector(lean: Lean) -> Vec2 { vec2(F32(lean.x), F32(lean.y)) }
 
 // It would be rude to overtake your own candidate, so those who are just ahead wait. Anyone who is
 // much farther ahead is really at the tail of the procession, nearly a lap behind.
-fn keenness(lead: F32) -> F32 {
-  if lead > 0.05 { 1 } else { smoothstep(0.014, 0.002, lead) }
+fn keenness(laps: F32, fronts: Fronts) -> F32 {
+  lead = signposts.lead(laps, fronts.own)
+  if lead > 0.05 {
+    1
+  } else {
+    smoothstep(0.014, 0.002, lead) * (1 - gloating(laps, fronts))
+  }
+}
+
+// The leaders dawdle once they're past the other candidate. Otherwise a few dozen of them, who are
+// easily kept in step, would run off with theirs and leave the whole town behind.
+fn gloating(laps: F32, fronts: Fronts) -> F32 {
+  margin = min(signposts.lead(laps, fronts.rival), signposts.lead(fronts.own, fronts.rival))
+  smoothstep(0, 0.06, margin) * 0.72
 }

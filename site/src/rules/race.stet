@@ -3,7 +3,7 @@ import ./camp { Camp }
 
 // The finishing line is this many paces from the start, in any town.
 pub const finish = 56_000
-pub const longest_push = 300
+pub const longest_push = 400
 
 // A handful of people can't lift a candidate, however well they land.
 const quorum = 4

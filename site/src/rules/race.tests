@@ -3,7 +3,7 @@ const stomp = Thump { near: 600, landed: 500 }
 
 expect rabble.push() == 0
 expect Thump { near: 4, landed: 4 }.push() == 0
-expect Thump { near: 400, landed: 160 }.push() == 41
+expect Thump { near: 400, landed: 160 }.push() == 55
 
 // One tight thump is worth more than two halves.
 expect Thump { near: 400, landed: 400 }.push() > 2 * Thump { near: 400, landed: 200 }.push()
@@ -11,7 +11,7 @@ expect Thump { near: 400, landed: 400 }.push() > 2 * Thump { near: 400, landed: 
 test "a thump moves its own candidate, and not the other" {
   var race = Race()
   race.bounce(rabble, stomp)
-  expect (race.paces(:rhubarb), race.paces(:custard)) == (0, 150)
+  expect (race.paces(:rhubarb), race.paces(:custard)) == (0, 200)
   expect race.outcome() is none
 }
 
