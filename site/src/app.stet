@@ -8,6 +8,7 @@ import ./draw/scene { Scene }
 import ./election/election { Election }
 import ./input
 import ./scoreboard { Scoreboard }
+import ./sound
 import ./world { Report, World }
 
 var screen: HTMLCanvasElement? = none
@@ -51,6 +52,7 @@ task play {
     world.resize(F32(max(canvas.width, 1)) / F32(max(canvas.height, 1)))
     for command in input.take_commands() { world.obey(command) }
     world.advance(passed)
+    for noise in world.take_noises() { sound.play(noise) }
     @report = world.report()
     if picture is none { picture = Scene(world.election) }
     if edit picture is some(shown) { shown.draw(canvas, world) }
@@ -58,7 +60,12 @@ task play {
 }
 
 view Page() {
-  <main class="light" on.keydown={input.key_down(event)} on.keyup={input.key_up(event)}>
+  <main
+    class="light"
+    on.pointerup={sound.wake()}
+    on.keydown={input.key_down(event)}
+    on.keyup={input.key_up(event)}
+  >
     <canvas
       role="img"
       aria-label="A town full of voters in sacks. Tap to drum and to walk, or use Space and the arrow keys."

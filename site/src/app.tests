@@ -51,7 +51,7 @@ test "the town hall and every monument stand where they should" {
   var page = Visit(1)
   town = copy page.twin.election.town
   page.act(:watch(:town), tab => tab.click("Town"))
-  wait(2s)
+  wait(12s)  // At first, the candidates are in front of one.
   page.draw()
   expect looks_like(page.color_at(buildings.town_hall_steps(town.plan) - vec2(1, 41)), 0x4fc4b0)
   for monument in town.monuments {
@@ -132,6 +132,8 @@ test "the drum's buttons keep time and put it down" {
 
   page.act(:toggle(:napping), tab => tab.click("Drum down"))
   page.draw()
+  page.tab.click("Mute")
+  expect page.tab.attribute("Mute", "aria-pressed") == "true"
   expect page.tab.attribute("Keep time", "aria-pressed") == "false"
   expect looks_like(page.color_on(:sleeper, vec2(-5.5, -0.8)), 0x4df3ff)
 }

@@ -3,6 +3,7 @@ import icons { Icon }
 import widgets/tooltips
 import ./cast/drummer { Mood }
 import ./input
+import ./sound
 import ./world { Subject }
 
 table hint(mood: Mood) -> Str {
@@ -45,6 +46,15 @@ pub view Controls(mood: Mood, subject: Subject?) {
       on.click={input.send(:leave_town)}
     >
       <Icon name={icons.signpost}/>
+    </button>
+    <button
+      class="ghost icon"
+      aria-label="Mute"
+      data-tip="Mute"
+      aria-pressed={not sound.is_on}
+      on.click={sound.toggle()}
+    >
+      <Icon name={if sound.is_on { icons.volume_2 } else { icons.volume_x }}/>
     </button>
     <tooltips.Tooltips/>
   </footer>

@@ -1,6 +1,7 @@
 // Turns the pointer and the keys into commands, which wait here for the next frame.
 import shading { Vec2, vec2 }
 import extra/gestures { Motion, Pointers }
+import ./sound
 import ./world { Command }
 
 var waiting: List<Command> = []
@@ -41,6 +42,7 @@ pub fn key_down(event: KeyEvent) {
   if event.ctrl or event.meta or event.alt { return }
   if event.key == " " {
     event.prevent_default()
+    sound.wake()
     if not event.repeat { send(:beat) }
   } else if way_of(event.code) is not none and not @held_keys.has(event.code) {
     hold(@held_keys + [event.code])

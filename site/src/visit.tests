@@ -57,6 +57,7 @@ pub fn Visit.zoom_in_on(edit self, point: Vec2, turns: Int) {
   (middle, canvas) = (vec2(0.5, 0.5), css("canvas"))
   @catch_up()
   drag = ((middle - @twin.camera.to_window(point)) * window).map(F32.round)
+  @twin.obey(:touch)  // A drag begins with one.
   @act(:look(middle + drag / window, drag / window, 1), tab => {
     tab.point_at(canvas, 240.0, 200.0)
     tab.pointer_down()

@@ -44,6 +44,8 @@ pub type Command =
   | watch(Subject)
   | look(at: Vec2, drag: Vec2, scale: F32)
 
+pub type Noise = drum | bounce(Camp) | honk | fanfare
+
 // There's no subject once the camera has been moved by hand. `unspent` is the milliseconds that
 // have passed since the last tick.
 pub type World {
@@ -56,6 +58,7 @@ pub type World {
   names: Names,
   bulletin: Text = "",
   candidates: List<Candidate>,
+  noises: List<Noise> = [],
   unspent: F32 = 0,
 }
 
@@ -97,6 +100,7 @@ pub fn World.obey(edit self, command: Command) {
 
 fn World.strike_drum(edit self) {
   @drummer.swing()
+  @noises.push(:drum)
   @election.strike_drum(nearest_spot(@drummer.at))
 }
 
@@ -110,6 +114,7 @@ pub fn World.advance(edit self, milliseconds: F32) {
 
   for side in Camp.all {
     @candidates[Int(side)].advance(@election.race.paces(side), passed / 1000)
+    if @candidates[Int(side)].is_taking_off() { @noises.push(:bounce(side)) }
   }
 
   @drummer.advance(passed / 1000)
@@ -131,11 +136,17 @@ fn World.tick(edit self) {
 
 fn World.hold_ceremony(edit self, seconds: F32) {
   outcome = @election.race.outcome() else return
+  if @ceremony_seconds == 0 { @noises.push(:fanfare) }
+  previous = ceremony.line_at(@ceremony_seconds)
   @ceremony_seconds += seconds
-  line = (@ceremony_seconds / ceremony.line_seconds).to_int_clamped()
+  line = ceremony.line_at(@ceremony_seconds)
+  if line > previous { @noises.push(:honk) }
   @bulletin = news.proclamation(line, outcome, @names, has_drummed: @election.drum.last is not none)
   if line >= ceremony.line_count { @is_over = true }
 }
+
+// The noises that have been made since this was last called.
+pub fn World.take_noises(edit self) -> List<Noise> { replace(edit @noises, []) }
 
 pub fn World.steps(self) -> Vec2 { buildings.town_hall_steps(@election.town.plan) }
 

@@ -70,3 +70,15 @@ test "with no winner, the goose goes under the hat" {
   cast = ceremony.figures(none, vec2(50, 50), 18)
   expect cast.map(it => (it.kind, it.foot.x)) == [(:goose, 50), (:hat, 50)] and cast[1].lift < 2
 }
+
+test "a beat makes one noise, and so does each bounce" {
+  var world = World(Election(1, votes: 3000))
+  world.obey(:beat)
+  expect world.take_noises() == [:drum] and world.take_noises() == []
+
+  run_for(edit world, 100)
+  noises = world.take_noises()
+  for side in Camp.all {
+    expect 3 < noises.count(noise => noise == :bounce(side)) < 24
+  }
+}

@@ -22,6 +22,8 @@ pub fn Candidate.advance(edit self, paces: Int, seconds: F32) {
   if @age < flight_seconds * 0.6 { @to = F32(paces) }
 }
 
+pub fn Candidate.is_taking_off(self) -> Bool { @age == 0 }
+
 pub fn Candidate.figure(self, vote: Election) -> Figure {
   (flight, rest) = (saturate(@age / flight_seconds), max(@age - flight_seconds, 0))
   (paces, length) = (mix(@from, @to, flight), @to - @from)

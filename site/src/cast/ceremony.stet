@@ -5,10 +5,12 @@ import shading { Vec2, abs, mix, saturate, sin, smoothstep, vec2 }
 import ./figure { Figure }
 
 // Each line of the ceremony lasts this many seconds, and there are this many.
-pub const line_seconds = 5
+const line_seconds = 5
 pub const line_count = 7
 
 const hat_lands = 13
+
+pub fn line_at(seconds: F32) -> Int { (seconds / line_seconds).to_int_clamped() }
 
 // If there's no winner, the goose takes the hat itself.
 pub fn figures(winner: Figure?, steps: Vec2, seconds: F32) -> List<Figure> {

@@ -47,7 +47,10 @@ fn color_at(figure: Figure, on_ground: Vec2, eye: Lens) -> Rgba {
 
   // A shadow and a sticker's white border lift the figure out of the confetti.
   var backing = Paint { blur: body.blur, line: 0 }
-  if figure.kind != :hat { backing.fill(oval(on_ground, Vec2.zero(), vec2(4.4, 1.7)), palette.ink, 0.75) }
+  if figure.kind != :hat {
+    backing.fill(oval(on_ground, Vec2.zero(), vec2(4.4, 1.7)), palette.ink, 0.75)
+  }
+
   backing.fill(body.silhouette - 0.7, palette.cream)
   body.color + backing.color * (1 - body.color.a)
 }

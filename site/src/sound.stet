@@ -1,0 +1,57 @@
+// The band: one drum, two springs and a goose.
+import browser
+import ./world { Noise }
+
+pub var is_on = true
+
+// A browser allows sound only after a click or a key press, so this is made at the first of those.
+var audio: AudioContext? = none
+
+pub fn wake() {
+  if @audio is none and window.supports("AudioContext") { @audio = AudioContext() }
+}
+
+pub fn toggle() { @is_on = not @is_on }
+
+// A note slides between two pitches, in hertz, as it dies away. Its times are in seconds.
+data Note { from: F64, to: F64, length: F64, volume: F64, delay: F64 = 0.0, is_reedy: Bool = false }
+
+const fanfare = [262.0, 330.0, 392.0, 523.0, 392.0, 508.0]  // The last note is meant to be flat.
+
+fn notes(noise: Noise) -> List<Note> {
+  match noise {
+    :drum => [Note { from: 190.0, to: 45.0, length: 0.35, volume: 0.7 }]
+    :bounce(:rhubarb) => [Note { from: 260.0, to: 620.0, length: 0.25, volume: 0.06 }]
+    :bounce(:custard) => [Note { from: 130.0, to: 330.0, length: 0.3, volume: 0.1 }]
+    :honk => [0.0, 0.22].map(delay => Note {
+      from: 440.0,
+      to: 330.0,
+      length: 0.3,
+      volume: 0.12,
+      delay,
+      is_reedy: true,
+    })
+    :fanfare => List.filled_by(fanfare.size, k => {
+      pitch = fanfare[k]
+      Note { from: pitch, to: pitch, length: 0.7, volume: 0.1, delay: F64(k) * 0.2, is_reedy: true }
+    })
+  }
+}
+
+pub fn play(noise: Noise) {
+  context = @audio else return
+  if not @is_on { return }
+  for note in notes(noise) {
+    start = context.current_time + note.delay
+    tone = OscillatorNode(context, type: if note.is_reedy { :sawtooth } else { :triangle })
+    tone.frequency.set_value_at_time(note.from, start)
+    tone.frequency.exponential_ramp_to_value_at_time(note.to, start + note.length)
+    volume = GainNode(context)
+    volume.gain.set_value_at_time(note.volume, start)
+    volume.gain.exponential_ramp_to_value_at_time(0.001, start + note.length)
+    tone.connect(volume)
+    volume.connect(context.destination)
+    tone.start(start)
+    tone.stop(start + note.length)
+  }
+}
