@@ -23,6 +23,10 @@ pub type Election {
 }
 
 pub fn Election.new(seed: u32, votes: Size = votes_each) -> Election {
+  claim every side: Camp {
+    result.crowd.voters.count(person => person.camp == side) == votes
+  }
+
   place = Town(seed)
   var rng = random.stream(seed, 1)
   voters = Crowd(lineup.pairs(place, votes, edit rng))
@@ -31,6 +35,14 @@ pub fn Election.new(seed: u32, votes: Size = votes_each) -> Election {
 
 // Moves on by one of the crowd's ticks.
 pub fn Election.step(edit self) {
+  claim every side: Camp {
+    @race.paces(side) == (old @race).paces(side) or any person in @crowd.voters {
+      person.camp == side
+        and person.posture == :hopping
+        and @crowd.now - person.since < crowd.together
+    }
+  }
+
   laps = Camp.all.map(side => @town.signposts.at(@rallying_point(side)).laps)
   fronts = Camp.all.map(side => Fronts { own: laps[Int(side)], rival: laps[Int(side.rival())] })
   seconds = F32(@crowd.now) / 1000

@@ -14,6 +14,8 @@ const share_of_spots_taken = 0.6
 
 // The camps are marbled through the streets behind the starting line.
 pub fn pairs(place: Town, count: Size, edit rng: Rng) -> List<Pair> {
+  claim result.size == count
+
   (across, down) = rng.float32_pair()
   spots = queue(place, 2 * count, edit rng)
   leanings =

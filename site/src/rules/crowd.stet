@@ -20,17 +20,46 @@ pub data Start { at: Spot, delay: Size }
 pub data Pair { ability: Ability, rhubarb: Start, custard: Start }
 
 pub type Crowd { pub readonly voters: List<Voter>, floor: Floor, pub readonly now: Int = 0 }
+  claim are_paired(@voters)
+  claim are_seated(@voters, @floor)
+
+  // Nobody is ever overdue, so every fall is over by its `until`.
+  claim every person in @voters { person.since <= @now < person.until }
+
+// The voters are Rhubarb and Custard by turns, and the two of each pair have the same ability.
+pub spec fn are_paired(voters: [Voter]) -> Bool {
+  voters.size % 2 == 0 and every id, person in voters {
+    (person.camp == :rhubarb) == (id % 2 == 0) and person.ability == voters[id - id % 2].ability
+  }
+}
+
+// Each voter holds their own spot and no other, so no two are ever on the same one.
+spec fn are_seated(voters: [Voter], ground: Floor) -> Bool {
+  (every id, person in voters { ground.holders[person.at.index()] == some(id) })
+    and every index, holder in ground.holders {
+      if holder is some(id) { id < voters.size and voters[id].at.index() == index }
+    }
+}
 
 // It's a bug to start two voters on one spot.
 pub fn Crowd.new(pairs: [Pair]) -> Crowd {
+  claim every side: Camp {
+    result.voters.count(person => person.camp == side) == pairs.size
+  }
+
   var voters = List<Voter>()
-  for pair in pairs {
+  for k, pair in pairs {
+    invariant are_paired(voters) and every person in voters { person.since <= 0 < person.until }
+    invariant every side: Camp { voters.count(person => person.camp == side) == k }
+
     voters.push(Voter(:rhubarb, pair.ability, pair.rhubarb.at, pair.rhubarb.delay))
     voters.push(Voter(:custard, pair.ability, pair.custard.at, pair.custard.delay))
   }
 
   var ground = Floor()
   for id, person in voters {
+    invariant are_seated(voters[..id], ground)
+
     if not ground.is_free(person.at) { panic("two voters start on one spot") }
     ground.put(id, person)
   }
@@ -41,8 +70,16 @@ pub fn Crowd.new(pairs: [Pair]) -> Crowd {
 // Moves on by a tick. Only the few who come down in that time have anything to do, and `choose`
 // is shown each of them, with their neighbors.
 pub fn Crowd.advance(edit self, beat: Beat?, choose: fn(Voter, Neighbors, Floor) -> Move) {
+  claim @now == old @now + tick and @voters.size == old @voters.size
+  claim every id, before in old @voters { is_next(before, @voters[id], @now) }
+
   @now += tick
   for id, edit person in @voters {
+    invariant are_seated(@voters, @floor)
+    invariant every k, before in old @voters {
+      if k < id { is_next(before, @voters[k], @now) } else { identical(before, @voters[k]) }
+    }
+
     if person.until > @now { continue }
     @floor.vacate(person.at)
     neighbors = @floor.around(person.at, person.camp, person.until)
@@ -53,10 +90,40 @@ pub fn Crowd.advance(edit self, beat: Beat?, choose: fn(Voter, Neighbors, Floor)
   }
 }
 
+// Nobody changes sides or gets any abler, and whoever's fall is over is on their way up.
+pub spec fn is_next(before: Voter, after: Voter, now: Int) -> Bool {
+  after.camp == before.camp
+    and after.ability == before.ability
+    and after.since <= now < after.until
+    and if before.until > now {
+      identical(after, before)
+    } else if before.posture == :fallen {
+      after.posture == :rising
+    } else {
+      true
+    }
+}
+
+// Whether someone of this side has just landed, close to this spot.
+pub spec fn Crowd.has_landing(self, side: Camp, candidate: Spot) -> Bool {
+  any person in @voters {
+    person.camp == side
+      and person.posture == :hopping
+      and @now - together < person.since <= @now
+      and person.at.is_within(thump_reach, candidate)
+  }
+}
+
 pub fn Crowd.thump(self, side: Camp, candidate: Spot) -> Thump {
+  claim if result.landed > 0 { @has_landing(side, candidate) }
+
   var near = 0, landed = 0
   for y in max(candidate.y - thump_reach, 0)..=min(candidate.y + thump_reach, spot.rows - 1) {
+    invariant if landed > 0 { @has_landing(side, candidate) }
+
     for x in max(candidate.x - thump_reach, 0)..=min(candidate.x + thump_reach, spot.columns - 1) {
+      invariant if landed > 0 { @has_landing(side, candidate) }
+
       at = Spot { x, y }
       id = @floor.holders[at.index()] else continue
       if not at.is_within(thump_reach, candidate) or @voters[id].camp != side { continue }

@@ -34,6 +34,7 @@ pub type Floor {
   periods: List<rhythm.Period>,
   zeals: List<rhythm.Zeal>,
 } where holders.size == sights.size == landings.size == periods.size == zeals.size == spot.count
+  claim every k, sight in @sights { (sight == :nobody) == (@holders[k] is none) }
 
 pub fn Floor.new() -> Floor {
   Floor {
@@ -63,12 +64,26 @@ fn sight_of(side: Camp) -> Sight {
   if side == :rhubarb { :rhubarb } else { :custard }
 }
 
+// Nobody in the neighborhood is on their feet, whatever goes on beyond it.
+spec fn Floor.is_quiet_around(self, at: Spot) -> Bool {
+  every k, sight in @sights {
+    (across, down) = (k % spot.columns - at.x, k / spot.columns - at.y)
+    across * across + down * down > neighborhood * neighborhood or sight is :nobody | :heap
+  }
+}
+
 // What someone of this side finds around them, on landing at this time.
 pub fn Floor.around(self, at: Spot, side: Camp, time: Int) -> Neighbors {
+  claim if @is_quiet_around(at) { result.murmur == Murmur.silence() }
+
   var found = Neighbors {}
   (ally, now) = (sight_of(side), i16.wrap(time))
   for down in max(-neighborhood, -at.y)..=min(neighborhood, spot.rows - 1 - at.y) {
+    invariant if @is_quiet_around(at) { found.murmur == Murmur.silence() }
+
     for across in max(-neighborhood, -at.x)..=min(neighborhood, spot.columns - 1 - at.x) {
+      invariant if @is_quiet_around(at) { found.murmur == Murmur.silence() }
+
       k = (at.y + down) * spot.columns + at.x + across
       (sight, distance) = (@sights[k], across * across + down * down)
       if sight == :nobody or distance > neighborhood * neighborhood { continue }
@@ -76,6 +91,7 @@ pub fn Floor.around(self, at: Spot, side: Camp, time: Int) -> Neighbors {
       found.everyone.add(i32(across), i32(down))
       if sight == ally { found.allies.add(i32(across), i32(down)) }
       if sight != :heap {
+        prove k % spot.columns - at.x == across and k / spot.columns - at.y == down
         loudness: u8 = if sight == ally { ally_loudness } else { rival_loudness }
         found.murmur.hear(@landings[k] -% now, @periods[k], @zeals[k], loudness)
       } else if distance <= 4 {

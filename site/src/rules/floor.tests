@@ -35,3 +35,19 @@ test "the fallen are in the way, but pass on no rhythm" {
   for _ in 0..2 { other.carry_on(:trip(3000), Murmur.silence(), none) }
   expect beside(other).underfoot == 1 and hop_time(other) == 700
 }
+
+type Across = Int where 0 <= it <= 8
+type Down = Int where 43 <= it <= 57
+
+test "nobody beyond the neighborhood makes any difference" (
+  others: List<(Camp, Across, Down, u8)>,
+) {
+  var everyone = Floor(), neighbors = Floor()
+  for id, (side, x, y, delay) in others {
+    person = Voter(side, able, Spot { x, y }, delay)
+    everyone.put(id, person)
+    if (x - 1) * (x - 1) + (y - 50) * (y - 50) <= 16 { neighbors.put(id, person) }
+  }
+
+  expect everyone.around(here, :custard, 300) == neighbors.around(here, :custard, 300)
+}

@@ -52,6 +52,14 @@ pub fn Voter.carry_on(edit self, move: Move, murmur: Murmur, beat: Beat?) {
   claim (@posture == :rising) == (old @posture == :fallen)
   claim (@posture == :fallen) == (old @posture == :hopping and move is :trip(_))
 
+  // With nothing to hear, a voter only drifts back toward their own tempo.
+  claim if murmur == Murmur.silence() and is_unheard(beat, old @at) and @posture == :hopping {
+    @until - @since == @rhythm.period
+      and min(old @rhythm.period, @ability.natural)
+        <= @rhythm.period
+        <= max(old @rhythm.period, @ability.natural)
+  }
+
   @from = @at
   var duration: Int = @rhythm.period
   if @posture == :fallen {
@@ -66,6 +74,10 @@ pub fn Voter.carry_on(edit self, move: Move, murmur: Murmur, beat: Beat?) {
   }
 
   (@since, @until) = (@until, @until + duration)
+}
+
+spec fn is_unheard(beat: Beat?, listener: Spot) -> Bool {
+  if beat is some(boom) { not listener.is_within(drum.earshot, boom.at) } else { true }
 }
 
 fn Voter.listen(self, take murmur: Murmur, beat: Beat?) -> Murmur {
