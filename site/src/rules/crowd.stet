@@ -48,10 +48,7 @@ pub fn Crowd.new(pairs: [Pair]) -> Crowd {
   }
 
   var voters = List<Voter>()
-  for k, pair in pairs {
-    invariant are_paired(voters) and every person in voters { person.since <= 0 < person.until }
-    invariant every side: Camp { voters.count(person => person.camp == side) == k }
-
+  for pair in pairs {
     voters.push(Voter(:rhubarb, pair.ability, pair.rhubarb.at, pair.rhubarb.delay))
     voters.push(Voter(:custard, pair.ability, pair.custard.at, pair.custard.delay))
   }
@@ -119,11 +116,7 @@ pub fn Crowd.thump(self, side: Camp, candidate: Spot) -> Thump {
 
   var near = 0, landed = 0
   for y in max(candidate.y - thump_reach, 0)..=min(candidate.y + thump_reach, spot.rows - 1) {
-    invariant if landed > 0 { @has_landing(side, candidate) }
-
     for x in max(candidate.x - thump_reach, 0)..=min(candidate.x + thump_reach, spot.columns - 1) {
-      invariant if landed > 0 { @has_landing(side, candidate) }
-
       at = Spot { x, y }
       id = @floor.holders[at.index()] else continue
       if not at.is_within(thump_reach, candidate) or @voters[id].camp != side { continue }

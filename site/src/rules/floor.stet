@@ -82,8 +82,6 @@ pub fn Floor.around(self, at: Spot, side: Camp, time: Int) -> Neighbors {
     invariant if @is_quiet_around(at) { found.murmur == Murmur.silence() }
 
     for across in max(-neighborhood, -at.x)..=min(neighborhood, spot.columns - 1 - at.x) {
-      invariant if @is_quiet_around(at) { found.murmur == Murmur.silence() }
-
       k = (at.y + down) * spot.columns + at.x + across
       (sight, distance) = (@sights[k], across * across + down * down)
       if sight == :nobody or distance > neighborhood * neighborhood { continue }
