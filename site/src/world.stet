@@ -99,9 +99,13 @@ pub fn World.obey(edit self, command: Command) {
 }
 
 fn World.strike_drum(edit self) {
+  @election.strike_drum(nearest_spot(@drummer.at))
+  @boom()
+}
+
+fn World.boom(edit self) {
   @drummer.swing()
   @noises.push(:drum)
-  @election.strike_drum(nearest_spot(@drummer.at))
 }
 
 pub fn World.advance(edit self, milliseconds: F32) {
@@ -130,7 +134,8 @@ fn World.tick(edit self) {
 
   @election.step()
   if @drummer.mood == :keeping_time and @election.drum.is_due(@election.crowd.now) {
-    @strike_drum()
+    @election.repeat_beat(nearest_spot(@drummer.at))
+    @boom()
   }
 }
 

@@ -37,6 +37,17 @@ test "keeping time repeats the last tempo, and a touch doesn't upset it" {
   expect last_beat(world) == some((2400, 600))
 }
 
+test "keeping time remembers the tempo while a hand moves to the button" {
+  var world = small_world()
+  world.obey(:beat)
+  run_for(edit world, 5)
+  world.obey(:beat)
+  run_for(edit world, 16)
+  world.obey(:toggle(:keeping_time))
+  run_for(edit world, 11)
+  expect last_beat(world) == some((3120, 500))
+}
+
 test "a drum that's been put down is silent, even if the town is dragged about" {
   var world = small_world()
   world.obey(:toggle(:keeping_time))

@@ -63,6 +63,8 @@ fn Election.rallying_point(self, side: Camp) -> Spot {
 
 pub fn Election.strike_drum(edit self, at: Spot) { @drum.strike(at, @crowd.now) }
 
+pub fn Election.repeat_beat(edit self, at: Spot) { @drum.repeat(at, @crowd.now) }
+
 pub fn Election.thump(self, side: Camp) -> Thump { @crowd.thump(side, @candidate(side)) }
 
 pub fn Election.candidate(self, side: Camp) -> Spot { nearest_spot(@whereabouts(side)) }

@@ -23,6 +23,11 @@ pub fn Drum.strike(edit self, at: Spot, time: Int) {
   @last = Beat { at, time, period }
 }
 
+// A beat in the last tempo, however long ago that was.
+pub fn Drum.repeat(edit self, at: Spot, time: Int) {
+  @last = Beat { at, time, period: @last?.period else rhythm.usual_period }
+}
+
 // Whether it's time for another beat, to keep the tempo of the last.
 pub fn Drum.is_due(self, now: Int) -> Bool {
   last = @last else return true
