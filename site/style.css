@@ -58,8 +58,8 @@ canvas { position: fixed; inset: 0; width: 100%; height: 100%; touch-action: non
 .runner.rhubarb { --camp: #ff3d7f; }
 .runner.custard { --camp: #ffcf33; }
 .runner progress { grid-column: 1 / -1; width: 100%; height: 0.5rem; appearance: none; border: 0; background: #352f55; }
-.runner ::-webkit-progress-bar { background: none; }
-.runner ::-webkit-progress-value { background: var(--camp); }
+.runner ::-webkit-progress-bar { height: 100%; background: none; }
+.runner ::-webkit-progress-value { height: 100%; background: var(--camp); }
 .runner ::-moz-progress-bar { background: var(--camp); }
 
 .crier { max-width: 24rem; font: italic 1.1rem/1.3 var(--font-heading); }
@@ -68,4 +68,10 @@ canvas { position: fixed; inset: 0; width: 100%; height: 100%; touch-action: non
 @media (max-width: 640px) {
   .scoreboard, .crier { width: 100%; max-width: none; }
   .crier { font-size: 0.95rem; }
+}
+
+@media (max-height: 480px) {
+  .hint { display: none; }
+  .top { flex-wrap: nowrap; }
+  .scoreboard, .scoreboard h1, .crier { font-size: 0.8rem; }
 }

@@ -46,6 +46,60 @@ test "the town has cobbles, a river and houses" {
   expect looks_like(page.color_at(window), 0x33457a)
 }
 
+test "away from the crowd, there's a bridge and a finishing line to see" {
+  set_time_limit(4m)
+  var page = Visit(1, votes: 3000)
+  town = copy page.twin.election.town
+  page.zoom_in_on(town.plan.route(0.96), 3)
+  page.draw()
+  crossing = List.filled_by(100, k => town.plan.route(0.88 + F32(k) / 1000))
+  bridge = crossing.first_where(at => town.plan.river.distance(at) < -5) else panic("no bridge")
+  expect looks_like(page.color_at(bridge), 0x6b4a48)
+  expect sweep(town.plan.route(0, aside: 1.2)).any(at => looks_like(page.color_at(at), 0xfff6e3))
+}
+
+test "a tree stands on its trunk" {
+  set_time_limit(4m)
+  var page = Visit(1, votes: 3000)
+  built = copy page.twin.election.town.buildings
+
+  // A trunk shows only if nothing stands in front of it.
+  trees = built.filter(
+    it => it.kind == :tree and not built.any(other => {
+      gap = other.foot - it.foot
+      gap.x.abs() < other.half_width + 1.5 and 0 < gap.y < other.height + 1.5
+    })
+  )
+
+  tree = trees.min_by(it => (it.foot - plan.size / 2).length()) else panic("no tree")
+  page.zoom_in_on(tree.foot, 7)
+  page.draw()
+  expect looks_like(page.color_at(tree.foot - vec2(0, 0.6)), 0x54404a)
+}
+
+test "a voter is drawn in their camp's color, at their place in the hop" {
+  set_time_limit(4m)
+  var page = Visit(1, votes: 3000)
+  page.zoom_in_on(page.twin.election.whereabouts(:custard) + vec2(12, 0), 6)
+  wait(5s)
+  page.draw()
+  everyone = page.twin.election.crowd
+  for side in Camp.all {
+    // The one who's farthest ahead has nobody in the way.
+    in_midair = everyone.voters.filter(
+      it => it.camp == side
+        and it.posture == :hopping
+        and everyone.now - it.since > 300
+        and 0.1 < page.twin.camera.to_window(middle_of(it.at)).y < 0.9
+    )
+    person = in_midair.max_by(it => it.at.x + it.from.x) else panic("nobody is in the air")
+    flight = (F32(everyone.now - person.since) / F32(person.until - person.since) - 0.2) / 0.8
+    foot = middle_of(person.from).mix(middle_of(person.at), flight)
+    sack = page.color_at(foot - vec2(0, 0.45 + 5 * flight * (1 - flight)))
+    expect looks_like(sack, [0xe03070, 0xeab024][Int(side)])
+  }
+}
+
 test "the town hall and every monument stand where they should" {
   set_time_limit(4m)
   var page = Visit(1)
@@ -82,6 +136,23 @@ test "flour hangs where people have just landed together, and elsewhere both cam
   colors = sweep(middle_of(lull)).map(point => page.color_at(point))
   expect colors.any(color => looks_like(color, 0xe03070))
   expect colors.any(color => looks_like(color, 0xeab024))
+}
+
+test "flour has the tint of the camp that puffed it" {
+  set_time_limit(4m)
+  var page = Visit(1)
+  page.act(:watch(:town), tab => tab.click("Town"))
+  wait(4s)
+  page.draw()
+  everyone = page.twin.election.crowd
+  spots = List.filled_by(2000, k => Spot { x: 30 + k % 50 * 10, y: 20 + k / 50 * 8 })
+  for side in Camp.all {
+    purest = spots.max_by(
+      at => everyone.thump(side, at).landed - 3 * everyone.thump(side.rival(), at).landed
+    ) else panic("no spots")
+    tint = page.color_at(middle_of(purest))
+    expect tint.r > 230 and (tint.g - tint.b > 20) == (side == :custard)
+  }
 }
 
 test "each candidate is drawn in their own color, as far on as they've been thumped" {

@@ -7,7 +7,7 @@ import ./sound
 import ./world { Subject }
 
 table hint(mood: Mood) -> Str {
-  :ready        => "Tap a steady beat on the town, or use Space and the arrow keys."
+  :ready        => "Tap a beat on the town, or use Space and the arrows."
   :keeping_time => "You're holding your last tempo. Tap anywhere to march there."
   :napping      => "You've gone back to bed. Tap the town to pick the drum up."
 }

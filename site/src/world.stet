@@ -18,7 +18,7 @@ import ./town/plan
 // A hidden tab gets no frames, and a slow machine few, so no frame counts for more than this.
 const longest_frame = 100.0
 
-// The camera shows the whole town for this long, before it closes in on the race.
+// The camera stands back for this long, before it closes in on the race.
 const opening_seconds = 5.0
 
 // The crier speaks this often, in milliseconds.
@@ -191,7 +191,7 @@ fn World.aim_camera(edit self, seconds: F32) {
     :town => @camera.glide(plan.size / 2, plan.size + vec2(20, 60), seconds)
     :you => @camera.glide(@drummer.at, vec2(100, 110), seconds * 2)
     :race if @ceremony_seconds > 0 => @camera.glide(@steps() + vec2(0, 6), vec2(80, 120), seconds)
-    :race if @seconds() < opening_seconds => @camera.glide(plan.size / 2, plan.size, seconds)
+    :race if @seconds() < opening_seconds => @camera.glide(plan.size / 2, vec2(300, 380), seconds)
     :race => {
       // It hangs back a little, since the crowd is behind the candidates.
       var points = Camp.all.map(side => @election.whereabouts(side, lag: 3200))

@@ -56,7 +56,9 @@ fn cloud(found: Rgba, eye: Lens) -> Rgba {
   color = tint.mix(palette.cream, 0.22 + smoothstep(0.2, 1.1, thickness) * 0.55)
   rim = smoothstep(0.1, 0.5, found.b / both) * smoothstep(0.65, 0.35, thickness)
   opacity = smoothstep(0.1, 0.6, thickness) * (0.7 + 0.24 * smoothstep(0.04, 0.25, eye.pixel))
-  color.mix(palette.drum + 0.25, rim * 0.8).with_alpha(opacity)
+
+  // Sheer flour would look beige against the dark cobbles, so it's brightened to make up.
+  (color.mix(palette.drum + 0.25, rim * 0.8) / max(opacity + 0.06, 0.8)).with_alpha(opacity)
 }
 
 // How hard the crowd is landing at this distance round a point, from 0 to 1.

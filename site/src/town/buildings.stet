@@ -1,6 +1,6 @@
 // Houses and trees fill whatever room the streets leave.
 import random { Rng }
-import shading { Vec2, noise, vec2 }
+import shading { Vec2, noise, smoothstep, vec2 }
 import ../geometry { box }
 import ./plan { Plan }
 
@@ -9,7 +9,7 @@ pub type Kind = house | tree
 // `foot` is the middle of its bottom edge, and `looks` is a random number from 0 to 1.
 pub data Building { kind: Kind, foot: Vec2, half_width: F32, height: F32, looks: F32 }
 
-// The woods go on this far beyond the map.
+// The woods thin out over this distance beyond the map.
 const outskirts = vec2(120, 90)
 const row_depth = 9.0
 
@@ -47,7 +47,8 @@ fn design(streets: Plan, corner: Vec2, edit rng: Rng) -> Building {
 }
 
 fn Building.fits(self, streets: Plan) -> Bool {
-  is_in_meadow = @kind == :tree and noise(@foot / 45) < 0.5 - @looks * 0.45
+  remoteness = smoothstep(10, outskirts.y, box(@foot, plan.size / 2, plan.size / 2))
+  is_in_meadow = @kind == :tree and noise(@foot / 45) < 0.5 - @looks * 0.45 + remoteness * 0.8
   not is_in_meadow
     and is_spare(streets, @foot - vec2(@half_width, 0))
     and is_spare(streets, @foot + vec2(@half_width, 0))
