@@ -6,6 +6,8 @@ import ./race { Thump }
 import ./spot { Spot }
 import ./voter { Ability, Move, Voter }
 
+part proofs/crowd
+
 // The crowd moves on by this many milliseconds at a time.
 pub const tick = 20
 
@@ -101,23 +103,34 @@ pub spec fn is_next(before: Voter, after: Voter, now: Int) -> Bool {
     }
 }
 
-// Whether someone of this side has just landed, close to this spot.
-pub spec fn Crowd.has_landing(self, side: Camp, candidate: Spot) -> Bool {
-  any person in @voters {
-    person.camp == side
-      and person.posture == :hopping
-      and @now - together < person.since <= @now
-      and person.at.is_within(thump_reach, candidate)
-  }
+pub spec fn is_beside(person: Voter, side: Camp, candidate: Spot) -> Bool {
+  person.camp == side and person.at.is_within(thump_reach, candidate)
+}
+
+// Neither tripping nor getting up is a landing.
+pub spec fn has_just_landed(person: Voter, now: Int) -> Bool {
+  person.posture == :hopping and now - together < person.since <= now
 }
 
 pub fn Crowd.thump(self, side: Camp, candidate: Spot) -> Thump {
-  claim if result.landed > 0 { @has_landing(side, candidate) }
+  claim result.near == @voters.count(it => is_beside(it, side, candidate))
+  claim result.landed
+    == @voters.count(it => is_beside(it, side, candidate) and has_just_landed(it, @now))
 
   var near = 0, landed = 0
-  for y in max(candidate.y - thump_reach, 0)..=min(candidate.y + thump_reach, spot.rows - 1) {
-    for x in max(candidate.x - thump_reach, 0)..=min(candidate.x + thump_reach, spot.columns - 1) {
+  for y in max(candidate.y - thump_reach, 0)..min(candidate.y + thump_reach + 1, spot.rows) {
+    invariant (near, landed) == @tally_before(0, y, side, candidate)
+
+    for x in max(candidate.x - thump_reach, 0)..min(candidate.x + thump_reach + 1, spot.columns) {
+      invariant (near, landed) == @tally_before(x, y, side, candidate)
+
       at = Spot { x, y }
+      proof count_passes_spot(self, at, it => is_beside(it, side, candidate))
+      proof count_passes_spot(
+        self,
+        at,
+        it => is_beside(it, side, candidate) and has_just_landed(it, @now),
+      )
       id = @floor.holders[at.index()] else continue
       if not at.is_within(thump_reach, candidate) or @voters[id].camp != side { continue }
       near += 1

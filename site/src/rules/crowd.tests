@@ -67,6 +67,26 @@ test "a thump leaves out the other camp and the fallen" {
   expect crowd.thump(:rhubarb, west).landed == 0 and crowd.thump(:custard, west).landed > 0
 }
 
+test "a landing thumps a candidate who's within 12 spots, for 120 milliseconds" {
+  var crowd = Crowd([
+    Pair {
+      ability: Ability { natural: 700, stride: 4, clumsiness: 100 },
+      rhubarb: Start { at: west, delay: 299 },
+      custard: Start { at: east, delay: 299 },
+    },
+  ])
+
+  hop_in_place(edit crowd, 280)
+  expect crowd.thump(:rhubarb, west) == Thump { near: 1, landed: 0 }
+  hop_in_place(edit crowd, 20)
+  expect [112, 113].map(x => crowd.thump(:rhubarb, Spot { x, y: 100 }).landed) == [1, 0]
+  expect crowd.thump(:custard, west) == Thump { near: 0, landed: 0 }
+  hop_in_place(edit crowd, 100)
+  expect crowd.thump(:rhubarb, west).landed == 1
+  hop_in_place(edit crowd, 20)
+  expect crowd.thump(:rhubarb, west).landed == 0
+}
+
 test "when everyone wants the same spot, one gets it" {
   var crowd = rabble([west])
   for _ in 0..100 { crowd.advance(none, (_, _, _) => :hop(east)) }

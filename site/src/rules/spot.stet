@@ -26,5 +26,13 @@ pub fn Spot.squared_distance(self, other: Spot) -> Size {
 }
 
 pub fn Spot.is_within(self, reach: u8, other: Spot) -> Bool {
+  spec across = @x - other.x
+  spec down = @y - other.y
+  claim result == (across * across + down * down <= reach * reach)
+  claim if result { across.abs() <= reach and down.abs() <= reach }
+
   @squared_distance(other) <= Int(reach) * reach
 }
+
+// Whether a scan of the map, a row at a time, has passed this spot by the time it gets to (x, y).
+pub spec fn Spot.is_before(self, x: Int, y: Int) -> Bool { @y < y or (@y == y and @x < x) }
