@@ -52,12 +52,11 @@ pub fn Voter.carry_on(edit self, move: Move, murmur: Murmur, beat: Beat?) {
   claim (@posture == :rising) == (old @posture == :fallen)
   claim (@posture == :fallen) == (old @posture == :hopping and move is :trip(_))
 
+  claim is_next_rhythm(old self, self, murmur, beat)
+
   // With nothing to hear, a voter only drifts back toward their own tempo.
-  claim if murmur == Murmur.silence() and is_unheard(beat, old @at) and @posture == :hopping {
-    @until - @since == @rhythm.period
-      and min(old @rhythm.period, @ability.natural)
-        <= @rhythm.period
-        <= max(old @rhythm.period, @ability.natural)
+  claim if murmur == Murmur.silence() and not (old self).hears_drum(beat) {
+    keeps_own_time(old self, self)
   }
 
   @from = @at
@@ -76,11 +75,38 @@ pub fn Voter.carry_on(edit self, move: Move, murmur: Murmur, beat: Beat?) {
   (@since, @until) = (@until, @until + duration)
 }
 
-spec fn is_unheard(beat: Beat?, listener: Spot) -> Bool {
-  if beat is some(boom) { not listener.is_within(drum.earshot, boom.at) } else { true }
+// Whether the beat is near enough, and still remembered, when this voter comes down.
+pub spec fn Voter.hears_drum(self, beat: Beat?) -> Bool {
+  beat is some(boom) and @at.is_within(drum.earshot, boom.at) and @until - boom.time <= drum.memory
+}
+
+// A voter who lands follows what they hear. A fall knocks the rhythm out of them, and they hear
+// nothing on the way up.
+pub spec fn is_next_rhythm(before: Voter, after: Voter, murmur: Murmur, beat: Beat?) -> Bool {
+  (natural, hop_time) = (before.ability.natural, after.until - after.since)
+  match after.posture {
+    :hopping => {
+      heard = if before.hears_drum(beat) { before.listen(murmur, beat) } else { murmur }
+      (caught, caught_time) = before.rhythm.follow(heard, natural)
+      after.rhythm == caught and hop_time == caught_time
+    }
+    :fallen => after.rhythm == Rhythm { period: natural }
+    :rising => after.rhythm == before.rhythm and hop_time == before.rhythm.period
+  }
+}
+
+// They gain no zeal, their tempo gets no farther from their natural one, and a hop is just that
+// long.
+pub spec fn keeps_own_time(before: Voter, after: Voter) -> Bool {
+  (was, natural) = (before.rhythm.period, before.ability.natural)
+  after.rhythm.zeal <= before.rhythm.zeal
+    and min(was, natural) <= after.rhythm.period <= max(was, natural)
+    and (after.posture == :fallen or after.until - after.since == after.rhythm.period)
 }
 
 fn Voter.listen(self, take murmur: Murmur, beat: Beat?) -> Murmur {
+  claim (result != murmur) == @hears_drum(beat)
+
   if beat is some(boom) {
     murmur.hear_drum(i16.wrap(boom.time - @until), boom.period, boom.loudness(@at, @until))
   }

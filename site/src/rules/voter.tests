@@ -16,6 +16,14 @@ test "a voter follows the drum only within earshot" {
   expect hop_time(Beat { at: Spot { x: 85, y: 50 }, time: 200, period: 700 }) == 700
 }
 
+test "a beat that's been forgotten does nothing, however near it was" {
+  expect hop_time(Beat { at: next_door, time: -800, period: 500 }) != 700
+
+  // The last of these would seem to be just now, if only the low bits of its time were read.
+  expect hop_time(Beat { at: next_door, time: each(-801, -40_000, 300 - 65_536), period: 500 })
+    == 700
+}
+
 test "a voter who trips lies still, gets up, and can't be tripped on the way up" {
   var voter = Voter(:rhubarb, able, here, 0)
   voter.carry_on(:hop(next_door), silence, none)
