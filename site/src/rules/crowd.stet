@@ -37,7 +37,7 @@ pub spec fn are_paired(voters: [Voter]) -> Bool {
 
 // Each voter holds their own spot and no other, so no two are ever on the same one.
 spec fn are_seated(voters: [Voter], ground: Floor) -> Bool {
-  (every id, person in voters { ground.holders[person.at.index()] == some(id) })
+  (every id, person in voters { ground.shows(id, person) })
     and every index, holder in ground.holders {
       if holder is some(id) { id < voters.size and voters[id].at.index() == index }
     }

@@ -5,6 +5,8 @@ import ./rhythm { Murmur }
 import ./spot { Spot }
 import ./voter { Voter }
 
+part proofs/floor
+
 // A neighbor is anyone within this many spots.
 pub const neighborhood = 4
 
@@ -35,6 +37,26 @@ pub type Floor {
   zeals: List<rhythm.Zeal>,
 } where holders.size == sights.size == landings.size == periods.size == zeals.size == spot.count
   claim every k, sight in @sights { (sight == :nobody) == (@holders[k] is none) }
+
+// Whether this voter holds their spot, and the lists are up to date about them.
+pub spec fn Floor.shows(self, id: Int, person: Voter) -> Bool {
+  k = person.at.index()
+  @holders[k] is some(holder)
+    and holder == id
+    and @sights[k] == (if person.posture == :fallen { Sight.heap } else { sight_of(person.camp) })
+    and @landings[k] == i16.wrap(person.until)
+    and @periods[k] == person.rhythm.period
+    and @zeals[k] == person.rhythm.zeal
+}
+
+// Whether it shows just these voters, apart from any who is at `gap`.
+pub spec fn Floor.shows_all_but(self, gap: Spot, voters: [Voter]) -> Bool {
+  @is_free(gap)
+    and (every id, person in voters { person.at == gap or @shows(id, person) })
+    and every k, holder in @holders {
+      if holder is some(id) { id < voters.size and voters[id].at.index() == k }
+    }
+}
 
 pub fn Floor.new() -> Floor {
   Floor {
@@ -72,19 +94,91 @@ spec fn Floor.is_quiet_around(self, at: Spot) -> Bool {
   }
 }
 
+// Each number in a Neighbors is a total, to which every neighbor adds something.
+pub type Sense =
+  | count
+  | underfoot
+  | everyone_x
+  | everyone_y
+  | allies_x
+  | allies_y
+  | loudness
+  | nudge
+  | period
+  | zeal
+
+pub spec fn Neighbors.total(self, sense: Sense) -> Int {
+  match sense {
+    :count => @count
+    :underfoot => @underfoot
+    :everyone_x => @everyone.x
+    :everyone_y => @everyone.y
+    :allies_x => @allies.x
+    :allies_y => @allies.y
+    :loudness => @murmur.loudness
+    :nudge => @murmur.nudge
+    :period => @murmur.period
+    :zeal => @murmur.zeal
+  }
+}
+
+// Someone of this side, who lands at this spot and time.
+pub spec data Listener { at: Spot, side: Camp, time: i16 }
+
+// What `other` adds. It asks whether the two are on the same side, and never which side that is.
+pub spec fn Listener.impression(self, other: Voter, sense: Sense) -> Int {
+  if other.at == @at or not other.at.is_within(neighborhood, @at) { return 0 }
+  (across, down, period) = (other.at.x - @at.x, other.at.y - @at.y, other.rhythm.period)
+  is_fallen = other.posture == :fallen
+  is_ally = other.camp == @side and not is_fallen
+  loudness = if is_fallen { 0 } else if is_ally { ally_loudness } else { rival_loudness }
+  gap = rhythm.nearest_beat(i16.wrap(other.until) -% @time, period)
+  match sense {
+    :count => 1
+    :underfoot => Int(is_fallen and other.at.is_within(2, @at))
+    :everyone_x => across
+    :everyone_y => down
+    :allies_x => if is_ally { across } else { 0 }
+    :allies_y => if is_ally { down } else { 0 }
+    :loudness => loudness
+    :nudge => loudness * rhythm.nudge(gap, period)
+    :period => loudness * period
+    :zeal => loudness * other.rhythm.zeal
+  }
+}
+
+pub spec fn Listener.finds(self, found: Neighbors, voters: [Voter]) -> Bool {
+  every sense: Sense {
+    found.total(sense) == voters.sum(other => @impression(other, sense))
+  }
+}
+
 // What someone of this side finds around them, on landing at this time.
 pub fn Floor.around(self, at: Spot, side: Camp, time: Int) -> Neighbors {
+  spec ear = Listener { at, side, time: i16.wrap(time) }
   claim if @is_quiet_around(at) { result.murmur == Murmur.silence() }
+  claim every voters: List<Voter> {
+    if @shows_all_but(at, voters) { ear.finds(result, voters) }
+  }
 
   var found = Neighbors {}
   (ally, now) = (sight_of(side), i16.wrap(time))
-  for down in max(-neighborhood, -at.y)..=min(neighborhood, spot.rows - 1 - at.y) {
+  for down in max(-neighborhood, -at.y)..min(neighborhood + 1, spot.rows - at.y) {
     invariant if @is_quiet_around(at) { found.murmur == Murmur.silence() }
+    invariant @is_scanned_to(0, at.y + down, ear, found)
 
-    for across in max(-neighborhood, -at.x)..=min(neighborhood, spot.columns - 1 - at.x) {
+    for across in max(-neighborhood, -at.x)..min(neighborhood + 1, spot.columns - at.x) {
+      invariant @is_scanned_to(at.x + across, at.y + down, ear, found)
+
+      spec next = Spot { x: at.x + across, y: at.y + down }
+      spec before = found
       k = (at.y + down) * spot.columns + at.x + across
       (sight, distance) = (@sights[k], across * across + down * down)
-      if sight == :nobody or distance > neighborhood * neighborhood { continue }
+      if sight == :nobody or distance > neighborhood * neighborhood {
+        proof scan_passes(self, next, ear, found, found)
+        continue
+      }
+
       found.count += 1
       found.everyone.add(i32(across), i32(down))
       if sight == ally { found.allies.add(i32(across), i32(down)) }
@@ -95,6 +189,8 @@ pub fn Floor.around(self, at: Spot, side: Camp, time: Int) -> Neighbors {
       } else if distance <= 4 {
         found.underfoot += 1
       }
+
+      proof scan_passes(self, next, ear, before, found)
     }
   }
 

@@ -18,7 +18,12 @@ pub type Zeal = i16 where 0 <= it <= full_zeal
 pub data Rhythm { period: Period, zeal: Zeal = 0 }
 
 // All that a voter hears as they land. The other fields are sums that are weighted by loudness.
-pub type Murmur { loudness: i32 = 0, nudge: i32 = 0, period: i32 = 0, zeal: i32 = 0 }
+pub type Murmur {
+  pub readonly loudness: i32 = 0,
+  pub readonly nudge: i32 = 0,
+  pub readonly period: i32 = 0,
+  pub readonly zeal: i32 = 0,
+}
 
 pub fn Murmur.silence() -> Murmur { Murmur {} }
 
@@ -48,7 +53,7 @@ pub fn nearest_beat(offset: i16, period: Period) -> i32 {
 
 // A neighbor's beat pulls a voter toward it, unless it's so far off that it could be early or late.
 // But being out of step also flusters people into hurrying, and that's what winds up the spirals.
-fn nudge(gap: i32, period: Period) -> i32 {
+pub fn nudge(gap: i32, period: Period) -> i32 {
   pull = if gap < 0 { -min(-gap, period / 2 + gap) } else { min(gap, period / 2 - gap) }
   fluster = min(gap * gap / 220, 180)
   pull / 2 - fluster
