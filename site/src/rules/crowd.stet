@@ -1,7 +1,7 @@
 // Everyone who voted. The crowd keeps its rules whatever moves are chosen for it.
 import ./camp { Camp }
 import ./drum { Beat }
-import ./floor { Floor, Neighbors }
+import ./floor { Floor, Listener, Neighbors }
 import ./race { Thump }
 import ./spot { Spot }
 import ./voter { Ability, Move, Voter }
@@ -35,7 +35,7 @@ pub spec fn are_paired(voters: [Voter]) -> Bool {
   }
 }
 
-// Each voter holds their own spot and no other, so no two are ever on the same one.
+// The floor shows each voter at their own spot and no other, so no two are ever on the same one.
 spec fn are_seated(voters: [Voter], ground: Floor) -> Bool {
   (every id, person in voters { ground.shows(id, person) })
     and every index, holder in ground.holders {
@@ -71,6 +71,7 @@ pub fn Crowd.new(pairs: [Pair]) -> Crowd {
 pub fn Crowd.advance(edit self, beat: Beat?, choose: fn(Voter, Neighbors, Floor) -> Move) {
   claim @now == old @now + tick and @voters.size == old @voters.size
   claim every id, before in old @voters { is_next(before, @voters[id], @now) }
+  claim rhythm_is_local(old @voters, @voters, beat)
 
   @now += tick
   for id, edit person in @voters {
@@ -79,14 +80,57 @@ pub fn Crowd.advance(edit self, beat: Beat?, choose: fn(Voter, Neighbors, Floor)
       if k < id { is_next(before, @voters[k], @now) } else { identical(before, @voters[k]) }
     }
 
+    invariant every k in 0..id {
+      has_listened((old @voters)[k], @voters[k], @voters[..k] + (old @voters)[k..], beat)
+    }
+
     if person.until > @now { continue }
+    spec others = @voters
+    prove others == @voters[..id] + (old @voters)[id..]
     @floor.vacate(person.at)
     neighbors = @floor.around(person.at, person.camp, person.until)
+    prove @floor.shows_all_but(person.at, others)
+    prove listener(person).finds(neighbors, others)
     var move = choose(person, neighbors, @floor)
     if move is :hop(to) and not @floor.is_free(to) { move = :hop(person.at) }
     person.carry_on(move, neighbors.murmur, beat)
     @floor.put(id, person)
+    prove has_listened(others[id], person, others, beat)
+    prove every k in 0..=id { @voters[..k] == others[..k] }
   }
+}
+
+// Voters take their turns in order, so each finds the earlier ones as they are after the tick.
+pub spec fn rhythm_is_local(before: [Voter], after: [Voter], beat: Beat?) -> Bool {
+  after.size == before.size and every id in 0..before.size {
+    has_listened(before[id], after[id], after[..id] + before[id..], beat)
+  }
+}
+
+// If a voter has changed at all, it's to the rhythm that their neighbors and the drum give them.
+spec fn has_listened(before: Voter, after: Voter, others: [Voter], beat: Beat?) -> Bool {
+  identical(after, before) or any found: Neighbors {
+    listener(before).finds(found, others)
+      and voter.is_next_rhythm(before, after, found.murmur, beat)
+  }
+}
+
+spec fn listener(person: Voter) -> Listener {
+  Listener { at: person.at, side: person.camp, time: i16.wrap(person.until) }
+}
+
+// No rhythm reaches someone who's alone and can't hear the drum, whatever the rest of town does.
+pub proof fn loners_keep_their_own_time(before: [Voter], after: [Voter], beat: Beat?, id: Size) {
+  require rhythm_is_local(before, after, beat), id < before.size, not before[id].hears_drum(beat)
+  require every k in 0..before.size {
+    k == id or every other in [before[k], after[k]] {
+      other.posture == :fallen or not other.at.is_within(4, before[id].at)
+    }
+  }
+
+  claim identical(after[id], before[id]) or voter.keeps_own_time(before[id], after[id])
+
+  silence_gives_no_rhythm(before[id], after[id], after[..id] + before[id..], beat)
 }
 
 // Nobody changes sides or gets any abler, and whoever's fall is over is on their way up.
