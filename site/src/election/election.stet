@@ -3,7 +3,7 @@ import random
 import shading { Vec2, mix }
 import ../geometry { nearest_spot }
 import ../rules/camp { Camp }
-import ../rules/crowd { Crowd }
+import ../rules/crowd { Crowd, has_just_landed, headcount, is_beside }
 import ../rules/drum { Drum }
 import ../rules/race { Race, Thump }
 import ../rules/spot { Spot }
@@ -21,11 +21,13 @@ pub type Election {
   pub readonly race: Race,
   pub readonly drum: Drum,
 }
+  // So `step` is the only way for a voter to change, or for a candidate to move.
+  claim every method except [step] { identical(@crowd, old @crowd) and @race == old @race }
 
 pub fn Election.new(seed: u32, votes: Size = votes_each) -> Election {
-  claim every side: Camp {
-    result.crowd.voters.count(person => person.camp == side) == votes
-  }
+  claim every side: Camp { headcount(result.crowd.voters, side) == votes }
+  claim every side: Camp { result.race.paces(side) == 0 }
+  claim result.drum.last is none
 
   place = Town(seed)
   var rng = random.stream(seed, 1)
@@ -35,12 +37,42 @@ pub fn Election.new(seed: u32, votes: Size = votes_each) -> Election {
 
 // Moves on by one of the crowd's ticks.
 pub fn Election.step(edit self) {
+  claim @crowd.now == old @crowd.now + crowd.tick and @drum == old @drum
+
+  // Nobody joins, leaves, changes sides or gets any abler.
+  claim crowd.are_same_people(old @crowd.voters, @crowd.voters)
+  claim headcount(@crowd.voters, :rhubarb) == headcount(@crowd.voters, :custard)
+
+  // Rhythm passes only between neighbors, or from the drum.
+  claim crowd.rhythm_is_local(old @crowd.voters, @crowd.voters, @drum.last)
+
+  // A fall is never prolonged, and nobody has been down for as long as four seconds.
+  claim every id, before in old @crowd.voters {
+    crowd.is_next(before, @crowd.voters[id], @crowd.now)
+  }
+
+  claim every person in @crowd.voters {
+    if person.posture == :fallen { @crowd.now - person.since < 4000 }
+  }
+
+  // Until the race is over, each candidate is pushed by their own side's thump and by nothing else.
   claim every side: Camp {
-    @race.paces(side) == (old @race).paces(side) or any person in @crowd.voters {
-      person.camp == side
-        and person.posture == :hopping
-        and @crowd.now - person.since < crowd.together
+    push = if old @race.outcome() is none {
+      @crowd.thump(side, (old self).candidate(side)).push()
+    } else {
+      0
     }
+
+    @race.paces(side) == min((old @race).paces(side) + push, race.finish)
+  }
+
+  // So whether one moves can be told from their own supporters alone.
+  claim every side: Camp {
+    at = (old self).candidate(side)
+    near = @crowd.voters.count(it => is_beside(it, side, at))
+    landed = @crowd.voters.count(it => is_beside(it, side, at) and has_just_landed(it, @crowd.now))
+    (@race.paces(side) != (old @race).paces(side))
+      == (old @race.outcome() is none and landed > near / 5 + 4)
   }
 
   laps = Camp.all.map(side => @town.signposts.at(@rallying_point(side)).laps)

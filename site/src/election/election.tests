@@ -53,6 +53,19 @@ test "nobody is left stuck in a nook" {
   }
 }
 
+// The claims take a candidate's spot on trust, so this is what ties it to their own progress.
+test "each candidate stands in their own lane, as far on as their own paces" {
+  var election = Election(1, votes: 1)
+  (stomp, hush) = (Thump { near: 600, landed: 500 }, Thump { near: 600, landed: 0 })
+  for k in 0..140 {
+    election.race.bounce(stomp, if k < 70 { stomp } else { hush })
+  }
+
+  expect Camp.all.map(side => election.race.paces(side)) == [28_000, 14_000]
+  expect election.candidate(:rhubarb) == nearest_spot(election.town.plan.route(0.75, aside: -9))
+  expect election.candidate(:custard) == nearest_spot(election.town.plan.route(0.625, aside: 9))
+}
+
 test "a race is won even if nobody touches the drum" {
   set_time_limit(240s)
   var election = Election(3, votes: 3000)

@@ -23,6 +23,7 @@ pub data Pair { ability: Ability, rhubarb: Start, custard: Start }
 
 pub type Crowd { pub readonly voters: List<Voter>, floor: Floor, pub readonly now: Int = 0 }
   claim are_paired(@voters)
+  claim headcount(@voters, :rhubarb) == headcount(@voters, :custard)
   claim are_seated(@voters, @floor)
 
   // Nobody is ever overdue, so every fall is over by its `until`.
@@ -32,6 +33,16 @@ pub type Crowd { pub readonly voters: List<Voter>, floor: Floor, pub readonly no
 pub spec fn are_paired(voters: [Voter]) -> Bool {
   voters.size % 2 == 0 and every id, person in voters {
     (person.camp == :rhubarb) == (id % 2 == 0) and person.ability == voters[id - id % 2].ability
+  }
+}
+
+pub spec fn headcount(voters: [Voter], side: Camp) -> Int {
+  voters.count(person => person.camp == side)
+}
+
+pub spec fn are_same_people(before: [Voter], after: [Voter]) -> Bool {
+  after.size == before.size and every id, person in before {
+    after[id].camp == person.camp and after[id].ability == person.ability
   }
 }
 
@@ -45,9 +56,7 @@ spec fn are_seated(voters: [Voter], ground: Floor) -> Bool {
 
 // It's a bug to start two voters on one spot.
 pub fn Crowd.new(pairs: [Pair]) -> Crowd {
-  claim every side: Camp {
-    result.voters.count(person => person.camp == side) == pairs.size
-  }
+  claim every side: Camp { headcount(result.voters, side) == pairs.size }
 
   var voters = List<Voter>()
   for pair in pairs {
@@ -95,6 +104,7 @@ pub fn Crowd.advance(edit self, beat: Beat?, choose: fn(Voter, Neighbors, Floor)
     if move is :hop(to) and not @floor.is_free(to) { move = :hop(person.at) }
     person.carry_on(move, neighbors.murmur, beat)
     @floor.put(id, person)
+    prove is_next(others[id], person, @now)
     prove has_listened(others[id], person, others, beat)
     prove every k in 0..=id { @voters[..k] == others[..k] }
   }
@@ -109,6 +119,8 @@ pub spec fn rhythm_is_local(before: [Voter], after: [Voter], beat: Beat?) -> Boo
 
 // If a voter has changed at all, it's to the rhythm that their neighbors and the drum give them.
 spec fn has_listened(before: Voter, after: Voter, others: [Voter], beat: Beat?) -> Bool {
+  opaque
+
   identical(after, before) or any found: Neighbors {
     listener(before).finds(found, others)
       and voter.is_next_rhythm(before, after, found.murmur, beat)
