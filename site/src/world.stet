@@ -61,6 +61,11 @@ pub type World {
   noises: List<Noise> = [],
   unspent: F32 = 0,
 }
+  // No command touches a voter or a candidate. Only time does that, a step of the election at a
+  // time.
+  claim every method except [advance, tick] {
+    identical(@election.crowd, old @election.crowd) and @election.race == old @election.race
+  }
 
 pub fn World.new(take vote: Election) -> World {
   World {
@@ -77,6 +82,8 @@ pub fn World.seconds(self) -> F32 { (F32(@election.crowd.now) + @unspent) / 1000
 pub fn World.resize(edit self, aspect: F32) { @camera.resize(aspect) }
 
 pub fn World.obey(edit self, command: Command) {
+  claim if command is not :beat | :touch { @election.drum == old @election.drum }
+
   match command {
     :beat => {
       @drummer.mood = :ready
@@ -109,6 +116,14 @@ fn World.boom(edit self) {
 }
 
 pub fn World.advance(edit self, milliseconds: F32) {
+  claim crowd.are_same_people(old @election.crowd.voters, @election.crowd.voters)
+  claim every side: Camp {
+    @election.race.paces(side) >= (old @election.race).paces(side)
+  }
+
+  // The drum never plays by itself, unless it's been asked to keep time.
+  claim if old @drummer.mood != :keeping_time { @election.drum == old @election.drum }
+
   passed = milliseconds.clamp(0, longest_frame)
   @unspent += passed
   while @unspent >= crowd.tick {
