@@ -11,7 +11,7 @@ import ../town/plan
 import ../town/town { Town }
 import ./geese
 import ./lineup
-import ./steering { Fronts }
+import ./steering { Outlook }
 
 pub const votes_each = 20_000
 
@@ -46,6 +46,19 @@ pub fn Election.step(edit self) {
   // Rhythm passes only between neighbors, or from the drum.
   claim crowd.rhythm_is_local(old @crowd.voters, @crowd.voters, @drum.last)
 
+  // Both camps hop and trip by one rule, which `both_camps_steer_and_trip_alike` shows is fair.
+  claim crowd.moves_are_chosen(
+    old @crowd.voters,
+    @crowd.voters,
+    (person, neighbors, floor) => steering.choose(
+      person,
+      neighbors,
+      floor,
+      @town,
+      (old self).outlook(),
+    ),
+  )
+
   // A fall is never prolonged, and nobody has been down for as long as four seconds.
   claim every id, before in old @crowd.voters {
     crowd.is_next(before, @crowd.voters[id], @crowd.now)
@@ -75,17 +88,24 @@ pub fn Election.step(edit self) {
       == (old @race.outcome() is none and landed > near / 5 + 4)
   }
 
-  laps = Camp.all.map(side => @town.signposts.at(@rallying_point(side)).laps)
-  fronts = Camp.all.map(side => Fronts { own: laps[Int(side)], rival: laps[Int(side.rival())] })
-  seconds = F32(@crowd.now) / 1000
-  birds =
-    List.filled_by(geese.families, k => nearest_spot(geese.whereabouts(@town.plan, k, seconds)))
-  @crowd.advance(@drum.last, (person, neighbors, floor) => {
-    if birds.any(bird => bird.is_within(geese.wingspan, person.at)) { return :trip(2500) }
-    steering.choose(person, neighbors, floor, @town, fronts[Int(person.camp)])
-  })
-
+  seen = @outlook()
+  @crowd.advance(
+    @drum.last,
+    (person, neighbors, floor) => steering.choose(person, neighbors, floor, @town, seen),
+  )
   @race.bounce(@thump(:rhubarb), @thump(:custard))
+}
+
+fn Election.outlook(self) -> Outlook {
+  seconds = F32(@crowd.now) / 1000
+  Outlook {
+    rhubarb: @town.signposts.at(@rallying_point(:rhubarb)).laps,
+    custard: @town.signposts.at(@rallying_point(:custard)).laps,
+    birds: List.filled_by(
+      geese.families,
+      k => nearest_spot(geese.whereabouts(@town.plan, k, seconds)),
+    ),
+  }
 }
 
 // Once the race is over, both camps make for the finish, to see the swearing-in.

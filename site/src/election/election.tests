@@ -64,6 +64,9 @@ test "each candidate stands in their own lane, as far on as their own paces" {
   expect Camp.all.map(side => election.race.paces(side)) == [28_000, 14_000]
   expect election.candidate(:rhubarb) == nearest_spot(election.town.plan.route(0.75, aside: -9))
   expect election.candidate(:custard) == nearest_spot(election.town.plan.route(0.625, aside: 9))
+
+  seen = election.outlook()
+  expect 0.05 < signposts.lead(seen.rhubarb, seen.custard) < 0.2
 }
 
 test "a race is won even if nobody touches the drum" {

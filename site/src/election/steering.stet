@@ -2,17 +2,59 @@
 import math { tau }
 import shading { Vec2, direction, random, smoothstep, vec2 }
 import ../geometry { middle_of, nearest_spot }
+import ../rules/camp { Camp }
 import ../rules/floor { Floor, Lean, Neighbors }
+import ../rules/spot { Spot }
 import ../rules/voter { Move, Voter }
 import ../town/signposts
 import ../town/town { Town }
+import ./geese
 
 const tries = 5
 
 // The laps on the signposts where a voter's own candidate is, and where the other one is.
-pub data Fronts { own: F32, rival: F32 }
+data Fronts { own: F32, rival: F32 }
+
+// What the whole town can see in a tick: the laps where each candidate is, and the geese.
+pub data Outlook { rhubarb: F32, custard: F32, birds: List<Spot> }
 
 pub fn choose(
+  person: Voter,
+  neighbors: Neighbors,
+  floor: Floor,
+  place: Town,
+  outlook: Outlook,
+) -> Move {
+  if outlook.birds.any(bird => bird.is_within(geese.wingspan, person.at)) { return :trip(2500) }
+  hop_or_trip(person, neighbors, floor, place, outlook.fronts(person.camp))
+}
+
+fn Outlook.fronts(self, side: Camp) -> Fronts {
+  match side {
+    :rhubarb => Fronts { own: @rhubarb, rival: @custard }
+    :custard => Fronts { own: @custard, rival: @rhubarb }
+  }
+}
+
+// If a voter changed sides and the candidates changed places, the voter would make the same hop or
+// take the same fall, whichever sides the other people on the floor were on.
+pub proof fn both_camps_steer_and_trip_alike(
+  person: Voter,
+  neighbors: Neighbors,
+  floor: Floor,
+  other_floor: Floor,
+  place: Town,
+  outlook: Outlook,
+) {
+  spec swapped = Outlook { ..outlook, rhubarb: outlook.custard, custard: outlook.rhubarb }
+
+  require floor.holders == other_floor.holders
+
+  claim choose(person, neighbors, floor, place, outlook)
+    == choose(person.turncoat(), neighbors, other_floor, place, swapped)
+}
+
+fn hop_or_trip(
   person: Voter,
   neighbors: Neighbors,
   floor: Floor,

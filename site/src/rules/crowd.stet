@@ -81,6 +81,7 @@ pub fn Crowd.advance(edit self, beat: Beat?, choose: fn(Voter, Neighbors, Floor)
   claim @now == old @now + tick and @voters.size == old @voters.size
   claim every id, before in old @voters { is_next(before, @voters[id], @now) }
   claim rhythm_is_local(old @voters, @voters, beat)
+  claim moves_are_chosen(old @voters, @voters, choose)
 
   @now += tick
   for id, edit person in @voters {
@@ -93,6 +94,10 @@ pub fn Crowd.advance(edit self, beat: Beat?, choose: fn(Voter, Neighbors, Floor)
       has_listened((old @voters)[k], @voters[k], @voters[..k] + (old @voters)[k..], beat)
     }
 
+    invariant every k in 0..id {
+      has_moved((old @voters)[k], @voters[k], @voters[..k] + (old @voters)[k..], choose)
+    }
+
     if person.until > @now { continue }
     spec others = @voters
     prove others == @voters[..id] + (old @voters)[id..]
@@ -100,12 +105,16 @@ pub fn Crowd.advance(edit self, beat: Beat?, choose: fn(Voter, Neighbors, Floor)
     neighbors = @floor.around(person.at, person.camp, person.until)
     prove @floor.shows_all_but(person.at, others)
     prove listener(person).finds(neighbors, others)
+    spec ground = @floor
     var move = choose(person, neighbors, @floor)
+    spec chosen = move
     if move is :hop(to) and not @floor.is_free(to) { move = :hop(person.at) }
     person.carry_on(move, neighbors.murmur, beat)
     @floor.put(id, person)
     prove is_next(others[id], person, @now)
     prove has_listened(others[id], person, others, beat)
+    prove is_outcome(others[id], person, chosen, ground)
+    prove has_moved(others[id], person, others, choose)
     prove every k in 0..=id { @voters[..k] == others[..k] }
   }
 }
@@ -124,6 +133,46 @@ spec fn has_listened(before: Voter, after: Voter, others: [Voter], beat: Beat?) 
   identical(after, before) or any found: Neighbors {
     listener(before).finds(found, others)
       and voter.is_next_rhythm(before, after, found.murmur, beat)
+  }
+}
+
+pub spec fn moves_are_chosen(
+  before: [Voter],
+  after: [Voter],
+  choose: fn(Voter, Neighbors, Floor) -> Move,
+) -> Bool {
+  after.size == before.size and every id in 0..before.size {
+    has_moved(before[id], after[id], after[..id] + before[id..], choose)
+  }
+}
+
+// If a voter has changed at all, it's by the move that's chosen from what's really around them.
+spec fn has_moved(
+  before: Voter,
+  after: Voter,
+  others: [Voter],
+  choose: fn(Voter, Neighbors, Floor) -> Move,
+) -> Bool {
+  opaque
+
+  identical(after, before) or any found: Neighbors {
+    any ground: Floor {
+      listener(before).finds(found, others)
+        and ground.shows_all_but(before.at, others)
+        and is_outcome(before, after, choose(before, found, ground), ground)
+    }
+  }
+}
+
+// A move is refused only if its spot is taken, or the voter is still getting up.
+spec fn is_outcome(before: Voter, after: Voter, move: Move, ground: Floor) -> Bool {
+  match (before.posture, move) {
+    (:fallen, _) => after.posture == :rising and after.at == before.at
+    (:rising, :trip(_)) => after.posture == :hopping and after.at == before.at
+    (:hopping, :trip(time)) =>
+      after.posture == :fallen and after.at == before.at and after.until == before.until + time
+    (_, :hop(to)) =>
+      after.posture == :hopping and after.at == (if ground.is_free(to) { to } else { before.at })
   }
 }
 

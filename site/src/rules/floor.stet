@@ -153,6 +153,14 @@ pub spec fn Listener.finds(self, found: Neighbors, voters: [Voter]) -> Bool {
   }
 }
 
+// If everyone changed sides, everyone would find just what they did before.
+pub proof fn both_camps_hear_alike(ear: Listener, found: Neighbors, voters: [Voter]) {
+  claim ear.finds(found, voters) == Listener { ..ear, side: ear.side.rival() }.finds(
+    found,
+    voters.map(other => other.turncoat()),
+  )
+}
+
 // What someone of this side finds around them, on landing at this time.
 pub fn Floor.around(self, at: Spot, side: Camp, time: Int) -> Neighbors {
   spec ear = Listener { at, side, time: i16.wrap(time) }

@@ -113,3 +113,19 @@ fn Voter.listen(self, take murmur: Murmur, beat: Beat?) -> Murmur {
 
   murmur
 }
+
+// The same voter in every way, but on the other side.
+pub spec fn Voter.turncoat(self) -> Voter { Voter { ..self, camp: @camp.rival() } }
+
+fn Voter.carried_on(take self, move: Move, murmur: Murmur, beat: Beat?) -> Voter {
+  @carry_on(move, murmur, beat)
+  self
+}
+
+// This covers hearing the drum, catching a rhythm, hopping, falling and getting up.
+pub proof fn both_camps_carry_on_alike(person: Voter, move: Move, murmur: Murmur, beat: Beat?) {
+  claim if person.carried_on(move, murmur, beat) returns loyal
+      and person.turncoat().carried_on(move, murmur, beat) returns disloyal {
+    disloyal == loyal.turncoat()
+  }
+}
