@@ -25,9 +25,11 @@ pub type Election {
   claim every method except [step] { identical(@crowd, old @crowd) and @race == old @race }
 
 pub fn Election.new(seed: u32, votes: Size = votes_each) -> Election {
+  proved require votes <= votes_each
   claim every side: Camp { headcount(result.crowd.voters, side) == votes }
   claim every side: Camp { result.race.paces(side) == 0 }
   claim result.drum.last is none
+  claim never panics except [lineup.streets_are_full]
 
   place = Town(seed)
   var rng = random.stream(seed, 1)

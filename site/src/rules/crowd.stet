@@ -54,14 +54,34 @@ spec fn are_seated(voters: [Voter], ground: Floor) -> Bool {
     }
 }
 
-// It's a bug to start two voters on one spot.
+pub spec fn start_apart(pairs: [Pair]) -> Bool {
+  every j, first in pairs {
+    every k, second in pairs {
+      first.rhubarb.at != second.custard.at
+        and (j == k
+          or (first.rhubarb.at != second.rhubarb.at and first.custard.at != second.custard.at))
+    }
+  }
+}
+
 pub fn Crowd.new(pairs: [Pair]) -> Crowd {
+  proved require start_apart(pairs)
+  claim never panics
   claim every side: Camp { headcount(result.voters, side) == pairs.size }
 
   var voters = List<Voter>()
-  for pair in pairs {
+  for done, pair in pairs {
+    invariant voters.size == 2 * done
+    invariant every id, person in voters {
+      person.at == (if id % 2 == 0 { pairs[id / 2].rhubarb.at } else { pairs[id / 2].custard.at })
+    }
+
     voters.push(Voter(:rhubarb, pair.ability, pair.rhubarb.at, pair.rhubarb.delay))
     voters.push(Voter(:custard, pair.ability, pair.custard.at, pair.custard.delay))
+  }
+
+  prove every j, first in voters {
+    every k in 0..j { voters[k].at != first.at }
   }
 
   var ground = Floor()

@@ -41,7 +41,7 @@ pub type Plan {
   pub readonly high_street: List<Street>,
   pub readonly river: River,
   lanes: List<Street>,
-}
+} where squares.size == sketch.size
 
 pub fn Plan.new(edit rng: Rng) -> Plan {
   is_mirrored = rng.chance(0.5)
