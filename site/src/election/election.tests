@@ -1,5 +1,9 @@
 import ../town/signposts
 
+// They're spread over the towns that the page picks from, and end with the last that has an
+// address.
+const sample_towns: List<u32> = List.filled_by(42, k => u32(k * 2439)) + [1, 2, u32.max_value()]
+
 fn run_for(edit election: Election, seconds: Int, drumming_for: Camp? = none) {
   for _ in 0..seconds * 1000 / crowd.tick {
     if drumming_for is some(side) and election.crowd.now % 600 == 0 {
@@ -11,7 +15,8 @@ fn run_for(edit election: Election, seconds: Int, drumming_for: Camp? = none) {
 }
 
 test "twenty thousand of each camp line up in the street, and leave the way ahead clear" {
-  election = Election(each(1, 2))
+  set_time_limit(120s)
+  election = Election(each(sample_towns))
   voters = election.crowd.voters
   for side in Camp.all { expect voters.count(person => person.camp == side) == 20_000 }
 
