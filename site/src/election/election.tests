@@ -74,9 +74,19 @@ test "each candidate stands in their own lane, as far on as their own paces" {
   expect 0.05 < signposts.lead(seen.rhubarb, seen.custard) < 0.2
 }
 
+// Towns 2, 4 and 75,000 are mirrored. slow/races.stet tries many more.
 test "a race is won even if nobody touches the drum" {
-  set_time_limit(240s)
-  var election = Election(3, votes: 3000)
+  set_time_limit(10m)
+  (seed, votes) = each(
+    (3, 3000),
+    (4, 3000),
+    (25_000, 3000),
+    (50_000, 3000),
+    (75_000, 5000),
+    (2, 20_000),
+    (99_999, 20_000),
+  )
+  var election = Election(u32(seed), votes)
   for _ in 0..600 {
     if election.race.outcome() is none { run_for(edit election, 1) }
   }
