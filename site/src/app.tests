@@ -1,4 +1,4 @@
-import shading { Vec2, vec2 }
+import shading { Vec2, abs, direction, fract, random, sin, vec2 }
 import test_tabs { becomes_true, css, open_tab, wait }
 import ./election/geese
 import ./geometry { middle_of }
@@ -227,6 +227,53 @@ test "a goose leaves a heap of floury, giggling bodies" {
   expect in_front[..8].any(at => looks_like(page.color_at(at - vec2(0, 1.2)), 0xf58f9c))
 }
 
+// The one voter in twenty who would laugh aloud.
+fn is_loud(id: Int) -> Bool { fract(random(3 * id + 2) * 97) < 0.049 }
+
+// How far a voter is through their hop or their fall, from 0 to 1.
+fn progress(world: World, id: Int) -> F32 {
+  person = world.election.crowd.voters[id]
+  F32(world.election.crowd.now - person.since) / F32(person.until - person.since)
+}
+
+// Flour is cream too, so this looks for the letters' outlines as well as their strokes.
+fn says_ha(page: Visit, id: Int) -> Bool {
+  foot = middle_of(page.twin.election.crowd.voters[id].at)
+    + (vec2(random(3 * id), random(3 * id + 1)) - 0.5) * 0.7
+  middle = foot - vec2(0, 2.5 + 4 * progress(page.twin, id))
+  wobble = direction(sin(page.twin.seconds() * 9 + random(3 * id + 2) * 50) * 0.25)
+  (strokes, outlines) =
+    ([vec2(-1.3, -0.6), vec2(-0.85, 0), vec2(0.8, -0.7)], [vec2(-1.58, 0), vec2(0.8, -1.08)])
+  strokes.all(point => looks_like(page.color_at(middle + point.rotate(wobble)), 0xfff6e3))
+    and outlines.all(point => looks_like(page.color_at(middle + point.rotate(wobble)), 0x221a38))
+}
+
+test "a HA floats up from someone who's fallen, and not from someone who's hopping" {
+  set_time_limit(8m)
+  var page = Visit(1)
+  wait(2s)
+  page.catch_up()
+  loud = List.filled_by(40_000, id => id).filter(id => is_loud(id))
+  earlier = copy page.twin.election.crowd.voters
+  laugher = loud.max_by(id => earlier[id].until) else panic("nobody is loud")
+  expect earlier[laugher].posture == :fallen
+
+  page.zoom_in_on(middle_of(earlier[laugher].at) - vec2(0, 4), 10)
+  page.draw()
+  expect says_ha(page, laugher)
+  wait(1s)
+  page.draw()
+  expect says_ha(page, laugher)
+
+  voters = page.twin.election.crowd.voters
+  bystander = loud.first_where(
+    id => voters[id].posture == :hopping
+      and voters[id].at.is_within(7, voters[laugher].at)
+      and 0.1 < progress(page.twin, id) < 0.85
+  ) else panic("nobody is hopping nearby")
+  expect not says_ha(page, bystander)
+}
+
 test "the scoreboard and the crier follow the race" {
   set_time_limit(4m)
   var page = Visit(1)
@@ -248,7 +295,25 @@ test "the scoreboard and the crier follow the race" {
     == Camp.all.map(side => "{page.twin.election.race.paces(side) / 560}%")
 }
 
-test "a race ends with the winner under the hat, and the next town begins afresh" {
+// Looks for eight scraps of confetti that are face on, of which half should be cream and half this
+// color. A scrap isn't shaded, so only an exact match counts, and a sack behind it won't do.
+fn scraps_seen(page: Visit, hex: Int) -> Int {
+  time = page.twin.seconds()
+  var colored = List<Vec2>(), cream = List<Vec2>()
+  for k in reverse 0..400 {
+    (x, y) = (random(2 * k), random(2 * k + 1))
+    flutter = time * (2 + y * 3) + x * 90
+    in_window = vec2(x + sin(flutter / 2) * 0.015, fract(y * 31 + time * (0.1 + y * 0.1)))
+    if abs(sin(flutter * 2)) < 0.9 or (in_window - 0.5).max_abs_component() > 0.45 { continue }
+    edit scraps = if fract(x * 77) < 0.7 { colored } else { cream }
+    scraps.push(page.twin.camera.to_town(in_window))
+  }
+
+  colored[..4].count(at => looks_like(page.color_at(at), hex, slack: 2))
+    + cream[..4].count(at => looks_like(page.color_at(at), 0xfff6e3, slack: 2))
+}
+
+test "a race ends with confetti and the winner under the hat, and the next town begins afresh" {
   set_time_limit(15m)
   var page = Visit(1, votes: 3000)
   for _ in 0..6000 {
@@ -262,6 +327,7 @@ test "a race ends with the winner under the hat, and the next town begins afresh
   expect page.tab.has_text(css(".crier"), "nothing but the honk")
   sack = page.twin.steps() + vec2(1.5, -3.8)
   expect looks_like(page.color_at(sack), [0xff3d7f, 0xffcf33][Int(side)])
+  expect scraps_seen(page, [0xff3d7f, 0xffcf33][Int(side)]) == 8
 
   wait(11s)
   page.draw()

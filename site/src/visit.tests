@@ -84,8 +84,8 @@ pub fn Visit.color_on(self, kind: figure.Kind, point: Vec2) -> TestColor {
 }
 
 // Whether a color is close to one that's written as in CSS. There's slack for shading.
-pub fn looks_like(seen: TestColor, hex: Int) -> Bool {
+pub fn looks_like(seen: TestColor, hex: Int, slack: Int = 32) -> Bool {
   [seen.r - (hex >> 16), seen.g - ((hex >> 8) & 255), seen.b - (hex & 255)].all(
-    gap => gap.abs() <= 32
+    gap => gap.abs() <= slack
   )
 }

@@ -25,7 +25,7 @@ pub fn hat(edit paint: Paint, point: Vec2, time: F32) {
 
 // It falls in front of the window, and thickens over the first few `seconds` of the ceremony.
 pub fn draw_confetti(edit pass: RenderPass, outcome: Outcome, seconds: F32, eye: Lens) {
-  color: Rgb = if outcome is :won(side) { palette.of(side) } else { palette.drum }
+  color = confetti_color(outcome)
   count = (saturate(seconds / 3) * scrap_count).to_int_clamped(1, scrap_count)
   scraps = List.filled_by(count, k => vec2(random(2 * k), random(2 * k + 1)))
   pass.draw_quads(
@@ -36,6 +36,16 @@ pub fn draw_confetti(edit pass: RenderPass, outcome: Outcome, seconds: F32, eye:
       (if fract(luck.x * 77) < 0.7 { color } else { cream }).opaque()
     },
   )
+}
+
+fn confetti_color(outcome: Outcome) -> Rgb {
+  if outcome is :won(side) { palette.of(side) } else { palette.drum }
+}
+
+test confetti_color {
+  :won(:rhubarb) => palette.rhubarb
+  :won(:custard) => palette.custard
+  :dead_heat     => palette.drum
 }
 
 fn scrap(luck: Vec2, eye: Lens) -> Quad {
