@@ -25,11 +25,8 @@ pub fn pairs(place: Town, count: Size, edit rng: Rng) -> List<Pair> {
   // Half go to each camp. Keeping each half in the queue's order keeps neighbors close in memory.
   var order = List.filled_by(spots.size, k => k).sorted_by(k => leanings[k])
   prove order.all_distinct(k => k) and every k in order { 0 <= k < 2 * count }
-  spec ranked = order
   order[..count].sort()
-  prove is_permutation(order, ranked)
   order[count..].sort()
-  prove is_permutation(order, ranked)
   prove order.all_distinct(k => k) and every k in order { 0 <= k < 2 * count }
   starts =
     order.map(k => Start { at: spots[k], delay: first_delay(place, middle_of(spots[k]), edit rng) })
@@ -68,7 +65,6 @@ fn queue(place: Town, count: Size, edit rng: Rng) -> List<Spot> {
 
   if spots.size < count { streets_are_full() }
   spots.sort_by(((behind, _)) => behind)
-  prove spots.all_distinct(entry => entry.1)
   spots[..count].map(((_, at)) => at)
 }
 

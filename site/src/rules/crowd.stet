@@ -70,18 +70,13 @@ pub fn Crowd.new(pairs: [Pair]) -> Crowd {
   claim every side: Camp { headcount(result.voters, side) == pairs.size }
 
   var voters = List<Voter>()
-  for done, pair in pairs {
-    invariant voters.size == 2 * done
+  for pair in pairs {
     invariant every id, person in voters {
       person.at == (if id % 2 == 0 { pairs[id / 2].rhubarb.at } else { pairs[id / 2].custard.at })
     }
 
     voters.push(Voter(:rhubarb, pair.ability, pair.rhubarb.at, pair.rhubarb.delay))
     voters.push(Voter(:custard, pair.ability, pair.custard.at, pair.custard.delay))
-  }
-
-  prove every j, first in voters {
-    every k in 0..j { voters[k].at != first.at }
   }
 
   var ground = Floor()

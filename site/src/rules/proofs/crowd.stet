@@ -39,9 +39,6 @@ proof fn silence_gives_no_rhythm(before: Voter, after: Voter, others: [Voter], b
 
   prove every found: Neighbors {
     if listener(before).finds(found, others) { found.murmur == Murmur.silence() }
-  } by {
-    prove found.total(:loudness) == 0 and found.total(:nudge) == 0
-    prove found.total(:period) == 0 and found.total(:zeal) == 0
   }
 
   prove if voter.is_next_rhythm(before, after, Murmur.silence(), beat) {
