@@ -17,34 +17,56 @@ You didn't vote, so you have the drum.
 
 ## The rules it keeps
 
-`stet prove` checks the proofs, which are about calls that return. `stet test` runs the tests.
+`stet prove` checks the proofs, and `stet test` runs the tests. The four rules are claimed together on `Election.step`, which is one tick of the race. It's proved that no tap, key or button changes a voter or a candidate in any other way.
 
 **The camps are exactly equal in number and ability.**
 - Proved: an election begins with the number of voters that's asked for in each camp. They come in pairs, one from each camp, with the same natural tempo, stride and clumsiness. Nobody ever joins, leaves, changes sides or changes ability. Both candidates are moved by the same rule, at the same moment.
-- Tested: that number is 20,000.
-- Where each camp starts and which side of the street its candidate has are the luck of the town. Nothing checks that the two win equally often.
+- Proved: hearing, steering and tripping treat the camps alike. If everyone changed sides and the candidates changed places, a voter who was landing would hear the same, and make the same hop or take the same fall. Every move in a race is chosen by that rule.
+- Tested: that the number is 20,000, and that voters follow their own candidate and not the other.
+- It isn't proved that a whole race is even. Where each camp starts and which side of the street its candidate has are the luck of the town, and within a tick, the Rhubarb voter of each pair goes first. In the survey below, neither side had an edge that chance wouldn't explain, but no test would fail if one did.
 
 **Rhythm passes only between neighbors, or from your drum.**
-- Proved: a voter with nobody on their feet within four spots hears nothing from the crowd. The drum is heard just within 34 spots, for 1.1 seconds. A voter who hears no neighbor and is out of earshot keeps their tempo, or drifts back toward their natural one.
-- Tested: that each voter is given what's heard at their own spot, and that for one who does have neighbors, nobody farther off makes any difference. Neighbors fall into step, and both camps follow the drum.
+- Proved: a voter's rhythm changes only when they come down. If they trip, it goes back to their natural tempo. If they land, it's worked out from their own, from exactly those who are on their feet within four spots at that moment, and from the drum, and nothing else comes into it.
+- Proved: the drum is heard just within 34 spots, for 1.1 seconds, and a beat that's farther off or older does nothing. A voter who hears no neighbor and no drum keeps their tempo, or drifts back toward their natural one. The drum only sounds when you play it, or have it keep time.
+- Tested: what a voter makes of what they hear. Neighbors fall into step, and both camps follow the drum. A beat comes from where you stand, in the tempo that you tap.
 - The line-up gives everyone's first landing a ragged swirl, so that there's something to see at once.
 
 **Candidates advance only on their own supporters' landings.**
-- Proved: a candidate gains ground only if one of their own supporters landed in the last 120 milliseconds, and never loses any. They're pushed just when the landings that were counted come to over a fifth of the supporters counted, plus four. The first one home stays the winner.
-- Tested: the counting itself, that a race is won without the drum, and that drumming beside a candidate helps.
+- Proved: a thump counts exactly the candidate's own supporters within 12 spots, and those of them who landed in the last 120 milliseconds. Those two numbers alone set the push. Until the race is over, a candidate moves just when the landings come to over a fifth of those supporters, plus four. They never lose ground, and the first one home stays the winner.
+- Tested: which spot a candidate's progress puts them on, and that drumming beside them helps. A race is won without the drum in seven towns, two of them at full size.
 
 **Everyone who falls gets up again.**
 - Proved: a fall lasts at most four seconds, and in the tick when it ends the voter gets up. They can't be tripped again on the way up.
 
-It's also proved that no two voters ever hold one spot, given a line-up that's checked for that as each race begins.
+**Every town can hold its race.**
+- Proved: no two voters ever hold one spot. Making a town and lining up in it can't panic, for any seed, unless its streets have fewer spots than there are voters.
+- Tested: the plans of all 100,000 towns that the page picks from have room for everyone in their squares alone. That a town has the room that its plan promises is tested on generated seeds, and the full line-up in 45 towns.
 
-The rest is only tested: the town's layout, that voters keep to the streets, the controls and the crier. The page's tests run a twin of the world, and look where it says for voters, flour, the fallen, the candidates, the drummer, a goose, the buildings, the monuments and the hat. The confetti and the floating "HA"s have only been looked at. Nobody has listened to the sound, and it has only been drawn on a software GPU.
+### Where the proofs stop
+
+- They're about calls that return. Only the line-up is proved not to panic, and nothing proves that a race ends.
+- They rely on Stet's own libraries, such as its random numbers, working as described.
+- The claims about rhythm and steering use the code's own formulas. So they say what those may depend on, and not that they're well tuned.
+- None is about what's drawn, or about which command a tap or a key gives.
+
+The rest is only tested: the town's layout, that voters keep to the streets, the controls and the crier. The page's tests run a twin of the world, and look where it says for voters, flour, the fallen and their floating "HA"s, the candidates, the drummer, a goose, the buildings, the monuments, the hat and the confetti. Nobody has listened to the sound, and it has only been drawn on a software GPU.
+
+### A survey of races
+
+slow/races.stet races without the drum in as many towns as you like, starting at town 0. It takes minutes, so `stet test` doesn't run it.
+
+    stet build slow/races.stet && tmp/races 200 20000
+
+| Towns | Votes each | Rhubarb won | Custard won | Unfinished | Seconds |
+|-:|-:|-:|-:|-:|-|
+| 1,000 | 3,000 | 493 | 507 | 0 | 144 to 305 |
+| 200 | 20,000 | 106 | 94 | 0 | 155 to 346 |
 
 ## The code
 
 It's all in site/src.
 
-- rules/ has the rules, in whole numbers. Start with crowd.stet.
+- rules/ has the rules, in whole numbers. Start with crowd.stet. Their lemmas are in rules/proofs/.
 - town/ makes a town from a seed, and election/ runs a race in it.
 - cast/ poses the leading characters, and draw/ has the shaders. There are no images.
 - world.stet puts those on a clock, and app.stet is the page.
