@@ -17,7 +17,7 @@ You didn't vote, so you have the drum.
 
 ## The rules it keeps
 
-`stet prove` checks the proofs, and `stet test` runs the tests. The four rules are claimed together on `Election.step`, which is one tick of the race. It's proved that no tap, key or button changes a voter or a candidate in any other way.
+`stet prove` checks the proofs, and `stet test` runs the tests. The four rules are claimed together on `Election.step`, which is one tick of the race. It's proved that no command of yours changes a voter or a candidate directly. **Next town** starts a new election.
 
 **The camps are exactly equal in number and ability.**
 - Proved: an election begins with the number of voters that's asked for in each camp. They come in pairs, one from each camp, with the same natural tempo, stride and clumsiness. Nobody ever joins, leaves, changes sides or changes ability. Both candidates are moved by the same rule, at the same moment.
