@@ -18,6 +18,15 @@ test "the drummer walks to a tap, and the drum is heard from where they are" {
   expect world.election.drum.last?.at == nearest_spot(vec2(300, 120))
 }
 
+test "dragging the town about gives the crowd no beat" {
+  var world = small_world()
+  world.obey(:touch)
+  run_for(edit world, 1)
+  world.obey(:look(vec2(0.5, 0.5), vec2(0.1, 0), 1))
+  run_for(edit world, 1)
+  expect last_beat(world) is none
+}
+
 test "the drummer can't be steered off the map" {
   var world = small_world()
   world.obey(:steer(vec2(-1, -1)))
