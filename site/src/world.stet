@@ -82,7 +82,11 @@ pub fn World.seconds(self) -> F32 { (F32(@election.crowd.now) + @unspent) / 1000
 pub fn World.resize(edit self, aspect: F32) { @camera.resize(aspect) }
 
 pub fn World.obey(edit self, command: Command) {
-  claim if command is not :beat | :touch { @election.drum == old @election.drum }
+  // A touch may yet turn into a drag, so the crowd only gets a beat from a tap that's finished.
+  claim if command is not :beat | :walk_to(_) { @election.drum == old @election.drum }
+  claim if command is not :beat and old @drummer.mood != :ready {
+    @election.drum == old @election.drum
+  }
 
   match command {
     :beat => {
