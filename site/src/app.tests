@@ -172,7 +172,7 @@ test "a tap beats the drum and walks the drummer there, and the keys do as much"
   page.zoom_in_on(page.twin.drummer.at, 4)
   page.tab.point_at(css("canvas"), 360.0, 200.0)
   page.act(:touch, tab => tab.pointer_down())
-  page.act(:walk_to(vec2(0.75, 0.5)), tab => tab.pointer_up())
+  page.act(:tap(vec2(0.75, 0.5)), tab => tab.pointer_up())
   wait(1s)
   page.act(:steer(vec2(0, 1)), tab => tab.key_down("down"))
   page.act(:steer(Vec2.zero()), tab => tab.key_up("down"))

@@ -22,7 +22,7 @@ pub fn move(event: PointerEvent) {
 }
 
 pub fn lift(event: PointerEvent) {
-  if @pointers.lift(event) { send(:walk_to(in_window(event.x, event.y, event))) }
+  if @pointers.lift(event) { send(:tap(in_window(event.x, event.y, event))) }
 }
 
 pub fn cancel(event: PointerEvent) { @pointers.cancel(event) }

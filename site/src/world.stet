@@ -12,6 +12,7 @@ import ./news { Names }
 import ./rules/camp { Camp }
 import ./rules/crowd
 import ./rules/race { Race }
+import ./rules/spot { Spot }
 import ./town/buildings
 import ./town/plan
 
@@ -32,12 +33,11 @@ pub table Subject | label: Str {
 }
 
 // What a person can ask for. Places are in the window, as the camera has them.
-// A `touch` of the town is a beat only if the drummer is ready, since it may be the start of a
-// drag.
+// Every gesture begins with a `touch`, and one that goes nowhere ends with a `tap`.
 pub type Command =
   | beat
   | touch
-  | walk_to(Vec2)
+  | tap(Vec2)
   | steer(Vec2)
   | toggle(Mood)
   | leave_town
@@ -47,7 +47,8 @@ pub type Command =
 pub type Noise = drum | bounce(Camp) | honk | fanfare
 
 // There's no subject once the camera has been moved by hand. `unspent` is the milliseconds that
-// have passed since the last tick.
+// have passed since the last tick. `touched` is the place and time of a beat that the crowd will
+// get if its touch turns out to be a tap.
 pub type World {
   pub readonly election: Election,
   pub readonly drummer: Drummer,
@@ -60,6 +61,7 @@ pub type World {
   candidates: List<Candidate>,
   noises: List<Noise> = [],
   unspent: F32 = 0,
+  touched: (Spot, Int)? = none,
 }
   // No command touches a voter or a candidate. Only time does that, a step of the election at a
   // time.
@@ -83,7 +85,7 @@ pub fn World.resize(edit self, aspect: F32) { @camera.resize(aspect) }
 
 pub fn World.obey(edit self, command: Command) {
   // A touch may yet turn into a drag, so the crowd only gets a beat from a tap that's finished.
-  claim if command is not :beat | :walk_to(_) { @election.drum == old @election.drum }
+  claim if command is not :beat | :tap(_) { @election.drum == old @election.drum }
   claim if command is not :beat and old @drummer.mood != :ready {
     @election.drum == old @election.drum
   }
@@ -91,10 +93,21 @@ pub fn World.obey(edit self, command: Command) {
   match command {
     :beat => {
       @drummer.mood = :ready
-      @strike_drum()
+      @election.strike_drum(nearest_spot(@drummer.at))
+      @boom()
     }
-    :touch => if @drummer.mood == :ready { @strike_drum() }
-    :walk_to(place) => @drummer.walk_to(@camera.to_town(place))
+    :touch if @drummer.mood == :ready => {
+      @touched = (nearest_spot(@drummer.at), @election.crowd.now)
+      @boom()  // You hear it at once, since a drum that lags is hard to play.
+    }
+    :touch => @touched = none
+    :tap(place) => {
+      if @touched.take() is some((at, time)) and @drummer.mood == :ready {
+        @election.strike_drum(at, ago: @election.crowd.now - time)
+      }
+
+      @drummer.walk_to(@camera.to_town(place))
+    }
     :steer(way) => {
       @drummer.steer(way)
       if @subject != :town { @subject = :you }
@@ -107,11 +120,6 @@ pub fn World.obey(edit self, command: Command) {
       @camera.pan_and_zoom(at, drag, scale)
     }
   }
-}
-
-fn World.strike_drum(edit self) {
-  @election.strike_drum(nearest_spot(@drummer.at))
-  @boom()
 }
 
 fn World.boom(edit self) {

@@ -4,6 +4,12 @@ fn run_for(edit world: World, tenths: Int) {
   for _ in 0..tenths { world.advance(100) }
 }
 
+fn tap(edit world: World, tenths: Int = 0) {
+  world.obey(:touch)
+  run_for(edit world, tenths)
+  world.obey(:tap(vec2(0.5, 0.5)))
+}
+
 fn last_beat(world: World) -> (Int, Int)? {
   beat = try world.election.drum.last
   (beat.time, beat.period)
@@ -11,11 +17,20 @@ fn last_beat(world: World) -> (Int, Int)? {
 
 test "the drummer walks to a tap, and the drum is heard from where they are" {
   var world = small_world()
-  world.obey(:walk_to(world.camera.to_window(vec2(300.5, 120.5))))
+  world.obey(:tap(world.camera.to_window(vec2(300.5, 120.5))))
   run_for(edit world, 30)
   expect last_beat(world) is none
-  world.obey(:touch)
+  tap(edit world)
   expect world.election.drum.last?.at == nearest_spot(vec2(300, 120))
+}
+
+test "a tap's beat is timed from when it began, however long it's held" {
+  var world = small_world()
+  tap(edit world, tenths: 1)
+  run_for(edit world, 5)
+  tap(edit world, tenths: 3)
+  expect last_beat(world) == some((600, 600))
+  expect world.take_noises().count(noise => noise == :drum) == 2
 }
 
 test "dragging the town about gives the crowd no beat" {
@@ -34,14 +49,14 @@ test "the drummer can't be steered off the map" {
   expect world.drummer.at == Vec2.zero()
 }
 
-test "keeping time repeats the last tempo, and a touch doesn't upset it" {
+test "keeping time repeats the last tempo, and a tap doesn't upset it" {
   var world = small_world()
   world.obey(:beat)
   run_for(edit world, 6)
   world.obey(:beat)
   world.obey(:toggle(:keeping_time))
   run_for(edit world, 11)
-  world.obey(:touch)
+  tap(edit world)
   run_for(edit world, 10)
   expect last_beat(world) == some((2400, 600))
 }

@@ -115,7 +115,9 @@ fn Election.rallying_point(self, side: Camp) -> Spot {
   if @race.outcome() is none { @candidate(side) } else { nearest_spot(@lane(side, race.finish)) }
 }
 
-pub fn Election.strike_drum(edit self, at: Spot) { @drum.strike(at, @crowd.now) }
+pub fn Election.strike_drum(edit self, at: Spot, ago: Size = 0) {
+  @drum.strike(at, @crowd.now - ago)
+}
 
 pub fn Election.repeat_beat(edit self, at: Spot) { @drum.repeat(at, @crowd.now) }
 
