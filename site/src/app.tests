@@ -209,6 +209,21 @@ test "the drum's buttons keep time and put it down" {
   expect looks_like(page.color_on(:sleeper, vec2(-5.5, -0.8)), 0x4df3ff)
 }
 
+test "only the main button picks the drum up" {
+  set_time_limit(4m)
+  tab = visit.open_town(1, 480, 400, votes: 3000)
+  wait(200ms)
+  for target in [css("canvas"), "Beat"] {
+    tab.click("Drum down")
+    tab.right_click(target)
+    wait(200ms)
+    expect tab.attribute("Drum down", "aria-pressed") == "true"
+    tab.click(target)
+    wait(200ms)
+    expect tab.attribute("Drum down", "aria-pressed") == "false"
+  }
+}
+
 test "a goose leaves a heap of floury, giggling bodies" {
   set_time_limit(4m)
   var page = Visit(1)
