@@ -17,7 +17,7 @@ pub view Controls(mood: Mood, subject: Subject?) {
     <small class="hint">{hint(mood)}</small>
     <button
       class="primary"
-      on.pointerdown={input.send(:beat)}
+      on.pointerdown={if event.button == 0 { input.send(:beat) }}
       on.click={if event.click_count == 0 { input.send(:beat) }}
     >
       <Icon name={icons.drum}/>"Beat"

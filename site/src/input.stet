@@ -13,6 +13,7 @@ pub fn send(command: Command) { @waiting.push(command) }
 pub fn take_commands() -> List<Command> { replace(edit @waiting, []) }
 
 pub fn press(event: PointerEvent) {
+  if event.button != 0 { return }
   @pointers.press(event)
   if @pointers.count() == 1 { send(:touch) }
 }
