@@ -72,6 +72,18 @@ test "keeping time remembers the tempo while a hand moves to the button" {
   expect last_beat(world) == some((3120, 500))
 }
 
+test "keeping time remembers the tempo after a tap to walk somewhere" {
+  var world = small_world()
+  world.obey(:beat)
+  run_for(edit world, 5)
+  world.obey(:beat)
+  run_for(edit world, 30)
+  tap(edit world)
+  world.obey(:toggle(:keeping_time))
+  run_for(edit world, 11)
+  expect last_beat(world) == some((4500, 500))
+}
+
 test "a drum that's been put down is silent, even if the town is dragged about" {
   var world = small_world()
   world.obey(:toggle(:keeping_time))
