@@ -15,6 +15,12 @@ pub fn Drum.new() -> Drum { Drum {} }
 
 // A tap that comes too soon for anyone to hop to is only a flourish, and leaves the beat as it is.
 pub fn Drum.strike(edit self, at: Spot, time: Int) {
+  // The drum never takes up a tempo that wasn't played on it.
+  claim if old @last is some(before) {
+    @last is some(after)
+      and [Int(before.period), time - before.time, (time - before.time) / 2].has(after.period)
+  }
+
   gap = if @last is some(last) { time - last.time } else { rhythm.usual_period }
   if gap < rhythm.quickest { return }
 
