@@ -13,6 +13,8 @@ pub type Drum { pub readonly last: Beat? = none }
 
 pub fn Drum.new() -> Drum { Drum {} }
 
+fn Drum.tempo(self) -> Period { @last?.period else rhythm.usual_period }
+
 // A tap that comes too soon for anyone to hop to is only a flourish, and leaves the beat as it is.
 pub fn Drum.strike(edit self, at: Spot, time: Int) {
   // The drum never takes up a tempo that wasn't played on it.
@@ -24,15 +26,13 @@ pub fn Drum.strike(edit self, at: Spot, time: Int) {
   gap = if @last is some(last) { time - last.time } else { rhythm.usual_period }
   if gap < rhythm.quickest { return }
 
-  // People hop twice to each beat of a slow drummer.
-  period = Period.of(gap) else Period.of(gap / 2) else rhythm.usual_period
+  // People hop twice to each beat of a slow drummer, and a pause is no tempo at all.
+  period = Period.of(gap) else Period.of(gap / 2) else @tempo()
   @last = Beat { at, time, period }
 }
 
 // A beat in the last tempo, however long ago that was.
-pub fn Drum.repeat(edit self, at: Spot, time: Int) {
-  @last = Beat { at, time, period: @last?.period else rhythm.usual_period }
-}
+pub fn Drum.repeat(edit self, at: Spot, time: Int) { @last = Beat { at, time, period: @tempo() } }
 
 // Whether it's time for another beat, to keep the tempo of the last.
 pub fn Drum.is_due(self, now: Int) -> Bool {
