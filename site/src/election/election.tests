@@ -4,9 +4,9 @@ import ../town/signposts
 // address.
 const sample_towns: List<u32> = List.filled_by(42, k => u32(k * 2439)) + [1, 2, u32.max_value()]
 
-fn run_for(edit election: Election, seconds: Int, drumming_for: Camp? = none) {
+fn run_for(edit election: Election, seconds: Int, drumming_for: Camp? = none, gap: Int = 600) {
   for _ in 0..seconds * 1000 / crowd.tick {
-    if drumming_for is some(side) and election.crowd.now % 600 == 0 {
+    if drumming_for is some(side) and election.crowd.now % gap == 0 {
       election.strike_drum(election.candidate(side))
     }
 
@@ -92,6 +92,17 @@ test "a race is won even if nobody touches the drum" {
   }
 
   expect election.race.outcome() is some(:won(_))
+}
+
+test "a race doesn't jam on the last bridge once the drum has been put down" {
+  set_time_limit(4m)
+  var election = Election(130, votes: 3000)
+  run_for(edit election, 45, drumming_for: :rhubarb, gap: 1000)
+  for _ in 0..400 {
+    if election.race.outcome() is none { run_for(edit election, 1) }
+  }
+
+  expect election.race.outcome() is not none
 }
 
 test "drumming beside a candidate speeds them up" {
