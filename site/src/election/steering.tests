@@ -1,3 +1,4 @@
+import ../rules/crowd { Crowd, Pair, Start }
 import ../rules/voter { Ability }
 
 test "voters wait for their candidate, dawdle once they're winning, and otherwise press on" {
@@ -23,4 +24,51 @@ test "a voter waits for their own candidate, and not for the other" {
   })
 
   expect hops[0] >= 9 and hops[1] <= 2
+}
+
+// The streets within this many spots of a candidate are nine tenths full, and nobody can leave
+// them.
+const pen = 16
+
+fn crush_around(place: Town, center: Spot) -> Crowd {
+  spots = List
+    .filled_by(spot.count, k => Spot.from_index(k))
+    .filter(
+      at => at.is_within(pen, center) and place.ground.is_street(at) and random(at.index()) < 0.9
+    )
+  starts = spots.map(at => Start { at, delay: at.index() * 7919 })
+  Crowd(List.filled_by(starts.size / 2, k => Pair {
+    ability: Ability {
+      natural: i16(670 + k * 37 % 101),
+      stride: 6,
+      clumsiness: u8(40 + k * 53 % 121),
+    },
+    rhubarb: starts[2 * k],
+    custard: starts[2 * k + 1],
+  }))
+}
+
+// Otherwise the supporters who are waiting ahead would hem a candidate's heap in for good.
+test "a crush on any bridge picks itself up, and thumps its candidate on" (seed: u16, pick: u16) {
+  set_time_limit(120s)
+  place = Town(seed)
+  bridges = List
+    .filled_by(1000, k => place.plan.route(F32(k) / 1000, aside: F32(k % 2 * 18 - 9)))
+    .filter(point => place.plan.river.distance(point) < 0)
+  center = nearest_spot(bridges[pick % bridges.size])
+  laps = place.signposts.at(center).laps
+  outlook = Outlook { rhubarb: laps, custard: laps, birds: [] }
+
+  var crush = crush_around(place, center), paces = 0
+  while crush.now < 2000 { crush.advance(none, (_, _, _) => :trip(4000)) }
+  while crush.now < 60_000 {
+    crush.advance(none, (person, neighbors, floor) => {
+      move = choose(person, neighbors, floor, place, outlook)
+      if move is :hop(to) and not to.is_within(pen, center) { :hop(person.at) } else { move }
+    })
+
+    if crush.now > 30_000 { paces += crush.thump(:rhubarb, center).push() }
+  }
+
+  expect paces >= 200  // That is one sack's length.
 }
