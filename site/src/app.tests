@@ -195,8 +195,10 @@ test "the drum's buttons keep time and put it down" {
   page.act(:toggle(:keeping_time), tab => tab.click("Keep time"))
 
   // Just after a beat, all who can hear it are in a cloud of flour.
-  wait(2900ms)
+  wait(2700ms)
   page.draw()
+  beat = page.twin.election.drum.last else panic("there's no beat")
+  expect (beat.period, page.twin.election.crowd.now - beat.time) == (600, 100)
   for offset in [vec2(-12, 0), vec2(12, 0), vec2(0, 10), vec2(-9, -10)] {
     expect page.color_at(page.twin.drummer.at + offset).b > 160
   }
