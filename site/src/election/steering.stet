@@ -85,8 +85,10 @@ fn hop_or_trip(
 fn risk(person: Voter, neighbors: Neighbors, place: Town) -> F32 {
   hazard = place.ground.at(person.at).hazard
   frantic = smoothstep(540, 420, F32(person.rhythm.period))
-  chance =
-    hazard * 0.012 + F32(min(neighbors.underfoot, 4)) * (0.012 + hazard * 0.1) + frantic * 0.1
+
+  // Hopping on the spot trips over nobody, or a heap that's hemmed in would never clear.
+  in_the_way = if person.from == person.at { 0 } else { min(neighbors.underfoot, 4) }
+  chance = hazard * 0.012 + F32(in_the_way) * (0.012 + hazard * 0.1) + frantic * 0.1
   chance * F32(person.ability.clumsiness) / 100
 }
 
