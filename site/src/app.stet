@@ -8,8 +8,10 @@ import ./draw/scene { Scene }
 import ./election/election { Election }
 import ./input
 import ./scoreboard { Scoreboard }
-import ./sound
+import ./sound { BrowserSpeakers, Speakers }
 import ./world { Report, World }
+
+with Speakers = BrowserSpeakers {}
 
 var screen: HTMLCanvasElement? = none
 var report: Report? = none

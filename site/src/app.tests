@@ -1,5 +1,5 @@
 import shading { Vec2, abs, direction, fract, random, sin, vec2 }
-import test_tabs { becomes_true, css, open_tab, wait }
+import test_tabs { becomes_true, css, open_tab, role, wait }
 import ./election/geese
 import ./geometry { middle_of }
 import ./news { Names }
@@ -8,6 +8,7 @@ import ./rules/spot { Spot }
 import ./town/buildings
 import ./town/plan
 import ./visit { Visit, looks_like }
+import ./world { Noise }
 
 with test_tabs
 
@@ -384,6 +385,30 @@ test "the race carries on where it was once a lost GPU is back" {
   page.draw()
   expect 1.1 < page.twin.seconds() < 2
   expect looks_like(page.color_at(page.twin.election.town.plan.route(0.54, aside: 12)), 0x352f55)
+}
+
+data FakeSpeakers { is_on: Bool = false }
+
+FakeSpeakers is Speakers {
+  fn switch_on(edit self) { @is_on = true }
+
+  fn play(self, noise: Noise) {
+    if noise == :drum and not @is_on { panic("a beat came before the speakers were on") }
+  }
+}
+
+fn beats_heard() -> Int { Speakers.play.calls.count(call => call.args.noise == :drum) }
+
+test "a beat is heard, unless the page is muted" with Speakers = FakeSpeakers {} {
+  set_time_limit(4m)
+  tab = visit.open_town(1, 480, 400, votes: 3000)
+  wait(200ms)
+  for heard in [1, 1, 2] {
+    tab.press("space")
+    wait(200ms)
+    expect beats_heard() == heard
+    tab.click(role(:button, "Mute"))
+  }
 }
 
 test "without a GPU, the page says so" {

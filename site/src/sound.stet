@@ -4,11 +4,17 @@ import ./world { Noise }
 
 pub var is_on = true
 
-// A browser allows sound only after a click or a key press, so this is made at the first of those.
-var audio: AudioContext? = none
+// They play nothing until they've been switched on.
+pub port Speakers {
+  switch_on()
+  play(noise: Noise)
+}
 
-pub fn wake() {
-  if @audio is none and window.supports("AudioContext") { @audio = AudioContext() }
+// A browser allows sound only after a click or a key press, so call this at one of those.
+pub fn wake() { Speakers.switch_on() }
+
+pub fn play(noise: Noise) {
+  if @is_on { Speakers.play(noise) }
 }
 
 pub fn toggle() { @is_on = not @is_on }
@@ -38,20 +44,29 @@ fn notes(noise: Noise) -> List<Note> {
   }
 }
 
-pub fn play(noise: Noise) {
-  context = @audio else return
-  if not @is_on { return }
-  for note in notes(noise) {
-    start = context.current_time + note.delay
-    tone = OscillatorNode(context, type: if note.is_reedy { :sawtooth } else { :triangle })
-    tone.frequency.set_value_at_time(note.from, start)
-    tone.frequency.exponential_ramp_to_value_at_time(note.to, start + note.length)
-    volume = GainNode(context)
-    volume.gain.set_value_at_time(note.volume, start)
-    volume.gain.exponential_ramp_to_value_at_time(0.001, start + note.length)
-    tone.connect(volume)
-    volume.connect(context.destination)
-    tone.start(start)
-    tone.stop(start + note.length)
+var audio: AudioContext? = none
+
+pub data BrowserSpeakers {}
+
+pub BrowserSpeakers is Speakers {
+  fn switch_on(self) {
+    if sound.audio is none and window.supports("AudioContext") { sound.audio = AudioContext() }
+  }
+
+  fn play(self, noise: Noise) {
+    context = sound.audio else return
+    for note in notes(noise) {
+      start = context.current_time + note.delay
+      tone = OscillatorNode(context, type: if note.is_reedy { :sawtooth } else { :triangle })
+      tone.frequency.set_value_at_time(note.from, start)
+      tone.frequency.exponential_ramp_to_value_at_time(note.to, start + note.length)
+      volume = GainNode(context)
+      volume.gain.set_value_at_time(note.volume, start)
+      volume.gain.exponential_ramp_to_value_at_time(0.001, start + note.length)
+      tone.connect(volume)
+      volume.connect(context.destination)
+      tone.start(start)
+      tone.stop(start + note.length)
+    }
   }
 }
