@@ -411,6 +411,28 @@ test "a beat is heard, unless the page is muted" with Speakers = FakeSpeakers {}
   }
 }
 
+type Way = space | click_town | click_beat | click_keep_time | enter_beat | enter_keep_time
+
+test "the first beat is heard, however it's played" with Speakers = FakeSpeakers {} {
+  set_time_limit(4m)
+  way = each(Way.all)
+  tab = visit.open_town(1, 480, 400, votes: 3000)
+  wait(200ms)
+  match way {
+    :space => tab.key_down("space")
+    :click_town | :click_beat => {
+      tab.hover(if way == :click_town { css("canvas") } else { "Beat" })
+      tab.pointer_down()
+    }
+    :click_keep_time => tab.click("Keep time")
+    :enter_beat => tab.press_in("Beat", "enter")
+    :enter_keep_time => tab.press_in("Keep time", "enter")
+  }
+
+  wait(200ms)
+  expect beats_heard() == 1
+}
+
 test "without a GPU, the page says so" {
   expect open_tab("/").is_visible("This page needs WebGPU.")
 }
