@@ -64,7 +64,9 @@ task play {
 view Page() {
   <main
     class="light"
+    on.mousedown={sound.wake()}
     on.pointerup={sound.wake()}
+    on.click={sound.wake()}
     on.keydown={input.key_down(event)}
     on.keyup={input.key_up(event)}
   >
