@@ -433,6 +433,22 @@ test "the first beat is heard, however it's played" with Speakers = FakeSpeakers
   expect beats_heard() == 1
 }
 
+test "beats aren't saved up while the GPU is away" with Speakers = FakeSpeakers {} {
+  set_time_limit(4m)
+  tab = visit.open_town(1, 480, 400, votes: 3000)
+  wait(200ms)
+  tab.lose_gpu(missing_for: 3s)
+  wait(200ms)
+  tab.press("space")
+  tab.click("Beat")
+  tab.click(css("canvas"))
+  wait(5s)
+  expect beats_heard() == 0
+  tab.press("space")
+  wait(200ms)
+  expect beats_heard() == 1
+}
+
 test "without a GPU, the page says so" {
   expect open_tab("/").is_visible("This page needs WebGPU.")
 }
