@@ -41,11 +41,6 @@ task play {
   loop {
     now = await Window.next_frame()
     passed = F32(now - replace(edit last_frame, now))
-    if @has_gpu != true {
-      picture = none
-      continue
-    }
-
     if world.is_over {
       (world, picture) = (World(Election(world.election.town.seed +% 1, votes)), none)
     }
@@ -53,6 +48,12 @@ task play {
     graphics.resize_to_display(canvas)
     world.resize(F32(max(canvas.width, 1)) / F32(max(canvas.height, 1)))
     for command in input.take_commands() { world.obey(command) }
+    if @has_gpu != true {
+      picture = none
+      _ = world.take_noises()  // Or they'd all sound at once when it's back.
+      continue
+    }
+
     world.advance(passed)
     for noise in world.take_noises() { sound.play(noise) }
     @report = world.report()
