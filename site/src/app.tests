@@ -376,6 +376,22 @@ test "the camera follows the race until it's told otherwise" {
   expect page.tab.attribute("Town", "aria-pressed") == "true"
 }
 
+test "a key that's still held walks the drummer in the next town too" {
+  set_time_limit(4m)
+  tab = visit.open_town(1, 480, 400, votes: 3000)
+  wait(200ms)
+  tab.key_down("left")
+  tab.click(role(:button, "Next town"))
+  wait(300ms)
+  expect tab.texts(css("h1")) == ["The {Names(2).town} Sack Race"]
+  expect tab.attribute("You", "aria-pressed") == "true"  // The camera follows whoever is steered.
+
+  tab.key_up("left")
+  tab.click(role(:button, "Next town"))
+  wait(300ms)
+  expect tab.attribute("Race", "aria-pressed") == "true"
+}
+
 test "the race carries on where it was once a lost GPU is back" {
   set_time_limit(4m)
   var page = Visit(1)
