@@ -43,6 +43,7 @@ task play {
     passed = F32(now - replace(edit last_frame, now))
     if world.is_over {
       (world, picture) = (World(Election(world.election.town.seed +% 1, votes)), none)
+      input.resend_held_keys()
     }
 
     graphics.resize_to_display(canvas)

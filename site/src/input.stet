@@ -55,6 +55,11 @@ pub fn key_up(event: KeyEvent) {
   if @held_keys.has(event.code) { hold(@held_keys.filter(code => code != event.code)) }
 }
 
+// A new world doesn't know which keys are already down.
+pub fn resend_held_keys() {
+  if not @held_keys.is_empty() { hold(@held_keys) }
+}
+
 // A key that's let go in another window is never reported.
 task release_keys {
   loop {
