@@ -376,6 +376,19 @@ test "the camera follows the race until it's told otherwise" {
   expect page.tab.attribute("Town", "aria-pressed") == "true"
 }
 
+test "the keyboard zooms in and out, as the wheel does" {
+  set_time_limit(4m)
+  var page = Visit(1, votes: 3000)
+  page.act(:watch(:you), tab => tab.press_in("You", "enter"))
+  wait(3s)
+  for (name, scale) in [("+", F32(1.25)), ("=", 1.25), ("+", 1.25), ("-", 0.8), ("+", 1.25)] {
+    page.act(:look(vec2(0.5, 0.5), Vec2.zero(), scale), tab => tab.press(name))
+  }
+
+  page.draw()
+  expect looks_like(page.color_on(:drummer, vec2(-3.4, -9.8)), 0x4df3ff)
+}
+
 test "a key that's still held walks the drummer in the next town too" {
   set_time_limit(4m)
   tab = visit.open_town(1, 480, 400, votes: 3000)
