@@ -12,7 +12,7 @@ You didn't vote, so you have the drum.
 | Walk | Tap where you want to go, or use the arrows or WASD. |
 | Hold your last tempo | **Keep time** |
 | See who wins anyway | **Drum down** |
-| Look about | Drag, pinch or turn the wheel, or choose **Town**, **Race** or **You**. |
+| Look about | Drag, pinch or turn the wheel, press + or -, or choose **Town**, **Race** or **You**. |
 | Visit a particular town | Open `/?town=7`. On a slow machine, add `&votes=5000` for a smaller crowd. |
 
 ## The rules it keeps

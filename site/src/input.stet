@@ -38,6 +38,12 @@ table way_of(code: Str) -> Vec2? {
   else                   => none
 }
 
+table zoom_of(name: Str) -> F32? {
+  "+" or "=" => 1.25
+  "-"        => 0.8
+  else       => none
+}
+
 // Space is always the drum, even when a button has the focus. Enter presses that.
 pub fn key_down(event: KeyEvent) {
   if event.ctrl or event.meta or event.alt { return }
@@ -45,6 +51,8 @@ pub fn key_down(event: KeyEvent) {
     event.prevent_default()
     sound.wake()
     if not event.repeat { send(:beat) }
+  } else if zoom_of(event.key) is some(scale) {
+    send(:look(vec2(0.5, 0.5), Vec2.zero(), scale))
   } else if way_of(event.code) is not none and not @held_keys.has(event.code) {
     hold(@held_keys + [event.code])
   }
