@@ -27,6 +27,7 @@ pub type Election {
 pub fn Election.new(seed: u32, votes: Size = votes_each) -> Election {
   proved require votes <= votes_each
   claim every side: Camp { headcount(result.crowd.voters, side) == votes }
+  claim every person in result.crowd.voters { person.is_fresh() }
   claim every side: Camp { result.race.paces(side) == 0 }
   claim result.drum.last is none
   claim never panics except [lineup.streets_are_full]

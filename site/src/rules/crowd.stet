@@ -68,6 +68,7 @@ pub fn Crowd.new(pairs: [Pair]) -> Crowd {
   proved require start_apart(pairs)
   claim never panics
   claim every side: Camp { headcount(result.voters, side) == pairs.size }
+  claim every person in result.voters { person.is_fresh() }
 
   var voters = List<Voter>()
   for pair in pairs {

@@ -34,12 +34,19 @@ pub type Voter {
 // A voter who is in the air at time 0, and will first land after `delay`.
 pub fn Voter.new(camp: Camp, ability: Ability, at: Spot, delay: Size) -> Voter {
   claim result.camp == camp and result.ability == ability and result.at == at
-  claim result.since <= 0 < result.until
+  claim result.since <= 0 < result.until and result.is_fresh()
 
   until = 1 + delay % ability.natural
   since = until - ability.natural
   own = Rhythm { period: ability.natural }
   Voter { camp, ability, rhythm: own, posture: :rising, from: at, at, since, until }
+}
+
+// In their own tempo, with none of the drum's, and one ordinary hop from their first landing.
+pub spec fn Voter.is_fresh(self) -> Bool {
+  @rhythm == Rhythm { period: @ability.natural, zeal: 0 }
+    and @posture == :rising
+    and @until - @since == @ability.natural
 }
 
 pub fn Voter.has_landed_after(self, time: Int) -> Bool { @posture == :hopping and @since > time }
