@@ -68,7 +68,6 @@ view Page() {
     class="light"
     on.mousedown={sound.wake()}
     on.pointerup={sound.wake()}
-    on.click={sound.wake()}
     on.keydown={input.key_down(event)}
     on.keyup={input.key_up(event)}
   >

@@ -47,9 +47,9 @@ table zoom_of(name: Str) -> F32? {
 // Space is always the drum, even when a button has the focus. Enter presses that.
 pub fn key_down(event: KeyEvent) {
   if event.ctrl or event.meta or event.alt { return }
+  if event.key is " " | "Enter" { sound.wake() }
   if event.key == " " {
     event.prevent_default()
-    sound.wake()
     if not event.repeat { send(:beat) }
   } else if zoom_of(event.key) is some(scale) {
     send(:look(vec2(0.5, 0.5), Vec2.zero(), scale))
