@@ -1,6 +1,6 @@
 # The Voter Who Overslept
 
-Rhubarb and Custard got twenty thousand votes each, so the town is settling it with a sack race. Neither candidate can hop. All forty thousand supporters can, and each catches the rhythm of their neighbors, so their puffs of flour roll through the streets in bands and spirals. When enough land together, the thump bounces their candidate on. Bridges, corners and geese leave giggling heaps. A race takes about four minutes, and then a goose swears the winner in and the next town reports a tie.
+Rhubarb and Custard got twenty thousand votes each, so the town is settling it with a sack race. Neither candidate can hop. All forty thousand supporters can, and each catches the rhythm of their neighbors, so their puffs of flour roll through the streets in bands and spirals. When enough land together, the thump bounces their candidate on. Bridges, corners and geese leave giggling heaps. A race takes three or four minutes, and then a goose swears the winner in and the next town reports a tie.
 
 You didn't vote, so you have the drum.
 
@@ -8,35 +8,42 @@ You didn't vote, so you have the drum.
 
 | To | Do this |
 |-|-|
-| Drum | Tap the town, press Space, or press **Beat**. Try a little faster than the crowd. Much faster knocks them over. |
+| Drum | Tap the town, press Space, or press **Beat**. Try a little faster than the crowd. Much over two beats a second knocks them over, and they ignore a beat that's within 0.42 seconds of the last one that they took. |
 | Walk | Tap where you want to go, or use the arrows or WASD. |
 | Hold your last tempo | **Keep time** |
 | See who wins anyway | **Drum down** |
 | Look about | Drag, pinch or turn the wheel, press + or -, or choose **Town**, **Race** or **You**. |
 | Visit a particular town | Open `/?town=7`. On a slow machine, add `&votes=5000` for a smaller crowd. |
 
+## Questions for the owner
+
+- **Should the inside lane have an edge?** The candidate who has it wins about three races in five, and more with the drum. Each camp has it in half of the towns, so the camps come out even, but no one town is an even bet. The candidates could share the middle of the street instead, though then you couldn't drum closer to one while they're level.
+- **May the line-up be given a swirl?** Everyone's first landing is timed to a ragged wave, so that there's something to see at once. That much rhythm came from no neighbor and no drum. With random first landings, 40 small races all finished, and took about as long.
+- **Should the drum stay down in the next town?** It's handed back to you in each one.
+
 ## The rules it keeps
 
 `stet prove` checks the proofs, and `stet test` runs the tests. The four rules are claimed together on `Election.step`, which is one tick of the race. It's proved that no command of yours changes a voter or a candidate directly. **Next town** starts a new election.
 
 **The camps are exactly equal in number and ability.**
-- Proved: an election begins with the number of voters that's asked for in each camp. They come in pairs, one from each camp, with the same natural tempo, stride and clumsiness. Nobody ever joins, leaves, changes sides or changes ability. Both candidates are moved by the same rule, at the same moment.
+- Proved: an election begins with the number of voters that's asked for in each camp. They come in pairs, one from each camp, with the same natural tempo, stride and clumsiness. Everyone begins on their feet, in their own tempo. Nobody ever joins, leaves, changes sides or changes ability. Both candidates are moved by the same rule, at the same moment.
 - Proved: hearing, steering and tripping treat the camps alike. If everyone changed sides and the candidates changed places, a voter who was landing would hear the same, and make the same hop or take the same fall. Every move in a race is chosen by that rule.
 - Tested: that the number is 20,000, and that voters follow their own candidate and not the other.
-- It isn't proved that a whole race is even. Where each camp starts and which side of the street its candidate has are the luck of the town, and within a tick, the Rhubarb voter of each pair goes first. In the survey below, neither side had an edge that chance wouldn't explain, but no test would fail if one did.
+- It isn't proved that a whole race is even. Where each camp starts and which side of the street its candidate has are the luck of the town, and within a tick, the Rhubarb voter of each pair goes first. In the survey below, neither camp had an edge that chance wouldn't explain, though the inside lane did. No test would fail if a camp had one.
 
 **Rhythm passes only between neighbors, or from your drum.**
 - Proved: a voter's rhythm changes only when they come down. If they trip, it goes back to their natural tempo. If they land, it's worked out from their own, from exactly those who are on their feet within four spots at that moment, and from the drum, and nothing else comes into it.
-- Proved: the drum is heard just within 34 spots, for 1.1 seconds, and a beat that's farther off or older does nothing. A voter who hears no neighbor and no drum keeps their tempo, or drifts back toward their natural one. The drum only sounds when you play it, or have it keep time.
+- Proved: the drum is heard just within 34 spots, for 1.1 seconds, and a beat that's farther off or older does nothing. A voter who hears no neighbor and no drum keeps their tempo, or drifts back toward their natural one. The crowd only gets a beat when you play one, finish a tap, or have the drum keep time. After its first beat, a stroke either keeps the drum's tempo, or sets it to the gap since the last or to half of that.
 - Tested: what a voter makes of what they hear. Neighbors fall into step, and both camps follow the drum. A beat comes from where you stand, in the tempo that you tap.
-- The line-up gives everyone's first landing a ragged swirl, so that there's something to see at once.
+- You hear the drum as soon as you touch the town. If that turns into a drag or a pinch, the crowd gets no beat.
 
 **Candidates advance only on their own supporters' landings.**
-- Proved: a thump counts exactly the candidate's own supporters within 12 spots, and those of them who landed in the last 120 milliseconds. Those two numbers alone set the push. Until the race is over, a candidate moves just when the landings come to over a fifth of those supporters, plus four. They never lose ground, and the first one home stays the winner.
+- Proved: a thump counts exactly the candidate's own supporters within 12 spots, and those of them who landed in the last 120 milliseconds. A voter in the air counts as being where they'll come down, so the landing itself may have been a hop farther off. Those two numbers alone set the push. Until the race is over, a candidate moves just when the landings come to over a fifth of those supporters, plus four. They never lose ground, and the first one home stays the winner.
 - Tested: which spot a candidate's progress puts them on, and that drumming beside them helps. A race is won without the drum in seven towns, two of them at full size.
 
 **Everyone who falls gets up again.**
 - Proved: a fall lasts at most four seconds, and in the tick when it ends the voter gets up. They can't be tripped again on the way up.
+- Nothing stops them from falling again soon after. It's tested that a crush on a bridge still picks itself up enough to thump its candidate on.
 
 **Every town can hold its race.**
 - Proved: no two voters ever hold one spot. Making a town and lining up in it can't panic, for any seed, unless its streets have fewer spots than there are voters.
@@ -47,20 +54,23 @@ You didn't vote, so you have the drum.
 - They're about calls that return. Only the line-up is proved not to panic, and nothing proves that a race ends.
 - They rely on Stet's own libraries, such as its random numbers, working as described.
 - The claims about rhythm and steering use the code's own formulas. So they say what those may depend on, and not that they're well tuned.
+- The claims take the 34 spots, 1.1 seconds, 12 spots and 120 milliseconds from the code, so only tests hold those numbers.
 - None is about what's drawn, or about which command a tap or a key gives.
 
-The rest is only tested: the town's layout, that voters keep to the streets, the controls and the crier. The page's tests run a twin of the world, and look where it says for voters, flour, the fallen and their floating "HA"s, the candidates, the drummer, a goose, the buildings, the monuments, the hat and the confetti. Nobody has listened to the sound, and it has only been drawn on a software GPU.
+The rest is only tested: the town's layout, that voters keep to the streets, the controls, when the drum is heard, and the crier. The page's tests run a twin of the world, and look where it says for voters, flour, the fallen and their floating "HA"s, the candidates, the drummer, a goose, the buildings, the monuments, the hat and the confetti. Nobody has listened to the sound, and it has only been drawn on a software GPU.
 
 ### A survey of races
 
-slow/races.stet races without the drum in as many towns as you like, starting at town 0. It takes minutes, so `stet test` doesn't run it.
+slow/races.stet races in as many towns as you like, starting at town 0. Its last number is the milliseconds between beats of the drum, which plays beside a candidate for the first 80 seconds, or 0 for no drum. It takes minutes, so `stet test` doesn't run it.
 
-    stet build slow/races.stet && tmp/races 200 20000
+    stet build slow/races.stet && tmp/races 200 20000 0
 
-| Towns | Votes each | Rhubarb won | Custard won | Unfinished | Seconds |
-|-:|-:|-:|-:|-:|-|
-| 1,000 | 3,000 | 493 | 507 | 0 | 144 to 305 |
-| 200 | 20,000 | 106 | 94 | 0 | 155 to 346 |
+| Towns | Votes each | Drum | Rhubarb won | Custard won | Inside lane won | Unfinished | Seconds |
+|-:|-:|-:|-:|-:|-:|-:|-|
+| 1,000 | 3,000 | None | 499 | 501 | 613 | 0 | 141 to 305 |
+| 200 | 3,000 | 420 | 95 | 105 | 141 | 0 | 129 to 245 |
+| 200 | 3,000 | 1000 | 95 | 105 | 127 | 0 | 154 to 283 |
+| 200 | 20,000 | None | 105 | 95 | 119 | 0 | 152 to 331 |
 
 ## The code
 

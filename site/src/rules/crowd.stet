@@ -11,7 +11,8 @@ part proofs/crowd
 // The crowd moves on by this many milliseconds at a time.
 pub const tick = 20
 
-// Landings make one thump if they're within this many milliseconds, and this near the candidate.
+// Landings make one thump if they're within this many milliseconds, and the hops that they begin
+// end this near the candidate.
 pub const together = 120
 pub const thump_reach = 12
 
