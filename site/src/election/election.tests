@@ -48,14 +48,17 @@ test "nobody is left stuck in a nook" {
   starts = election.crowd.voters.map(person => person.at)
   run_for(edit election, 100)
   laps = Camp.all.map(side => election.town.signposts.at(election.candidate(side)).laps)
+  var stuck = List<Spot>()
   for id, person in election.crowd.voters {
     if not person.at.is_within(10, starts[id]) { continue }
 
     // It's fair to be held up by a crowd, or to be waiting for one's candidate.
     lead = signposts.lead(election.town.signposts.at(person.at).laps, laps[Int(person.camp)])
-    expect Camp.all.sum(side => election.crowd.thump(side, person.at).near) >= 60
-      or 0 < lead <= 0.05
+    is_held_up = Camp.all.sum(side => election.crowd.thump(side, person.at).near) >= 60
+    if not (is_held_up or 0 < lead <= 0.05) { stuck.push(person.at) }
   }
+
+  expect stuck == []
 }
 
 // The claims take a candidate's spot on trust, so this is what ties it to their own progress.
