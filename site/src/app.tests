@@ -1,5 +1,5 @@
 import shading { Vec2, abs, direction, fract, random, sin, vec2 }
-import test_tabs { becomes_true, css, open_tab, role, wait }
+import test_tabs { BrowserTab, becomes_true, css, open_tab, role, wait }
 import ./election/geese
 import ./geometry { middle_of }
 import ./news { Names }
@@ -476,6 +476,30 @@ test "beats aren't saved up while the GPU is away" with Speakers = FakeSpeakers 
   tab.press("space")
   wait(200ms)
   expect beats_heard() == 1
+}
+
+fn pressed(tab: BrowserTab) -> List<Bool> {
+  ["Keep time", "Drum down"].map(button => tab.attribute(button, "aria-pressed") == "true")
+}
+
+test "in the next town the drum is still down, but isn't keeping time"
+    with Speakers = FakeSpeakers {} {
+  set_time_limit(4m)
+  button = each("Drum down", "Keep time")
+  tab = visit.open_town(7, 480, 400, votes: 3000)
+  wait(200ms)
+  tab.click(button)
+  wait(200ms)
+  tab.click(role(:button, "Next town"))
+  wait(200ms)
+  heard = beats_heard()
+  wait(2s)
+  expect tab.texts(css("h1")) == ["The {Names(8).town} Sack Race"]
+  expect pressed(tab) == [false, button == "Drum down"] and beats_heard() == heard
+
+  tab.press("space")
+  wait(200ms)
+  expect pressed(tab) == [false, false] and beats_heard() == heard + 1
 }
 
 test "without a GPU, the page says so" {
