@@ -42,7 +42,7 @@ task play {
     now = await Window.next_frame()
     passed = F32(now - replace(edit last_frame, now))
     if world.is_over {
-      (world, picture) = (World(Election(world.election.town.seed +% 1, votes)), none)
+      (world, picture) = (world.next_town(votes), none)
       input.resend_held_keys()
     }
 

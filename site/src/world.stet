@@ -79,6 +79,16 @@ pub fn World.new(take vote: Election) -> World {
   }
 }
 
+pub fn World.next_town(self, votes: Size) -> World {
+  proved require votes <= election.votes_each
+
+  // A drum that's down stays down, and any other is silent until it's played.
+  claim (result.drummer.mood == :napping) == (@drummer.mood == :napping)
+  claim result.drummer.mood != :keeping_time and result.election.drum.last is none
+
+  World(Election(@election.town.seed +% 1, votes))
+}
+
 pub fn World.seconds(self) -> F32 { (F32(@election.crowd.now) + @unspent) / 1000 }
 
 pub fn World.resize(edit self, aspect: F32) { @camera.resize(aspect) }
@@ -89,6 +99,9 @@ pub fn World.obey(edit self, command: Command) {
   claim if command is not :beat and old @drummer.mood != :ready {
     @election.drum == old @election.drum
   }
+
+  // Only a beat, a tap or one of the drum's buttons picks it up.
+  claim if command is not :beat | :tap(_) | :toggle(_) { @drummer.mood == old @drummer.mood }
 
   match command {
     :beat => {
@@ -135,6 +148,9 @@ pub fn World.advance(edit self, milliseconds: F32) {
 
   // The drum never plays by itself, unless it's been asked to keep time.
   claim if old @drummer.mood != :keeping_time { @election.drum == old @election.drum }
+
+  // Nor is it picked up as time goes by, unless a key is walking the drummer.
+  claim if not old @drummer.is_steered() { @drummer.mood == old @drummer.mood }
 
   passed = milliseconds.clamp(0, longest_frame)
   @unspent += passed

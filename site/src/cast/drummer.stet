@@ -27,11 +27,13 @@ pub fn Drummer.walk_to(edit self, goal: Vec2) {
 
 pub fn Drummer.steer(edit self, way: Vec2) { (@steering, @goal) = (way, @at) }
 
+pub fn Drummer.is_steered(self) -> Bool { @steering != Vec2.zero() }
+
 pub fn Drummer.swing(edit self) { @since_tap = 0 }
 
 pub fn Drummer.advance(edit self, seconds: F32) {
   @since_tap += seconds
-  if @steering != Vec2.zero() { @walk_to(@at + @steering * spots_a_second) }
+  if @is_steered() { @walk_to(@at + @steering * spots_a_second) }
   if @mood == :napping { @goal = @at }
 
   (way, step) = (@goal - @at, spots_a_second * seconds)
