@@ -10,8 +10,8 @@ You didn't vote, so you have the drum.
 |-|-|
 | Drum | Tap the town, press Space, or press **Beat**. Try a little faster than the crowd. Much over two beats a second knocks them over, and they ignore a beat that's within 0.42 seconds of the last one that they took. |
 | Walk | Tap where you want to go, or use the arrows or WASD. |
-| Hold your last tempo | **Keep time** |
-| See who wins anyway | **Drum down** |
+| Hold your last tempo | **Keep time**, which ends with its town. |
+| See who wins anyway | **Drum down**. It stays down from town to town, until you drum, walk, or press either button. |
 | Look about | Drag, pinch or turn the wheel, press + or -, or choose **Town**, **Race** or **You**. |
 | Visit a particular town | Open `/?town=7`. On a slow machine, add `&votes=5000` for a smaller crowd. |
 
@@ -19,7 +19,6 @@ You didn't vote, so you have the drum.
 
 - **Should the inside lane have an edge?** The candidate who has it wins about three races in five, and more with the drum. Each camp has it in half of the towns, so the camps come out even, but no one town is an even bet. The candidates could share the middle of the street instead, though then you couldn't drum closer to one while they're level.
 - **May the line-up be given a swirl?** Everyone's first landing is timed to a ragged wave, so that there's something to see at once. That much rhythm came from no neighbor and no drum. With random first landings, 40 small races all finished, and took about as long.
-- **Should the drum stay down in the next town?** It's handed back to you in each one.
 
 ## The rules it keeps
 
@@ -35,6 +34,7 @@ You didn't vote, so you have the drum.
 - Proved: a voter's rhythm changes only when they come down. If they trip, it goes back to their natural tempo. If they land, it's worked out from their own, from exactly those who are on their feet within four spots at that moment, and from the drum, and nothing else comes into it.
 - Proved: the drum is heard just within 34 spots, for 1.1 seconds, and a beat that's farther off or older does nothing. A voter who hears no neighbor and no drum keeps their tempo, or drifts back toward their natural one. The crowd only gets a beat when you play one, finish a tap, or have the drum keep time. After its first beat, a stroke either keeps the drum's tempo, or sets it to the gap since the last or to half of that.
 - Tested: what a voter makes of what they hear. Neighbors fall into step, and both camps follow the drum. A beat comes from where you stand, in the tempo that you tap.
+- Proved: a drum that's down gives the crowd no beat, and is still down in the next town. Only a beat, a tap, a key that walks you or one of the drum's buttons picks it up. Every town begins with no beat, and with nobody keeping time.
 - You hear the drum as soon as you touch the town. If that turns into a drag or a pinch, the crowd gets no beat.
 
 **Candidates advance only on their own supporters' landings.**

@@ -333,7 +333,9 @@ fn scraps_seen(page: Visit, hex: Int) -> Int {
 
 test "a race ends with confetti and the winner under the hat, and the next town begins afresh" {
   set_time_limit(15m)
-  var page = Visit(1, votes: 3000)
+  var page = Visit(7, votes: 3000)
+  wait(200ms)
+  page.act(:toggle(:napping), tab => tab.click("Drum down"))
   for _ in 0..6000 {
     if page.twin.ceremony_seconds < 7 { page.twin.advance(100) }
   }
@@ -352,11 +354,13 @@ test "a race ends with confetti and the winner under the hat, and the next town 
   expect looks_like(page.color_at(page.twin.steps() - vec2(0, 9)), 0x7a4fd0)
 
   wait(18s)
-  expect page.tab.texts(css("h1")) == ["The {Names(2).town} Sack Race"]
+  expect page.tab.texts(css("h1")) == ["The {Names(8).town} Sack Race"]
+  expect pressed(page.tab) == [false, true]
   page.tab.click("Next town")
   wait(300ms)
-  expect page.tab.texts(css("h1")) == ["The {Names(3).town} Sack Race"]
+  expect page.tab.texts(css("h1")) == ["The {Names(9).town} Sack Race"]
   expect page.tab.texts(css("output")) == ["0%", "0%"]
+  expect pressed(page.tab) == [false, true]
 }
 
 test "the camera follows the race until it's told otherwise" {

@@ -86,7 +86,9 @@ pub fn World.next_town(self, votes: Size) -> World {
   claim (result.drummer.mood == :napping) == (@drummer.mood == :napping)
   claim result.drummer.mood != :keeping_time and result.election.drum.last is none
 
-  World(Election(@election.town.seed +% 1, votes))
+  var next = World(Election(@election.town.seed +% 1, votes))
+  if @drummer.mood == :napping { next.drummer.mood = :napping }
+  next
 }
 
 pub fn World.seconds(self) -> F32 { (F32(@election.crowd.now) + @unspent) / 1000 }

@@ -96,6 +96,19 @@ test "a drum that's been put down is silent, even if the town is dragged about" 
   expect world.drummer.mood == :ready and last_beat(world) is not none
 }
 
+test "the drummer sleeps on in the next town, until the drum is picked up" {
+  var world = World(Election(7, votes: 200))
+  world.obey(:beat)
+  world.obey(:toggle(:napping))
+  world = world.next_town(200)
+  run_for(edit world, 20)
+  expect world.election.town.seed == 8 and last_beat(world) is none
+  expect world.figures().any(it => it.kind == :sleeper)
+
+  world.obey(:beat)
+  expect world.drummer.mood == :ready and last_beat(world) == some((2000, 720))
+}
+
 test "the winner is sworn in, and then it's time for the next town" {
   set_time_limit(240s)
   var world = World(Election(3, votes: 3000))
