@@ -17,7 +17,7 @@ test "the signposts agree with the racing line, and no monument stands on it" {
 }
 
 test "every spot in the street has a way on, and only a bridge is over the river" {
-  town = Town(each(1, 2))
+  town = Town(each(1, 2, 182, 848, 1585, 2632))
   var over_water = 0
   for index in 0..spot.count {
     here = Spot.from_index(index)
