@@ -26,6 +26,44 @@ test "a voter waits for their own candidate, and not for the other" {
   expect hops[0] >= 9 and hops[1] <= 2
 }
 
+// How many hops it takes someone who's alone, and far from their candidate, to get ten spots away.
+// It stops counting at `limit`.
+fn hops_to_leave(start: Spot, place: Town, floor: Floor, limit: Size) -> Size {
+  behind = place.signposts.at(start).laps - 0.3
+  outlook = Outlook { rhubarb: behind, custard: behind, birds: [] }
+  var at = start, hops = 0
+  while at.is_within(10, start) and hops < limit {
+    person = Voter(:rhubarb, Ability { natural: 700, stride: 5, clumsiness: 0 }, at, hops)
+    if choose(person, Neighbors {}, floor, place, outlook) is :hop(to) { at = to }
+    hops += 1
+  }
+
+  hops
+}
+
+// A signpost that points into a nook is no way on. Most people need three or four hops, but where
+// the flow parts at a curb they may dither for a hundred.
+fn traps(place: Town) -> List<Spot> {
+  floor = Floor()
+  List
+    .filled_by(spot.count, k => Spot.from_index(k))
+    .filter(
+      at => place.ground.is_street(at)
+        and (place.signposts.at(at).heading.length() < 0.99
+          or (place.ground.at(at).clearance <= 2 and hops_to_leave(at, place, floor, 200) == 200))
+    )
+}
+
+test "in any town, every street spot has a way on that a voter can follow" (seed: u32) {
+  set_time_limit(120s)
+  expect traps(Town(seed)) == []
+}
+
+test "no signpost leads into a nook in the curb" {
+  set_time_limit(120s)
+  expect traps(Town(each(11, 217, 262, 2632))) == []
+}
+
 // The streets within this many spots of a candidate are nine tenths full, and nobody can leave
 // them.
 const pen = 16
