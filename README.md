@@ -48,6 +48,7 @@ You didn't vote, so you have the drum.
 **Every town can hold its race.**
 - Proved: no two voters ever hold one spot. Making a town and lining up in it can't panic, for any seed, unless its streets have fewer spots than there are voters.
 - Tested: the plans of all 100,000 towns that the page picks from have room for everyone in their squares alone. That a town has the room that its plan promises is tested on generated seeds, and the full line-up in 45 towns.
+- Tested, on generated seeds: every street spot has a way on, and a lone voter can follow it away from any curb. Where the flow parts at a curb, they may dither first, in rare cases for a minute.
 
 ### Where the proofs stop
 

@@ -35,7 +35,7 @@ pub fn Signposts.new(underfoot: Ground) -> Signposts {
     }
   })
 
-  Signposts { posts: List.filled_by(count, k => posts[stand_in(place_of(k), underfoot)]) }
+  Signposts { posts: List.filled_by(count, k => posts[stand_in(place_of(k), underfoot, links)]) }
 }
 
 pub fn Signposts.at(self, place: Spot) -> Signpost { @posts[post_for(place)] }
@@ -62,16 +62,18 @@ fn bearing(place: Spot) -> F32 {
   offset.y.atan2(offset.x) / tau
 }
 
-// A post that's off the street still serves the spots along the curb, so it copies a neighbor.
-fn stand_in(place: Spot, underfoot: Ground) -> Size {
-  var best = place
-  for k in 0..9 {
-    next =
-      Spot.on_map(place.x + (k % 3 - 1) * spacing, place.y + (k / 3 - 1) * spacing) else continue
-    if underfoot.at(next).clearance > underfoot.at(best).clearance { best = next }
-  }
+// A post that's off the street or in a nook still serves the spots along the curb. Next to nothing
+// flows past it, so it copies the nearest post that's open on three sides.
+fn stand_in(place: Spot, underfoot: Ground, links: [List<Link>]) -> Size {
+  around = List
+    .filled_by(9, k => k)
+    .filter_map(k => Spot.on_map(place.x + (k % 3 - 1) * spacing, place.y + (k / 3 - 1) * spacing))
+  best = around.max_by(next => {
+    open_sides = min(links[post_for(next)].size, 3)
+    (open_sides, -next.squared_distance(place), underfoot.at(next).clearance)
+  })
 
-  post_for(if underfoot.is_street(place) { place } else { best })
+  post_for(best else place)
 }
 
 fn links_from(place: Spot, underfoot: Ground) -> List<Link> {
