@@ -1,5 +1,6 @@
-// Lines up and races in many towns, and fails unless every race is over within ten minutes. It also
-// counts the wins of each side, and of the inside lane. This races the first 200 towns at full
+// Lines up and races in many towns, and fails unless every race is over within ten minutes and the
+// camps win about equally often. The clockwise towns and the others are also counted apart, since
+// mirroring would hide an edge for one side of the street. This races the first 200 towns at full
 // size:
 //
 //     stet build slow/races.stet && tmp/races 200 20000 0
@@ -15,7 +16,7 @@ import /site/src/rules/race { Outcome }
 const time_limit = 600_000
 const drumming_time = 80_000
 
-data Finish { seed: u32, outcome: Outcome?, inside: Camp, seconds: Int }
+data Finish { seed: u32, outcome: Outcome?, is_clockwise: Bool, seconds: Int }
 
 fn run(seed: u32, votes: Size, gap: Size) -> Finish {
   var vote = Election(seed, min(votes, votes_each))
@@ -27,8 +28,17 @@ fn run(seed: u32, votes: Size, gap: Size) -> Finish {
     vote.step()
   }
 
-  inside: Camp = if vote.town.plan.is_clockwise() { :custard } else { :rhubarb }
-  Finish { seed, outcome: vote.race.outcome(), inside, seconds: vote.crowd.now / 1000 }
+  is_clockwise = vote.town.plan.is_clockwise()
+  Finish { seed, outcome: vote.race.outcome(), is_clockwise, seconds: vote.crowd.now / 1000 }
+}
+
+// Prints the wins, and returns whether they're within three standard deviations of even. That's
+// 453 to 547 of 1,000, and 217 to 283 of 500.
+fn tally(title: Str, finishes: [Finish]) -> Bool {
+  rhubarb = finishes.count(it => it.outcome == some(:won(:rhubarb)))
+  custard = finishes.count(it => it.outcome == some(:won(:custard)))
+  Console.print("In {finishes.size} {title}, Rhubarb won {rhubarb} and Custard won {custard}")
+  (rhubarb - custard).pow(2) <= 9 * finishes.size
 }
 
 fn main() -> u8 {
@@ -38,11 +48,13 @@ fn main() -> u8 {
   }
 
   finishes = parallel.filled_by(towns, seed => run(u32(seed), votes, gap))
-  for side in Camp.all {
-    Console.print("{side.label} won {finishes.count(it => it.outcome == some(:won(side)))}")
-  }
+  are_even = [
+    tally("towns", finishes),
+    tally("clockwise towns", finishes.filter(it => it.is_clockwise)),
+    tally("other towns", finishes.filter(it => not it.is_clockwise)),
+  ]
 
-  Console.print("The inside lane won {finishes.count(it => it.outcome == some(:won(it.inside)))}")
+  if are_even.has(false) { Console.print("That's more of an edge than luck would give") }
 
   times = finishes.map(it => it.seconds).sorted()
   if not times.is_empty() {
@@ -53,5 +65,5 @@ fn main() -> u8 {
 
   unfinished = finishes.filter(it => it.outcome is none)
   for it in unfinished { Console.print("Town {it.seed} never finished") }
-  if unfinished.is_empty() { 0 } else { 1 }
+  if unfinished.is_empty() and not are_even.has(false) { 0 } else { 1 }
 }

@@ -77,6 +77,30 @@ test "each candidate stands in their own lane, as far on as their own paces" {
   expect 0.05 < signposts.lead(seen.rhubarb, seen.custard) < 0.2
 }
 
+// Where a candidate is at every thousandth of the race.
+fn path(election: Election, side: Camp) -> List<Vec2> {
+  List.filled_by(1001, k => election.whereabouts(side, lag: F32(-k * race.finish / 1000)))
+}
+
+test "fairness: both candidates have as far to go, whichever way round the town is" {
+  election = Election(each(1, 2), votes: 1)
+  lengths = Camp.all.map(side => {
+    points = path(election, side)
+    List.filled_by(1000, k => (points[k + 1] - points[k]).length()).sum()
+  })
+
+  expect lengths[0] == lengths[1] and lengths[0] > 500
+}
+
+fn keeps_to_street(election: Election, side: Camp) -> Bool {
+  path(election, side).all(point => election.town.ground.is_street(nearest_spot(point)))
+}
+
+test "neither candidate runs into the first monument" {
+  election = Election(each(1096, 2576), votes: 1)
+  for side in Camp.all { expect keeps_to_street(election, side) }
+}
+
 // Towns 2, 4 and 75,000 are mirrored. slow/races.stet tries many more.
 test "a race is won even if nobody touches the drum" {
   set_time_limit(10m)
