@@ -136,3 +136,12 @@ pub fn Election.lane(self, side: Camp, paces: F32) -> Vec2 {
   laps = mix(plan.starting_line, 1, paces / race.finish)
   @town.plan.route(laps, aside: if side == :rhubarb { -9 } else { 9 })
 }
+
+// Wherever one candidate would be, the other would be too, had they been thumped as far.
+pub proof fn both_candidates_take_one_path(vote: Election, other: Election, side: Camp, lag: F32) {
+  require identical(vote.town, other.town)
+  require vote.race.paces(side) == other.race.paces(side.rival())
+
+  claim identical(vote.whereabouts(side, lag), other.whereabouts(side.rival(), lag))
+  claim vote.candidate(side) == other.candidate(side.rival())
+}

@@ -101,6 +101,15 @@ test "neither candidate runs into the first monument" {
   for side in Camp.all { expect keeps_to_street(election, side) }
 }
 
+// Few towns would put a candidate right off the street, so this fails for a near miss too.
+test "in any town, both candidates keep well clear of the curbs and the monuments" (seed: u32) {
+  set_time_limit(120s)
+  election = Election(seed, votes: 1)
+  for point in Camp.all.flat_map(side => path(election, side)) {
+    expect election.town.ground.at(nearest_spot(point)).clearance > 7
+  }
+}
+
 // Towns 2, 4 and 75,000 are mirrored. slow/races.stet tries many more.
 test "a race is won even if nobody touches the drum" {
   set_time_limit(10m)
