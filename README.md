@@ -17,7 +17,6 @@ You didn't vote, so you have the drum.
 
 ## Questions for the owner
 
-- **Should the inside lane have an edge?** The candidate who has it wins about three races in five, and more with the drum. Each camp has it in half of the towns, so the camps come out even, but no one town is an even bet. The candidates could share the middle of the street instead, though then you couldn't drum closer to one while they're level.
 - **May the line-up be given a swirl?** Everyone's first landing is timed to a ragged wave, so that there's something to see at once. That much rhythm came from no neighbor and no drum. With random first landings, 40 small races all finished, and took about as long.
 
 ## The rules it keeps
@@ -27,8 +26,10 @@ You didn't vote, so you have the drum.
 **The camps are exactly equal in number and ability.**
 - Proved: an election begins with the number of voters that's asked for in each camp. They come in pairs, one from each camp, with the same natural tempo, stride and clumsiness. Everyone begins on their feet, in their own tempo. Nobody ever joins, leaves, changes sides or changes ability. Both candidates are moved by the same rule, at the same moment.
 - Proved: hearing, steering and tripping treat the camps alike. If everyone changed sides and the candidates changed places, a voter who was landing would hear the same, and make the same hop or take the same fall. Every move in a race is chosen by that rule.
+- Proved: both candidates take one path, so the same progress puts either on the same spot.
+- Tested: that path is the middle of the street, and well clear of the curbs and monuments. Candidates who are nearly level are drawn to either side of it, and each is in front for part of the way. That's only for show, and their thumps are still counted in the middle.
 - Tested: that the number is 20,000, and that voters follow their own candidate and not the other.
-- It isn't proved that a whole race is even. Where each camp starts and which side of the street its candidate has are the luck of the town, and within a tick, the Rhubarb voter of each pair goes first. In the survey below, neither camp had an edge that chance wouldn't explain, though the inside lane did. No test would fail if a camp had one.
+- It isn't proved that a whole race is even. Where each camp starts is the luck of the town, and within a tick, the Rhubarb voter of each pair goes first. In the survey below, neither camp had an edge that chance wouldn't explain, though the inside lane did. No test would fail if a camp had one.
 
 **Rhythm passes only between neighbors, or from your drum.**
 - Proved: a voter's rhythm changes only when they come down. If they trip, it goes back to their natural tempo. If they land, it's worked out from their own, from exactly those who are on their feet within four spots at that moment, and from the drum, and nothing else comes into it.

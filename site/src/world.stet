@@ -222,7 +222,10 @@ pub fn World.report(self) -> Report {
 }
 
 pub fn World.figures(self) -> List<Figure> {
-  var cast = @candidates.map(hopeful => hopeful.figure(@election))
+  boost = figure.boost(@camera.view())
+  var cast = Camp.all.map(
+    side => @candidates[Int(side)].figure(@candidates[Int(side.rival())], @election, boost)
+  )
   if @election.race.outcome() is some(outcome) {
     winner: Figure? = if outcome is :won(side) { cast.remove(Int(side)) } else { none }
     cast += ceremony.figures(winner, @steps(), @ceremony_seconds)

@@ -1,7 +1,8 @@
 // A candidate, who is thrown through the air to wherever the race says that they've got to.
 import math { pi, tau }
-import shading { exp, mix, random, saturate, sin, smoothstep, sqrt }
+import shading { Vec2, exp, mix, random, saturate, sin, smoothstep, sqrt }
 import ../election/election { Election }
+import ../geometry { nearest_spot }
 import ../rules/camp { Camp }
 import ./figure { Figure }
 
@@ -9,6 +10,9 @@ const flight_seconds = 0.42
 
 // A bounce of over this many paces turns a candidate head over heels.
 const somersault_paces = 420.0
+
+// Two life-size candidates who are this many spots apart don't hide each other.
+const elbow_room = 14.0
 
 // The latest bounce began `age` seconds ago. `from` and `to` are in paces.
 pub type Candidate { side: Camp, from: F32 = 0, to: F32 = 0, age: F32 = 1 }
@@ -24,10 +28,27 @@ pub fn Candidate.advance(edit self, paces: Int, seconds: F32) {
 
 pub fn Candidate.is_taking_off(self) -> Bool { @age == 0 }
 
-pub fn Candidate.figure(self, vote: Election) -> Figure {
-  (flight, rest) = (saturate(@age / flight_seconds), max(@age - flight_seconds, 0))
-  (paces, length) = (mix(@from, @to, flight), @to - @from)
-  foot = vote.lane(@side, paces)
+fn Candidate.flight(self) -> F32 { saturate(@age / flight_seconds) }
+
+fn Candidate.paces(self) -> F32 { mix(@from, @to, @flight()) }
+
+// The two share a path, so when they're nearly level they're drawn to either side of it, as far as
+// the street allows. That's only for show, and the race knows nothing of it.
+fn Candidate.foot(self, rival: Candidate, vote: Election, boost: F32) -> Vec2 {
+  (middle, room) = (vote.course(@paces()), elbow_room * boost)
+  closeness = smoothstep(3 * room, room, (middle - vote.course(rival.paces())).length())
+  outward = vote.course(@paces(), aside: if @side == :rhubarb { -1 } else { 1 }) - middle
+  var aside = closeness * room / 2
+  while aside > 0 and not vote.town.ground.is_street(nearest_spot(middle + outward * aside)) {
+    aside -= 0.5
+  }
+
+  middle + outward * aside
+}
+
+pub fn Candidate.figure(self, rival: Candidate, vote: Election, boost: F32) -> Figure {
+  (flight, rest) = (@flight(), max(@age - flight_seconds, 0))
+  (paces, length) = (@paces(), @to - @from)
   lurch = random(@from.to_int_clamped()) - 0.5
   spin = if length > somersault_paces {
     smoothstep(0, 1, flight) * tau
@@ -37,12 +58,12 @@ pub fn Candidate.figure(self, vote: Election) -> Figure {
 
   Figure {
     kind: if @side == :rhubarb { :rhubarb } else { :custard },
-    foot,
+    foot: @foot(rival, vote, boost),
     lift: sqrt(length) * 1.6 * flight * (1 - flight),
     // Left unthumped, a candidate slowly keels over.
     tilt: spin + smoothstep(1.5, 4, rest) * 1.2,
     squash: sin(rest * 20) * exp(rest * -8) * 0.4,
-    facing: if vote.lane(@side, paces + 6000).x < foot.x { -1 } else { 1 },
+    facing: if vote.course(paces + 6000).x < vote.course(paces).x { -1 } else { 1 },
     fuss: sin(flight * pi),
   }
 }

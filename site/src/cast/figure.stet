@@ -1,5 +1,5 @@
 // How one of the leading characters stands at this moment.
-import shading { Vec2 }
+import shading { Camera2d, Vec2 }
 
 pub type Kind = rhubarb | custard | drummer | sleeper | goose | hat
 
@@ -15,3 +15,6 @@ pub data Figure {
   fuss: F32 = 0,
   scale: F32 = 1,
 }
+
+// From far off, figures are drawn this many times larger than life.
+pub fn boost(view: Camera2d) -> F32 { max(min(view.size.x, view.size.y) / 230, 1) }

@@ -2,7 +2,7 @@
 import gpu
 import graphics { RenderPass }
 import shading { Quad, Rgba, Vec2, direction, vec2 }
-import ../cast/figure { Figure }
+import ../cast/figure { Figure, boost }
 import ../geometry { oval }
 import ./goose
 import ./latecomer
@@ -16,9 +16,7 @@ import ./pomp
 const waist = vec2(0, -5)
 
 pub fn draw(edit pass: RenderPass, all: [Figure], eye: Lens) {
-  // From far off, they're drawn larger than life.
-  boost = max(min(eye.view.size.x, eye.view.size.y) / 230, 1)
-  sized = all.map(figure => Figure { ..figure, scale: figure.scale * boost })
+  sized = all.map(figure => Figure { ..figure, scale: figure.scale * boost(eye.view) })
   pass.draw_quads(
     gpu.Buffer.of(sized.sorted_by(figure => figure.foot.y)),
     :premultiplied,

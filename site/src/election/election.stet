@@ -113,7 +113,7 @@ fn Election.outlook(self) -> Outlook {
 
 // Once the race is over, both camps make for the finish, to see the swearing-in.
 fn Election.rallying_point(self, side: Camp) -> Spot {
-  if @race.outcome() is none { @candidate(side) } else { nearest_spot(@lane(side, race.finish)) }
+  if @race.outcome() is none { @candidate(side) } else { nearest_spot(@course(race.finish)) }
 }
 
 pub fn Election.strike_drum(edit self, at: Spot, ago: Size = 0) {
@@ -128,13 +128,13 @@ pub fn Election.candidate(self, side: Camp) -> Spot { nearest_spot(@whereabouts(
 
 // Where a candidate is, or was `lag` paces ago.
 pub fn Election.whereabouts(self, side: Camp, lag: F32 = 0) -> Vec2 {
-  @lane(side, F32(@race.paces(side)) - lag)
+  @course(F32(@race.paces(side)) - lag)
 }
 
-// Where a candidate is after this many paces. They keep to opposite sides of the racing line.
-pub fn Election.lane(self, side: Camp, paces: F32) -> Vec2 {
-  laps = mix(plan.starting_line, 1, paces / race.finish)
-  @town.plan.route(laps, aside: if side == :rhubarb { -9 } else { 9 })
+// Where either candidate is after this many paces, or the point `aside` spots to one side of them.
+// They share the middle of the street, since the inside of the ring would be an easier race.
+pub fn Election.course(self, paces: F32, aside: F32 = 0) -> Vec2 {
+  @town.plan.route(mix(plan.starting_line, 1, paces / race.finish), aside)
 }
 
 // Wherever one candidate would be, the other would be too, had they been thumped as far.

@@ -62,7 +62,7 @@ test "nobody is left stuck in a nook" {
 }
 
 // The claims take a candidate's spot on trust, so this is what ties it to their own progress.
-test "each candidate stands in their own lane, as far on as their own paces" {
+test "each candidate stands in the middle of the street, as far on as their own paces" {
   var election = Election(1, votes: 1)
   (stomp, hush) = (Thump { near: 600, landed: 500 }, Thump { near: 600, landed: 0 })
   for k in 0..140 {
@@ -70,8 +70,8 @@ test "each candidate stands in their own lane, as far on as their own paces" {
   }
 
   expect Camp.all.map(side => election.race.paces(side)) == [28_000, 14_000]
-  expect election.candidate(:rhubarb) == nearest_spot(election.town.plan.route(0.75, aside: -9))
-  expect election.candidate(:custard) == nearest_spot(election.town.plan.route(0.625, aside: 9))
+  expect election.candidate(:rhubarb) == nearest_spot(election.town.plan.route(0.75))
+  expect election.candidate(:custard) == nearest_spot(election.town.plan.route(0.625))
 
   seen = election.outlook()
   expect 0.05 < signposts.lead(seen.rhubarb, seen.custard) < 0.2

@@ -91,7 +91,7 @@ test "a crush on any bridge picks itself up, and thumps its candidate on" (seed:
   set_time_limit(120s)
   place = Town(seed)
   bridges = List
-    .filled_by(1000, k => place.plan.route(F32(k) / 1000, aside: F32(k % 2 * 18 - 9)))
+    .filled_by(1000, k => place.plan.route(F32(k) / 1000, aside: F32(k % 3 * 9 - 9)))
     .filter(point => place.plan.river.distance(point) < 0)
   center = nearest_spot(bridges[pick % bridges.size])
   laps = place.signposts.at(center).laps

@@ -7,7 +7,7 @@ test "the signposts agree with the racing line, and no monument stands on it" {
   expect town.monuments.size == 5
   for monument in town.monuments { expect not town.ground.is_street(nearest_spot(monument.at)) }
   for k in 0..200 {
-    for aside in [F32(-9), 9] {
+    for aside in [F32(-9), 0, 9] {
       (here, next) =
         (town.plan.route(F32(k) / 200, aside), town.plan.route(F32(k + 1) / 200, aside))
       expect town.ground.is_street(nearest_spot(here))
