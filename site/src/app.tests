@@ -1,5 +1,6 @@
 import shading { Vec2, abs, direction, fract, random, sin, vec2 }
 import test_tabs { BrowserTab, becomes_true, css, open_tab, role, wait }
+import ./cast/figure { Kind }
 import ./election/geese
 import ./geometry { middle_of }
 import ./news { Names }
@@ -165,6 +166,25 @@ test "each candidate is drawn in their own color, as far on as they've been thum
   expect page.twin.election.race.paces(:rhubarb) > 600
   expect looks_like(page.color_on(:rhubarb, vec2(-1.3, -4)), 0xff3d7f)
   expect looks_like(page.color_on(:custard, vec2(-1.6, -3.5)), 0xffcf33)
+}
+
+// Town 7 runs clockwise, and town 2 the other way.
+test "both candidates' faces and sacks can be seen on the starting line" {
+  set_time_limit(8m)
+  (width, height) = each((960, 600), (390, 760))
+  var page = Visit(each(7, 2), votes: 3000, width, height)
+  page.draw()
+  expect Camp.all.map(side => page.twin.election.race.paces(side)) == [0, 0]
+  for (kind, head, skin, sack) in [
+    (Kind.rhubarb, vec2(0, -8.4), 0xf6d3b8, 0xff3d7f),
+    (Kind.custard, vec2(0, -7.4), 0xb18c74, 0xffcf33),
+  ] {
+    // A face is only a few pixels wide, and has eyes and more on it.
+    face = List.filled_by(12, k => head + direction(F32(k) / 2) * 1.4)
+    expect face.any(point => looks_like(page.color_on(kind, point), skin))
+    expect looks_like(page.color_on(kind, vec2(-1.5, -3.5)), sack)
+    expect not (face + [vec2(0, -13), vec2(0, 0)]).any(point => page.hides(kind, point))
+  }
 }
 
 test "a tap beats the drum and walks the drummer there, and the keys do as much" {

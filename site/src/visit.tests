@@ -1,14 +1,12 @@
 // Helpers for the page's tests. A world depends only on its seed and its commands, so a test keeps
 // a twin of the one in the tab, and asks the twin where to look in the picture.
 import shading { Vec2, direction, exp, vec2 }
-import test_tabs { BrowserTab, TestColor, css, open_blank_tab, wait }
+import test_tabs { BoundingBox, BrowserTab, TestColor, css, open_blank_tab, wait }
 import ./cast/figure
 import ./election/election { Election }
 import ./world { Command, World }
 
-const window = vec2(480, 400)
-
-pub data Visit { tab: BrowserTab, twin: World }
+pub data Visit { tab: BrowserTab, twin: World, window: Vec2 }
 
 pub fn open_town(seed: u32, width: Int, height: Int, votes: Size = 20_000) -> BrowserTab {
   tab = open_blank_tab()
@@ -27,10 +25,11 @@ pub fn draw_frames(tab: BrowserTab) {
   tab.set_gpu_drawing(false)
 }
 
-pub fn Visit.new(seed: u32, votes: Size = 20_000) -> Visit {
+pub fn Visit.new(seed: u32, votes: Size = 20_000, width: Int = 480, height: Int = 400) -> Visit {
+  window = vec2(F32(width), F32(height))
   var twin = World(Election(seed, votes))
   twin.resize(window.x / window.y)
-  Visit { tab: open_town(seed, 480, 400, votes), twin }
+  Visit { tab: open_town(seed, width, height, votes), twin, window }
 }
 
 // Runs the twin until it agrees with the page's stopwatch.
@@ -55,13 +54,14 @@ pub fn Visit.act(edit self, command: Command, step: fn(BrowserTab)) {
 // Drags a point of the town to the middle of the window, and zooms in by turns of the wheel.
 pub fn Visit.zoom_in_on(edit self, point: Vec2, turns: Int) {
   (middle, canvas) = (vec2(0.5, 0.5), css("canvas"))
+  (x, y) = (F64(@window.x) / 2, F64(@window.y) / 2)
   @catch_up()
-  drag = ((middle - @twin.camera.to_window(point)) * window).map(F32.round)
+  drag = ((middle - @twin.camera.to_window(point)) * @window).map(F32.round)
   @twin.obey(:touch)  // A drag begins with one.
-  @act(:look(middle + drag / window, drag / window, 1), tab => {
-    tab.point_at(canvas, 240.0, 200.0)
+  @act(:look(middle + drag / @window, drag / @window, 1), tab => {
+    tab.point_at(canvas, x, y)
     tab.pointer_down()
-    tab.point_at(canvas, 240.0 + F64(drag.x), 200.0 + F64(drag.y))
+    tab.point_at(canvas, x + F64(drag.x), y + F64(drag.y))
     tab.pointer_up()
   })
 
@@ -71,16 +71,27 @@ pub fn Visit.zoom_in_on(edit self, point: Vec2, turns: Int) {
 }
 
 pub fn Visit.color_at(self, in_town: Vec2) -> TestColor {
-  seen = @twin.camera.to_window(in_town) * window
+  seen = @twin.camera.to_window(in_town) * @window
   @tab.color_at(css("canvas"), F64(seen.x), F64(seen.y))
 }
 
-// The color at a point of the first figure of this kind, however it's being thrown about.
-pub fn Visit.color_on(self, kind: figure.Kind, point: Vec2) -> TestColor {
+// Where a point of the first figure of this kind is drawn, however it's being thrown about.
+fn Visit.place_on(self, kind: figure.Kind, point: Vec2) -> Vec2 {
   shown = @twin.figures().first_where(it => it.kind == kind) else panic("there's no such figure")
   from_waist = point * vec2(1 + shown.squash, 1 - shown.squash) + vec2(0, 5)
   turned = (from_waist.rotate(direction(shown.tilt)) - vec2(0, 5)) * vec2(shown.facing, 1)
-  @color_at(shown.foot + turned * shown.scale - vec2(0, shown.lift))
+  shown.foot + turned * shown.scale * figure.boost(@twin.camera.view()) - vec2(0, shown.lift)
+}
+
+pub fn Visit.color_on(self, kind: figure.Kind, point: Vec2) -> TestColor {
+  @color_at(@place_on(kind, point))
+}
+
+// Whether one of the page's panels covers that point.
+pub fn Visit.hides(self, kind: figure.Kind, point: Vec2) -> Bool {
+  seen = @twin.camera.to_window(@place_on(kind, point)) * @window
+  pixel = BoundingBox { x: F64(seen.x), y: F64(seen.y), width: 1, height: 1 }
+  @tab.bounding_boxes(css(".panel")).any(panel => panel.overlaps(pixel))
 }
 
 // Whether a color is close to one that's written as in CSS. There's slack for shading.
