@@ -142,3 +142,24 @@ test "a beat makes one noise, and so does each bounce" {
     expect 3 < noises.count(noise => noise == :bounce(side)) < 24
   }
 }
+
+// The panels at the top of the page reach this far down these two windows, in pixels.
+const windows = [(vec2(960, 600), F32(120)), (vec2(390, 760), F32(185))]
+
+test "in any town, the opening view has both candidates whole, below the panels" (seed: u32) {
+  set_time_limit(120s)
+  vote = Election(seed, votes: 1)
+  for (window, panels) in windows {
+    var world = World(vote)
+    world.resize(window.x / window.y)
+    for _ in 0..50 {
+      size = 15 * figure.boost(world.camera.view())
+      for hopeful in world.figures()[..2] {
+        top = world.camera.to_window(hopeful.foot - vec2(0, size)) * window
+        expect top.y > panels and 20 < top.x < window.x - 20
+      }
+
+      world.advance(100)
+    }
+  }
+}
