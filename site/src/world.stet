@@ -22,6 +22,9 @@ const longest_frame = 100.0
 // The camera stands back for this long, before it closes in on the race.
 const opening_seconds = 5.0
 
+// Meanwhile it looks above the middle of town, to keep the starting line clear of the scoreboard.
+const opening_center = plan.size / 2 - vec2(0, 40)
+
 // The crier speaks this often, in milliseconds.
 const bulletin_time = 8000
 
@@ -74,7 +77,7 @@ pub fn World.new(take vote: Election) -> World {
     drummer: Drummer(vote.town.plan.route(plan.starting_line - 0.04)),
     names: Names(vote.town.seed),
     election: vote,
-    camera: Camera(plan.size / 2, plan.size.y),
+    camera: Camera(opening_center, plan.size.y),
     candidates: Camp.all.map(side => Candidate(side)),
   }
 }
@@ -239,7 +242,7 @@ fn World.aim_camera(edit self, seconds: F32) {
     :town => @camera.glide(plan.size / 2, plan.size + vec2(20, 60), seconds)
     :you => @camera.glide(@drummer.at, vec2(100, 110), seconds * 2)
     :race if @ceremony_seconds > 0 => @camera.glide(@steps() + vec2(0, 6), vec2(80, 120), seconds)
-    :race if @seconds() < opening_seconds => @camera.glide(plan.size / 2, vec2(300, 380), seconds)
+    :race if @seconds() < opening_seconds => @camera.glide(opening_center, vec2(300, 380), seconds)
     :race => {
       // It hangs back a little, since the crowd is behind the candidates.
       var points = Camp.all.map(side => @election.whereabouts(side, lag: 3200))
