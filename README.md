@@ -26,7 +26,7 @@ You didn't vote, so you have the drum.
 **The camps are exactly equal in number and ability.**
 - Proved: an election begins with the number of voters that's asked for in each camp. They come in pairs, one from each camp, with the same natural tempo, stride and clumsiness. Everyone begins on their feet, in their own tempo. Nobody ever joins, leaves, changes sides or changes ability. Both candidates are moved by the same rule, at the same moment.
 - Proved: hearing, steering and tripping treat the camps alike. If everyone changed sides and the candidates changed places, a voter who was landing would hear the same, and make the same hop or take the same fall. Every move in a race is chosen by that rule.
-- Proved: both candidates take one path, so the same progress puts either on the same spot.
+- Proved: both candidates take one path, so the same progress puts either on the same spot. If they changed places, each camp would be shown just the race that the other was.
 - Tested: that path is the middle of the street, and well clear of the curbs and monuments. Candidates who are nearly level are drawn to either side of it, and each is in front for part of the way. That's only for show, and their thumps are still counted in the middle.
 - Tested: that the number is 20,000, and that voters follow their own candidate and not the other.
 - It isn't proved that a whole race is even. Where each camp starts is the luck of the town, and within a tick, the Rhubarb voter of each pair goes first. In the survey below, neither camp had an edge that chance wouldn't explain, though the inside lane did. No test would fail if a camp had one.

@@ -111,6 +111,16 @@ fn Election.outlook(self) -> Outlook {
   }
 }
 
+// If the candidates changed places, each camp would be shown just what the other was.
+pub proof fn both_camps_are_shown_one_race(vote: Election, swapped: Election) {
+  require identical(vote.town, swapped.town), vote.crowd.now == swapped.crowd.now
+  require every side: Camp { vote.race.paces(side) == swapped.race.paces(side.rival()) }
+
+  claim identical(vote.outlook().rhubarb, swapped.outlook().custard)
+  claim identical(vote.outlook().custard, swapped.outlook().rhubarb)
+  claim identical(vote.outlook().birds, swapped.outlook().birds)
+}
+
 // Once the race is over, both camps make for the finish, to see the swearing-in.
 fn Election.rallying_point(self, side: Camp) -> Spot {
   if @race.outcome() is none { @candidate(side) } else { nearest_spot(@course(race.finish)) }

@@ -77,6 +77,27 @@ test "each candidate stands in the middle of the street, as far on as their own 
   expect 0.05 < signposts.lead(seen.rhubarb, seen.custard) < 0.2
 }
 
+// It's proved that the camps are shown alike, and this adds that what they're shown is true.
+test "fairness: each camp is shown where its candidate is, and at last where the finish is" {
+  leader = each(Camp.rhubarb, Camp.custard)
+  var election = Election(each(1, 2), votes: 1)
+  (stomp, shuffle) = (Thump { near: 600, landed: 500 }, Thump { near: 600, landed: 300 })
+  posts = copy election.town.signposts
+  while election.race.outcome() is none {
+    seen = election.outlook()
+    expect seen.rhubarb == posts.at(election.candidate(:rhubarb)).laps
+    expect seen.custard == posts.at(election.candidate(:custard)).laps
+    if leader == :rhubarb {
+      election.race.bounce(stomp, shuffle)
+    } else {
+      election.race.bounce(shuffle, stomp)
+    }
+  }
+
+  finish = posts.at(election.candidate(leader)).laps
+  expect election.outlook().rhubarb == finish and election.outlook().custard == finish
+}
+
 // Where a candidate is at every thousandth of the race.
 fn path(election: Election, side: Camp) -> List<Vec2> {
   List.filled_by(1001, k => election.whereabouts(side, lag: F32(-k * race.finish / 1000)))
