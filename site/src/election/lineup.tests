@@ -1,8 +1,10 @@
 // It's proved that a line-up only panics if the streets are too small, and these show that they
 // aren't. Surveying a town is slow, but its plan alone puts a lower limit on its room.
 import math { pi }
+import ../rules/voter { Voter }
 import ../town/monuments { Monument }
 import ../town/plan { Plan }
+import ./election { Election }
 
 // The squares are apart and on the map, so they have at least this many spots between them. The
 // margin allows half a spot for the curb, and the rest for spots that a circle's edge cuts through.
@@ -43,4 +45,33 @@ test "a town has the plan of its seed, and all the room that the plan promises" 
   }
 
   expect F32(room) >= room_in_squares(place.plan, place.monuments) > 40_000
+}
+
+// When the voter on each spot first lands.
+fn first_landings(voters: [Voter]) -> List<Int?> {
+  var moments: List<Int?> = List.filled(spot.count, none)
+  for person in voters { moments[person.at.index()] = person.until }
+  moments
+}
+
+test "nowhere do over 35% of the first landings come within 120 milliseconds" {
+  set_time_limit(4m)
+  moments = first_landings(Election(7).crowd.voters)
+  var places = 0
+  for index in 0..spot.count {
+    center = Spot.from_index(index)
+    var near = List<Int>()
+    for k in 0..25 * 25 {
+      at = Spot.on_map(center.x + k % 25 - 12, center.y + k / 25 - 12) else continue
+      if at.is_within(12, center) and moments[at.index()] is some(moment) { near.push(moment) }
+    }
+
+    if near.size < 200 { continue }
+    places += 1
+    near.sort()
+    most = near.size * 35 / 100
+    for k in most..near.size { expect near[k] - near[k - most] > 120 }
+  }
+
+  expect places > 50_000
 }
