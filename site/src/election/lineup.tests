@@ -75,3 +75,52 @@ test "nowhere do over 35% of the first landings come within 120 milliseconds" {
 
   expect places > 50_000
 }
+
+// The percentage of voters whose first landing is within 120 milliseconds of their fellow's.
+fn agreement(voters: [Voter], fellow: fn(Size, Voter) -> Int?) -> Int {
+  var tried = 0, agreed = 0
+  for id, person in voters {
+    moment = fellow(id, person) else continue
+    tried += 1
+    if (person.until - moment).abs() <= 120 { agreed += 1 }
+  }
+
+  agreed * 100 / tried
+}
+
+// Chance moves each percentage by about a third of a point.
+test "in any town, a first landing owes nothing to place, camp or anyone else's" (seed: u32) {
+  set_time_limit(120s)
+  election = Election(seed)
+  voters = election.crowd.voters
+  moments = first_landings(voters)
+  var rng = random.new(0)
+  strangers = agreement(voters, (_, _) => voters[rng.below(voters.size)].until)
+  for (across, down) in [(1, 0), (0, 1), (5, 5), (-20, 10)] {
+    neighbors = agreement(
+      voters,
+      (_, it) => moments[(try Spot.on_map(it.at.x + across, it.at.y + down)).index()],
+    )
+    expect (neighbors - strangers).abs() <= 3
+  }
+
+  // The next voter is of the other camp, and may be their pair. The one after is of their own.
+  for step in [1, 2] {
+    expect (agreement(voters, (id, _) => voters.get(id + step)?.until) - strangers).abs() <= 3
+  }
+
+  gap = voters.sum(it => if it.camp == :rhubarb { it.until } else { -it.until }) / 20_000
+  expect gap.abs() <= 12
+}
+
+// In a rabble, about a fifth have just landed. Neighbors soon agree, but only with each other.
+test "the town opens as a jiggle, with no beat that all of it shares" {
+  set_time_limit(120s)
+  var election = Election(each(7, 2))
+  while election.crowd.now < 8000 {
+    for _ in 0..3 { election.step() }
+    if election.crowd.now < 120 { continue }
+    landed = election.crowd.voters.count(it => it.has_landed_after(election.crowd.now - 120))
+    expect 12 <= landed * 100 / 40_000 <= 24
+  }
+}
