@@ -15,10 +15,6 @@ You didn't vote, so you have the drum.
 | Look about | Drag, pinch or turn the wheel, press + or -, or choose **Town**, **Race** or **You**. |
 | Visit a particular town | Open `/?town=7`. On a slow machine, add `&votes=5000` for a smaller crowd. |
 
-## Questions for the owner
-
-- **May the line-up be given a swirl?** Everyone's first landing is timed to a ragged wave, so that there's something to see at once. That much rhythm came from no neighbor and no drum. With random first landings, 40 small races all finished, and took about as long.
-
 ## The rules it keeps
 
 `stet prove` checks the proofs, and `stet test` runs the tests. The four rules are claimed together on `Election.step`, which is one tick of the race. It's proved that no command of yours changes a voter or a candidate directly. **Next town** starts a new election.
@@ -34,6 +30,7 @@ You didn't vote, so you have the drum.
 **Rhythm passes only between neighbors, or from your drum.**
 - Proved: a voter's rhythm changes only when they come down. If they trip, it goes back to their natural tempo. If they land, it's worked out from their own, from exactly those who are on their feet within four spots at that moment, and from the drum, and nothing else comes into it.
 - Proved: the drum is heard just within 34 spots, for 1.1 seconds, and a beat that's farther off or older does nothing. A voter who hears no neighbor and no drum keeps their tempo, or drifts back toward their natural one. The crowd only gets a beat when you play one, finish a tap, or have the drum keep time. After its first beat, a stroke either keeps the drum's tempo, or sets it to the gap since the last or to half of that.
+- Tested: each voter's first landing is drawn from the town's seed, and owes nothing to their place, their camp or anyone else's. The town opens as a jiggle, with no beat that all of it shares, and has rolling bands by 40 seconds.
 - Tested: what a voter makes of what they hear. Neighbors fall into step, and both camps follow the drum. A beat comes from where you stand, in the tempo that you tap.
 - Proved: a drum that's down gives the crowd no beat, and is still down in the next town. Only a beat, a tap, a key that walks you or one of the drum's buttons picks it up. Every town begins with no beat, and with nobody keeping time.
 - You hear the drum as soon as you touch the town. If that turns into a drag or a pinch, the crowd gets no beat.

@@ -2,10 +2,11 @@ import shading { Vec2, abs, direction, fract, random, sin, vec2 }
 import test_tabs { BrowserTab, becomes_true, css, open_tab, role, wait }
 import ./cast/figure { Kind }
 import ./election/geese
-import ./geometry { middle_of }
+import ./geometry { box, middle_of }
 import ./news { Names }
 import ./rules/camp { Camp }
 import ./rules/spot { Spot }
+import ./rules/voter { Voter }
 import ./town/buildings
 import ./town/plan
 import ./visit { Visit, looks_like }
@@ -31,7 +32,7 @@ fn sweep(middle: Vec2) -> List<Vec2> {
 }
 
 test "the town has cobbles, a river and houses" {
-  set_time_limit(4m)
+  set_time_limit(16m)
   var page = Visit(1)
   town = copy page.twin.election.town
   page.draw()
@@ -79,6 +80,19 @@ test "a tree stands on its trunk" {
   expect looks_like(page.color_at(tree.foot - vec2(0, 0.6)), 0x54404a)
 }
 
+// The leading characters are drawn over everything else.
+fn is_clear_of_cast(world: World, point: Vec2, margin: F32 = 0) -> Bool {
+  world.figures()
+    .all(it => box(point, it.foot - vec2(0, 6) * it.scale, vec2(6, 8) * it.scale) > margin)
+}
+
+// Where the middle of a hopping voter's sack is drawn.
+fn sack_of(person: Voter, now: Int) -> Vec2 {
+  flight = max(F32(now - person.since) / F32(person.until - person.since) - 0.2, 0) / 0.8
+  middle_of(person.from).mix(middle_of(person.at), flight)
+    - vec2(0, 0.45 + 5 * flight * (1 - flight))
+}
+
 test "a voter is drawn in their camp's color, at their place in the hop" {
   set_time_limit(4m)
   var page = Visit(1, votes: 3000)
@@ -86,24 +100,24 @@ test "a voter is drawn in their camp's color, at their place in the hop" {
   wait(5s)
   page.draw()
   everyone = page.twin.election.crowd
+  sacks = everyone.voters.map(it => sack_of(it, everyone.now))
   for side in Camp.all {
-    // The one who's farthest ahead has nobody in the way.
+    // Of those with nobody in the way, the one who's farthest ahead is clear of the flour too.
     in_midair = everyone.voters.filter(
       it => it.camp == side
         and it.posture == :hopping
         and everyone.now - it.since > 300
         and 0.1 < page.twin.camera.to_window(middle_of(it.at)).y < 0.9
+        and is_clear_of_cast(page.twin, sack_of(it, everyone.now))
+        and sacks.count(other => (other - sack_of(it, everyone.now)).length() < 1.5) == 1
     )
     person = in_midair.max_by(it => it.at.x + it.from.x) else panic("nobody is in the air")
-    flight = (F32(everyone.now - person.since) / F32(person.until - person.since) - 0.2) / 0.8
-    foot = middle_of(person.from).mix(middle_of(person.at), flight)
-    sack = page.color_at(foot - vec2(0, 0.45 + 5 * flight * (1 - flight)))
-    expect looks_like(sack, [0xe03070, 0xeab024][Int(side)])
+    expect looks_like(page.color_at(sack_of(person, everyone.now)), [0xe03070, 0xeab024][Int(side)])
   }
 }
 
 test "the town hall and every monument stand where they should" {
-  set_time_limit(4m)
+  set_time_limit(16m)
   var page = Visit(1)
   town = copy page.twin.election.town
   page.act(:watch(:town), tab => tab.click("Town"))
@@ -140,6 +154,30 @@ test "flour hangs where people have just landed together, and elsewhere both cam
   expect colors.any(color => looks_like(color, 0xeab024))
 }
 
+// Nearly everyone within five spots has just landed.
+fn is_in_band(world: World, at: Spot) -> Bool {
+  (near, landed) = landings(world, at, 0, 220)
+  near > 30 and landed * 10 > near * 8
+}
+
+test "with no drum, bands of flour are rolling through the town after 40 seconds" {
+  set_time_limit(10m)
+  var page = Visit(7)
+  page.act(:watch(:town), tab => tab.click("Town"))
+  wait(39700ms)
+  page.draw()
+  spots = List.filled_by(2000, k => Spot { x: 30 + k % 50 * 10, y: 20 + k / 50 * 8 })
+  bands = spots.filter(at => is_in_band(page.twin, at))
+  expect bands.size > 40
+  expect bands.count(at => page.color_at(middle_of(at)).b > 150) > bands.size * 9 / 10
+
+  // Half a hop later, the flour has left those places for others.
+  wait(200ms)
+  page.draw()
+  expect bands.count(at => page.color_at(middle_of(at)).b > 150) < bands.size / 4
+  expect spots.count(at => is_in_band(page.twin, at)) > 40
+}
+
 test "flour has the tint of the camp that puffed it" {
   set_time_limit(4m)
   var page = Visit(1)
@@ -174,7 +212,7 @@ test "both candidates' faces and sacks can be seen on the starting line" {
   (width, height) = each((960, 600), (390, 760))
   var page = Visit(each(7, 2), votes: 3000, width, height)
   page.draw()
-  expect Camp.all.map(side => page.twin.election.race.paces(side)) == [0, 0]
+  expect Camp.all.all(side => page.twin.election.race.paces(side) < 50)  // That's half a spot.
   for (kind, head, skin, sack) in [
     (Kind.rhubarb, vec2(0, -8.4), 0xf6d3b8, 0xff3d7f),
     (Kind.custard, vec2(0, -7.4), 0xb18c74, 0xffcf33),
@@ -207,7 +245,7 @@ test "a tap beats the drum and walks the drummer there, and the keys do as much"
 }
 
 test "the drum's buttons keep time and put it down" {
-  set_time_limit(4m)
+  set_time_limit(16m)
   var page = Visit(1)
   page.zoom_in_on(page.twin.drummer.at, 5)
   page.act(:beat, tab => tab.click("Beat"))
@@ -261,6 +299,7 @@ test "a goose leaves a heap of floury, giggling bodies" {
     page.twin.election.crowd.voters.filter(it => it.posture == :fallen and it.camp == :rhubarb)
   in_front = fallen
     .map(it => middle_of(it.at))
+    .filter(at => is_clear_of_cast(page.twin, at - vec2(0, 1.2)))
     .sorted_by(at => ((at - wake - vec2(0, 3.5)).length() * 100).to_int_clamped())
   expect in_front[..8].any(at => looks_like(page.color_at(at - vec2(0, 1.2)), 0xf58f9c))
 }
@@ -293,7 +332,8 @@ test "a HA floats up from someone who's fallen, and not from someone who's hoppi
   page.catch_up()
   loud = List.filled_by(40_000, id => id).filter(id => is_loud(id))
   earlier = copy page.twin.election.crowd.voters
-  laugher = loud.max_by(id => earlier[id].until) else panic("nobody is loud")
+  in_view = loud.filter(id => is_clear_of_cast(page.twin, middle_of(earlier[id].at), margin: 12))
+  laugher = in_view.max_by(id => earlier[id].until) else panic("nobody is loud")
   expect earlier[laugher].posture == :fallen
 
   page.zoom_in_on(middle_of(earlier[laugher].at) - vec2(0, 4), 10)

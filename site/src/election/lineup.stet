@@ -1,7 +1,6 @@
 // Where everyone stands when the race begins.
-import math { tau }
 import random { Rng }
-import shading { Vec2, fract, noise, vec2 }
+import shading { fract, noise, vec2 }
 import ../geometry { middle_of, nearest_spot }
 import ../rules/crowd { Pair, Start, start_apart }
 import ../rules/rhythm
@@ -28,18 +27,20 @@ pub fn pairs(place: Town, count: Size, edit rng: Rng) -> List<Pair> {
   order[..count].sort()
   order[count..].sort()
   prove order.all_distinct(k => k) and every k in order { 0 <= k < 2 * count }
-  starts =
-    order.map(k => Start { at: spots[k], delay: first_delay(place, middle_of(spots[k]), edit rng) })
-  prove every j, start in starts { start.at == spots[order[j]] }
-  prove starts.all_distinct(start => start.at)
-  lined_up = List.filled_by(count, k => Pair {
-    ability: any_ability(edit rng),
-    rhubarb: starts[k],
-    custard: starts[count + k],
+  places = order.map(k => spots[k])
+  prove every j, at in places { at == spots[order[j]] }
+  prove places.all_distinct(at => at)
+  lined_up = List.filled_by(count, k => {
+    ability = any_ability(edit rng)
+    Pair {
+      ability,
+      rhubarb: Start { at: places[k], delay: first_delay(ability, edit rng) },
+      custard: Start { at: places[count + k], delay: first_delay(ability, edit rng) },
+    }
   })
 
   prove every k, pair in lined_up {
-    pair.rhubarb == starts[k] and pair.custard == starts[count + k]
+    pair.rhubarb.at == places[k] and pair.custard.at == places[count + k]
   }
 
   lined_up
@@ -78,14 +79,8 @@ fn any_ability(edit rng: Rng) -> Ability {
   }
 }
 
-// While they waited, each large square had a ragged wave going round it. Those grow into spirals.
-fn first_delay(place: Town, point: Vec2, edit rng: Rng) -> Size {
-  var turns = F32(rng.float() * 0.6)
-  for k, square in place.plan.squares {
-    offset = point - square.center
-    turns += offset.y.atan2(offset.x) / tau * (if k % 2 == 0 { 1 } else { -1 })
-      + min(offset.length(), 60) / 45
-  }
-
-  (fract(turns) * rhythm.usual_period).to_int_clamped(0, rhythm.usual_period)
+// First landings are spread evenly over just the time that a hop takes in a rabble. Otherwise the
+// second ones would overlap them or leave a lull, and the whole town would catch that as a beat.
+fn first_delay(ability: Ability, edit rng: Rng) -> Size {
+  rng.below(ability.natural - rhythm.rabble_hurry)
 }

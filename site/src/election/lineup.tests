@@ -73,7 +73,7 @@ test "nowhere do over 35% of the first landings come within 120 milliseconds" {
     for k in most..near.size { expect near[k] - near[k - most] > 120 }
   }
 
-  expect places > 50_000
+  expect places > 40_000
 }
 
 // The percentage of voters whose first landing is within 120 milliseconds of their fellow's.

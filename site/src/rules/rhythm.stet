@@ -59,6 +59,9 @@ pub fn nudge(gap: i32, period: Period) -> i32 {
   pull / 2 - fluster
 }
 
+// On average, that takes this much off a hop among neighbors who are all out of step.
+pub const rabble_hurry = 117
+
 // Returns the voter's new rhythm and the length of their next hop. `natural` is the period that
 // they drift back to by themselves.
 pub fn Rhythm.follow(self, heard: Murmur, natural: Period) -> (Rhythm, HopTime) {
