@@ -25,7 +25,8 @@ You didn't vote, so you have the drum.
 - Proved: both candidates take one path, so the same progress puts either on the same spot. If they changed places, each camp would be shown just the race that the other was.
 - Tested: that path is the middle of the street, and well clear of the curbs and monuments. Candidates who are nearly level are drawn to either side of it, and each is in front for part of the way. That's only for show, and their thumps are still counted in the middle.
 - Tested: that the number is 20,000, and that voters follow their own candidate and not the other.
-- It isn't proved that a whole race is even. Where each camp starts is the luck of the town, and within a tick, the Rhubarb voter of each pair goes first. In the survey below, neither camp had an edge that chance wouldn't explain, though the inside lane did. No test would fail if a camp had one.
+- Tested: the camps line up marbled, and which is thicker at the front is the luck of the town. That's judged over 200 small line-ups and 100 full ones, so a very slight lean could pass.
+- Only surveyed: that whole races come out even, whichever way round the town runs, and with the drum or without. The figures are below. Within a tick, the Rhubarb voter of each pair goes first.
 
 **Rhythm passes only between neighbors, or from your drum.**
 - Proved: a voter's rhythm changes only when they come down. If they trip, it goes back to their natural tempo. If they land, it's worked out from their own, from exactly those who are on their feet within four spots at that moment, and from the drum, and nothing else comes into it.

@@ -1,6 +1,7 @@
 // It's proved that a line-up only panics if the streets are too small, and these show that they
 // aren't. Surveying a town is slow, but its plan alone puts a lower limit on its room.
 import math { pi }
+import ../rules/camp { Camp }
 import ../rules/voter { Voter }
 import ../town/monuments { Monument }
 import ../town/plan { Plan }
@@ -45,6 +46,49 @@ test "a town has the plan of its seed, and all the room that the plan promises" 
   }
 
   expect F32(room) >= room_in_squares(place.plan, place.monuments) > 40_000
+}
+
+// Everyone's camp, in order from the starting line back.
+fn camps_in_order(election: Election) -> List<Camp> {
+  posts = election.town.signposts
+  line = posts.at(election.candidate(:rhubarb)).laps
+  election.crowd.voters
+    .sorted_by(person => (fract(line - posts.at(person.at).laps), person.at.index()))
+    .map(person => person.camp)
+}
+
+// Rhubarb's share of these voters, less a half.
+fn rhubarb_surplus(camps: [Camp]) -> F64 {
+  F64(camps.count(side => side == :rhubarb)) / F64(camps.size) - 0.5
+}
+
+// How far the average is from zero, in standard errors. Luck alone next to never takes it past 4.
+fn bias(samples: [F64]) -> F64 { samples.sum().abs() / samples.sum(it => it * it).sqrt() }
+
+test "fairness: which camp is thicker at the front is the luck of the town" {
+  set_time_limit(8m)
+  (towns, votes) = each((200, 3000), (100, 20_000))
+  lineups = List.filled_by(towns, seed => {
+    election = Election(u32(seed), votes)
+    (election.town.plan.is_clockwise(), camps_in_order(election))
+  })
+
+  // These are the first few rows, the first tenth and the first half.
+  for depth in [300, votes / 5, votes] {
+    surpluses = lineups.map(((_, camps)) => rhubarb_surplus(camps[..depth]))
+    expect bias(surpluses) < 4
+    expect 30 < surpluses.count(it => it > 0) * 100 / towns < 70
+    for way in [true, false] {
+      alike = lineups.filter(((is_clockwise, _)) => is_clockwise == way)
+      expect bias(alike.map(((_, camps)) => rhubarb_surplus(camps[..depth]))) < 4
+    }
+  }
+}
+
+test "fairness: the camps are marbled, so each is thicker in places and neither is ever missing" {
+  surpluses = camps_in_order(Election(each(1, 2, 7))).chunks(2000).map(it => rhubarb_surplus(it))
+  expect surpluses.all(it => it.abs() < 0.47)
+  expect surpluses.any(it => it > 0.1) and surpluses.any(it => it < -0.1)
 }
 
 // When the voter on each spot first lands.
