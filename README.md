@@ -23,7 +23,7 @@ You didn't vote, so you have the drum.
 - Proved: an election begins with the number of voters that's asked for in each camp. They come in pairs, one from each camp, with the same natural tempo, stride and clumsiness. Everyone begins on their feet, in their own tempo. Nobody ever joins, leaves, changes sides or changes ability. Both candidates are moved by the same rule, at the same moment.
 - Proved: hearing, steering and tripping treat the camps alike. If everyone changed sides and the candidates changed places, a voter who was landing would hear the same, and make the same hop or take the same fall. Every move in a race is chosen by that rule.
 - Proved: both candidates take one path, so the same progress puts either on the same spot. If they changed places, each camp would be shown just the race that the other was.
-- Tested: that path is the middle of the street, and well clear of the curbs and monuments. Candidates who are nearly level are drawn to either side of it, and each is in front for part of the way. That's only for show, and their thumps are still counted in the middle.
+- Tested: that path is the middle of the street, and well clear of the curbs and monuments. Candidates who are nearly level are drawn to either side of it, and each is in front for part of the way. That's only for show, and their thumps are still counted in the middle. Both can be seen on the starting line, at 960x600 and at 390x760.
 - Tested: that the number is 20,000, and that voters follow their own candidate and not the other.
 - Tested: the camps line up marbled, and which is thicker at the front is the luck of the town. That's judged over 200 small line-ups and 100 full ones, so a very slight lean could pass.
 - Only surveyed: that whole races come out even, whichever way round the town runs, and with the drum or without. The figures are below. Within a tick, the Rhubarb voter of each pair goes first.
@@ -33,12 +33,12 @@ You didn't vote, so you have the drum.
 - Proved: the drum is heard just within 34 spots, for 1.1 seconds, and a beat that's farther off or older does nothing. A voter who hears no neighbor and no drum keeps their tempo, or drifts back toward their natural one. The crowd only gets a beat when you play one, finish a tap, or have the drum keep time. After its first beat, a stroke either keeps the drum's tempo, or sets it to the gap since the last or to half of that.
 - Tested: each voter's first landing is drawn from the town's seed, and owes nothing to their place, their camp or anyone else's. The town opens as a jiggle, with no beat that all of it shares, and has rolling bands by 40 seconds.
 - Tested: what a voter makes of what they hear. Neighbors fall into step, and both camps follow the drum. A beat comes from where you stand, in the tempo that you tap.
-- Proved: a drum that's down gives the crowd no beat, and is still down in the next town. Only a beat, a tap, a key that walks you or one of the drum's buttons picks it up. Every town begins with no beat, and with nobody keeping time.
+- Proved: a drum that's down gives the crowd no beat, and is still down in the next town. Only a beat, a tap, a key that walks you or one of the drum's buttons picks it up. The next town always begins with no beat, and without Keep time.
 - You hear the drum as soon as you touch the town. If that turns into a drag or a pinch, the crowd gets no beat.
 
 **Candidates advance only on their own supporters' landings.**
 - Proved: a thump counts exactly the candidate's own supporters within 12 spots, and those of them who landed in the last 120 milliseconds. A voter in the air counts as being where they'll come down, so the landing itself may have been a hop farther off. Those two numbers alone set the push. Until the race is over, a candidate moves just when the landings come to over a fifth of those supporters, plus four. They never lose ground, and the first one home stays the winner.
-- Tested: which spot a candidate's progress puts them on, and that drumming beside them helps. A race is won without the drum in seven towns, two of them at full size.
+- Tested: which spot a candidate's progress puts them on, and that drumming beside them helps. While they're level, it helps both. A race is won without the drum in seven towns, two of them at full size.
 
 **Everyone who falls gets up again.**
 - Proved: a fall lasts at most four seconds, and in the tick when it ends the voter gets up. They can't be tripped again on the way up.
