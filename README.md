@@ -61,16 +61,22 @@ The rest is only tested: the town's layout, that voters keep to the streets, the
 
 ### A survey of races
 
-slow/races.stet races in as many towns as you like, starting at town 0. Its last number is the milliseconds between beats of the drum, which plays beside a candidate for the first 80 seconds, or 0 for no drum. It takes minutes, so `stet test` doesn't run it.
+slow/races.stet races in as many towns as you like, starting at town 0. Its last number is the milliseconds between beats of the drum, which plays beside a candidate for the first 80 seconds, or 0 for no drum. It fails if a race doesn't finish, or if a camp wins more than luck would explain. It takes minutes, so `stet test` doesn't run it.
 
     stet build slow/races.stet && tmp/races 200 20000 0
 
-| Towns | Votes each | Drum | Rhubarb won | Custard won | Inside lane won | Unfinished | Seconds |
-|-:|-:|-:|-:|-:|-:|-:|-|
-| 1,000 | 3,000 | None | 499 | 501 | 613 | 0 | 141 to 305 |
-| 200 | 3,000 | 420 | 95 | 105 | 141 | 0 | 129 to 245 |
-| 200 | 3,000 | 1000 | 95 | 105 | 127 | 0 | 154 to 283 |
-| 200 | 20,000 | None | 105 | 95 | 119 | 0 | 152 to 331 |
+| Towns | Votes each | Drum | Rhubarb won | Of the clockwise towns | Of the others | Seconds |
+|-:|-:|-:|-:|-:|-:|-|
+| 1,000 | 3,000 | None | 518 | 246 of 484 | 272 of 516 | 140 to 364 |
+| 1,000 | 3,000 | 420 | 505 | 248 of 484 | 257 of 516 | 119 to 256 |
+| 200 | 3,000 | 1000 | 99 | 47 of 96 | 52 of 104 | 151 to 274 |
+| 200 | 20,000 | None | 101 | 51 of 96 | 50 of 104 | 149 to 335 |
+
+Every race finished, and Custard won all the rest.
+
+slow/courses.stet looks over the towns themselves. In the first 3,000, both candidates are on the street at every thousandth of the race, and every street spot has a way on.
+
+    stet build slow/courses.stet && tmp/courses 3000
 
 ## The code
 
