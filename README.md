@@ -10,10 +10,22 @@ You didn't vote, so you have the drum.
 |-|-|
 | Drum | Tap the town, press Space, or press **Beat**. Try a little faster than the crowd. Much over two beats a second knocks them over, and they ignore a beat that's within 0.42 seconds of the last one that they took. |
 | Walk | Tap where you want to go, or use the arrows or WASD. |
+| Hold a candidate back | **Lullaby**, or L, makes your beats soft. Then tap slowly in the ring at that candidate's feet. It stays on from town to town. |
 | Hold your last tempo | **Keep time**, which ends with its town. |
 | See who wins anyway | **Drum down**. It stays down from town to town, until you drum, walk, or press either button. |
+| Try this town again | **Recount**. Like **Next town**, it works at any time. |
 | Look about | Drag, pinch or turn the wheel, press + or -, or choose **Town**, **Race** or **You**. |
 | Visit a particular town | Open `/?town=7`. On a slow machine, add `&votes=5000` for a smaller crowd. |
+
+## Did you swing it?
+
+From the crowd's first beat, pale ghosts run *the race without you*, which is the one that this town and crowd would have run with the drum down. The scoreboard's bars mark how far they've got. At the swearing-in the crier compares the two: you slept through it, you swung it, or they'd have won anyway. The scoreboard keeps your record until the page is reloaded, and each town counts once, by its latest verdict.
+
+- A soft beat carries 8 spots instead of 34, and a gap that a loud beat would halve gives the slowest tempo, 60 a minute. A tap is as soft or loud as it was when you touched the town.
+- The drum's tempo shows for three seconds after each beat, even one that came too soon for the crowd.
+- At the finish the stopwatch and the ghosts' marks stop, and the ghosts and the candidates' rings leave the street.
+- If the race without you isn't over by then, it's run out unseen, in half of each frame's time. The verdict is due 25 seconds into the swearing-in, and only if the historians are still counting then does the crier say so. It stays for eight seconds.
+- A race counts once the crier has given its verdict, and not if you leave before that.
 
 ## The rules it keeps
 
@@ -48,6 +60,12 @@ You didn't vote, so you have the drum.
 - Proved: no two voters ever hold one spot. Making a town and lining up in it can't panic, for any seed, unless its streets have fewer spots than there are voters.
 - Tested: the plans of all 100,000 towns that the page picks from have room for everyone in their squares alone. That a town has the room that its plan promises is tested on generated seeds, and the full line-up in 45 towns.
 - Tested, on generated seeds: every street spot has a way on, and a lone voter can follow it away from any curb. Where the flow parts at a curb, they may dither first, in rare cases for a minute.
+
+**Every beat, soft or loud, is heard alike by both camps, and only within its own reach.**
+
+**The race without you is exactly the one that you'd see with the drum down, and never affects the real one.**
+
+**The verdict and your record credit you with just the results that you changed.**
 
 ### Where the proofs stop
 
