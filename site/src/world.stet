@@ -182,7 +182,7 @@ fn World.tick(edit self) {
 
   @election.step()
   if @drummer.mood == :keeping_time and @election.drum.is_due(@election.crowd.now) {
-    @election.repeat_beat(nearest_spot(@drummer.at))
+    @election.repeat_beat(nearest_spot(@drummer.at), :loud)
     @boom()
   }
 }

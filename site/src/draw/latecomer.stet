@@ -6,7 +6,7 @@ import shading {
 }
 import ../cast/drummer { Drummer }
 import ../geometry { box, disc, oval, stroke }
-import ../rules/drum { earshot }
+import ../rules/drum { Volume }
 import ./lens { Lens }
 import ./paint { Paint }
 import ./palette { cream, ink }
@@ -59,6 +59,7 @@ fn town_drum(edit paint: Paint, point: Vec2) {
 // A dashed circle marks the drum's reach, and each tap sends a ripple out to it.
 pub fn draw_earshot(edit pass: RenderPass, you: Drummer, eye: Lens) {
   if you.mood == :napping { return }
+  earshot = F32(Volume.loud.reach)
   age = saturate(you.since_tap / 0.45)
   pass.draw_quads(
     gpu.Buffer.of([you.at]),

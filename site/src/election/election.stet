@@ -4,7 +4,7 @@ import shading { Vec2, mix }
 import ../geometry { nearest_spot }
 import ../rules/camp { Camp }
 import ../rules/crowd { Crowd, has_just_landed, headcount, is_beside }
-import ../rules/drum { Drum }
+import ../rules/drum { Drum, Volume }
 import ../rules/race { Race, Thump }
 import ../rules/spot { Spot }
 import ../town/plan
@@ -126,11 +126,13 @@ fn Election.rallying_point(self, side: Camp) -> Spot {
   if @race.outcome() is none { @candidate(side) } else { nearest_spot(@course(race.finish)) }
 }
 
-pub fn Election.strike_drum(edit self, at: Spot, ago: Size = 0) {
-  @drum.strike(at, @crowd.now - ago)
+pub fn Election.strike_drum(edit self, at: Spot, volume: Volume = :loud, ago: Size = 0) {
+  @drum.strike(at, @crowd.now - ago, volume)
 }
 
-pub fn Election.repeat_beat(edit self, at: Spot) { @drum.repeat(at, @crowd.now) }
+pub fn Election.repeat_beat(edit self, at: Spot, volume: Volume) {
+  @drum.repeat(at, @crowd.now, volume)
+}
 
 pub fn Election.thump(self, side: Camp) -> Thump { @crowd.thump(side, @candidate(side)) }
 

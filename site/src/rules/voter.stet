@@ -84,7 +84,9 @@ pub fn Voter.carry_on(edit self, move: Move, murmur: Murmur, beat: Beat?) {
 
 // Whether the beat is near enough, and still remembered, when this voter comes down.
 pub spec fn Voter.hears_drum(self, beat: Beat?) -> Bool {
-  beat is some(boom) and @at.is_within(drum.earshot, boom.at) and @until - boom.time <= drum.memory
+  beat is some(boom)
+    and @at.is_within(boom.volume.reach, boom.at)
+    and @until - boom.time <= drum.memory
 }
 
 // A voter who lands follows what they hear. A fall knocks the rhythm out of them, and they hear

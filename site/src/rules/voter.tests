@@ -3,9 +3,9 @@ const silence = Murmur.silence()
 const here = Spot { x: 50, y: 50 }
 const next_door = Spot { x: 51, y: 50 }
 
-// How long a Rhubarb voter's hop takes, after they land at time 300.
-fn hop_time(beat: Beat?) -> Int {
-  var voter = Voter(:rhubarb, able, here, 299)
+// How long a voter's hop takes, after they land at time 300.
+fn hop_time(beat: Beat?, side: Camp = :rhubarb) -> Int {
+  var voter = Voter(side, able, here, 299)
   voter.carry_on(:hop(here), silence, beat)
   voter.until - voter.since
 }
@@ -14,6 +14,14 @@ test "a voter follows the drum only within earshot" {
   expect hop_time(none) == 700
   expect hop_time(Beat { at: next_door, time: 200, period: 700 }) == 601
   expect hop_time(Beat { at: Spot { x: 85, y: 50 }, time: 200, period: 700 }) == 700
+}
+
+test "either camp hears a soft beat from 8 spots away but not 9, and a loud one from 34" {
+  side = each(Camp.all)
+  (volume, reach) = each((drum.Volume.soft, 8), (drum.Volume.loud, 34))
+  beat = Beat { at: Spot { x: 50 + reach, y: 50 }, time: 200, period: 700, volume }
+  expect hop_time(beat, side) == 650
+  expect hop_time(Beat { ..beat, at: Spot { x: 51 + reach, y: 50 } }, side) == 700
 }
 
 test "a beat that's been forgotten does nothing, however near it was" {
