@@ -92,6 +92,10 @@ slow/races.stet races in as many towns as you like, starting at town 0. Its last
 
 Every race finished, and Custard won all the rest.
 
+slow/lullabies.stet plays a soft beat every second on one candidate, for the whole race. In the first 60 towns, with 3,000 votes each, every race finished within nine minutes, and the other candidate won 59.
+
+    stet build slow/lullabies.stet && tmp/lullabies 60 3000
+
 slow/courses.stet looks over the towns themselves. In the first 3,000, both candidates are on the street at every thousandth of the race, and every street spot has a way on.
 
     stet build slow/courses.stet && tmp/courses 3000
