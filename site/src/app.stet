@@ -87,7 +87,7 @@ view Page() {
         <Scoreboard names={report.names} standings={report.race} tenths={report.tenths}/>
         <p class="panel crier" role="status">{report.bulletin}</p>
       </div>
-      <Controls mood={report.mood} subject={report.subject}/>
+      <Controls mood={report.mood} volume={report.volume} subject={report.subject}/>
     }
   </main>
 }

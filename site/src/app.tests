@@ -566,6 +566,25 @@ test "in the next town the drum is still down, but isn't keeping time"
   expect pressed(tab) == [false, false] and beats_heard() == heard + 1
 }
 
+test "the button and the L key switch the lullaby, whose beats sound softer"
+    with Speakers = FakeSpeakers {} {
+  set_time_limit(4m)
+  tab = visit.open_town(7, 390, 760, votes: 3000)  // A low window has no hint.
+  wait(200ms)
+  tab.click("Lullaby")
+  wait(200ms)
+  expect tab.attribute("Lullaby", "aria-pressed") == "true"
+  expect tab.has_text(css(".hint"), "to hold them back")
+
+  tab.press("space")
+  tab.press("l")
+  wait(200ms)
+  expect tab.attribute("Lullaby", "aria-pressed") == "false"
+  expect tab.has_text(css(".hint"), "Tap a beat on the town")
+  expect beats_heard() == 0
+  expect Speakers.play.calls.count(call => call.args.noise == :soft_drum) == 1
+}
+
 test "without a GPU, the page says so" {
   expect open_tab("/").is_visible("This page needs WebGPU.")
 }

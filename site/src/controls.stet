@@ -3,24 +3,29 @@ import icons { Icon }
 import widgets/tooltips
 import ./cast/drummer { Mood }
 import ./input
+import ./rules/drum { Volume }
 import ./sound
 import ./world { Subject }
 
-table hint(mood: Mood) -> Str {
-  :ready        => "Tap a beat on the town, or use Space and the arrows."
-  :keeping_time => "You're holding your last tempo. Tap anywhere to march there."
-  :napping      => "You've gone back to bed. Tap the town to pick the drum up."
+table hint(mood: Mood, volume: Volume) -> Str {
+  _             | :soft => "Tap slowly in a candidate's ring to hold them back."
+  :ready        | _     => "Tap a beat on the town, or use Space and the arrows."
+  :keeping_time | _     => "You're holding your last tempo. Tap anywhere to march there."
+  :napping      | _     => "You've gone back to bed. Tap the town to pick the drum up."
 }
 
-pub view Controls(mood: Mood, subject: Subject?) {
+pub view Controls(mood: Mood, volume: Volume, subject: Subject?) {
   <footer class="panel controls">
-    <small class="hint">{hint(mood)}</small>
+    <small class="hint">{hint(mood, volume)}</small>
     <button
       class="primary"
       on.pointerdown={if event.button == 0 { input.send(:beat) }}
       on.click={if event.click_count == 0 { input.send(:beat) }}
     >
       <Icon name={icons.drum}/>"Beat"
+    </button>
+    <button class="ghost" aria-pressed={volume == :soft} on.click={input.send(:toggle_lullaby)}>
+      <Icon name={icons.feather}/>"Lullaby"
     </button>
     <button
       class="ghost"

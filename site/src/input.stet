@@ -51,6 +51,8 @@ pub fn key_down(event: KeyEvent) {
   if event.key == " " {
     event.prevent_default()
     if not event.repeat { send(:beat) }
+  } else if event.key is "l" | "L" {
+    if not event.repeat { send(:toggle_lullaby) }
   } else if zoom_of(event.key) is some(scale) {
     send(:look(vec2(0.5, 0.5), Vec2.zero(), scale))
   } else if way_of(event.code) is not none and not @held_keys.has(event.code) {

@@ -27,6 +27,7 @@ const fanfare = [262.0, 330.0, 392.0, 523.0, 392.0, 508.0]  // The last note is 
 fn notes(noise: Noise) -> List<Note> {
   match noise {
     :drum => [Note { from: 190.0, to: 45.0, length: 0.35, volume: 0.7 }]
+    :soft_drum => [Note { from: 140.0, to: 70.0, length: 0.45, volume: 0.25 }]
     :bounce(:rhubarb) => [Note { from: 260.0, to: 620.0, length: 0.25, volume: 0.06 }]
     :bounce(:custard) => [Note { from: 130.0, to: 330.0, length: 0.3, volume: 0.1 }]
     :honk => [0.0, 0.22].map(delay => Note {
@@ -43,6 +44,8 @@ fn notes(noise: Noise) -> List<Note> {
     })
   }
 }
+
+expect notes(:soft_drum).all(soft => notes(:drum).all(loud => soft.volume < loud.volume / 2))
 
 var audio: AudioContext? = none
 

@@ -11,6 +11,7 @@ import ./geometry { nearest_spot }
 import ./news { Names }
 import ./rules/camp { Camp }
 import ./rules/crowd
+import ./rules/drum { Volume }
 import ./rules/race { Race }
 import ./rules/spot { Spot }
 import ./town/buildings
@@ -43,15 +44,16 @@ pub type Command =
   | tap(Vec2)
   | steer(Vec2)
   | toggle(Mood)
+  | toggle_lullaby
   | leave_town
   | watch(Subject)
   | look(at: Vec2, drag: Vec2, scale: F32)
 
-pub type Noise = drum | bounce(Camp) | honk | fanfare
+pub type Noise = drum | soft_drum | bounce(Camp) | honk | fanfare
 
 // There's no subject once the camera has been moved by hand. `unspent` is the milliseconds that
-// have passed since the last tick. `touched` is the place and time of a beat that the crowd will
-// get if its touch turns out to be a tap.
+// have passed since the last tick. `touched` is the place, time and volume of a beat that the crowd
+// will get if its touch turns out to be a tap.
 pub type World {
   pub readonly election: Election,
   pub readonly drummer: Drummer,
@@ -64,7 +66,7 @@ pub type World {
   candidates: List<Candidate>,
   noises: List<Noise> = [],
   unspent: F32 = 0,
-  touched: (Spot, Int)? = none,
+  touched: (Spot, Int, Volume)? = none,
 }
   // No command touches a voter or a candidate. Only time does that, a step of the election at a
   // time.
@@ -88,9 +90,11 @@ pub fn World.next_town(self, votes: Size) -> World {
   // A drum that's down stays down, and any other is silent until it's played.
   claim (result.drummer.mood == :napping) == (@drummer.mood == :napping)
   claim result.drummer.mood != :keeping_time and result.election.drum.last is none
+  claim result.drummer.volume == @drummer.volume
 
   var next = World(Election(@election.town.seed +% 1, votes))
   if @drummer.mood == :napping { next.drummer.mood = :napping }
+  next.drummer.volume = @drummer.volume
   next
 }
 
@@ -108,20 +112,23 @@ pub fn World.obey(edit self, command: Command) {
   // Only a beat, a tap or one of the drum's buttons picks it up.
   claim if command is not :beat | :tap(_) | :toggle(_) { @drummer.mood == old @drummer.mood }
 
+  // Only its own button switches the lullaby.
+  claim (@drummer.volume != old @drummer.volume) == (command is :toggle_lullaby)
+
   match command {
     :beat => {
       @drummer.mood = :ready
-      @election.strike_drum(nearest_spot(@drummer.at))
+      @election.strike_drum(nearest_spot(@drummer.at), @drummer.volume)
       @boom()
     }
     :touch if @drummer.mood == :ready => {
-      @touched = (nearest_spot(@drummer.at), @election.crowd.now)
+      @touched = (nearest_spot(@drummer.at), @election.crowd.now, @drummer.volume)
       @boom()  // You hear it at once, since a drum that lags is hard to play.
     }
     :touch => @touched = none
     :tap(place) => {
-      if @touched.take() is some((at, time)) and @drummer.mood == :ready {
-        @election.strike_drum(at, ago: @election.crowd.now - time)
+      if @touched.take() is some((at, time, volume)) and @drummer.mood == :ready {
+        @election.strike_drum(at, volume, ago: @election.crowd.now - time)
       }
 
       @drummer.walk_to(@camera.to_town(place))
@@ -131,6 +138,7 @@ pub fn World.obey(edit self, command: Command) {
       if @subject != :town { @subject = :you }
     }
     :toggle(mood) => @drummer.mood = if @drummer.mood == mood { :ready } else { mood }
+    :toggle_lullaby => @drummer.volume = if @drummer.volume == :loud { :soft } else { :loud }
     :leave_town => @is_over = true
     :watch(subject) => @subject = subject
     :look(at, drag, scale) => {
@@ -142,7 +150,7 @@ pub fn World.obey(edit self, command: Command) {
 
 fn World.boom(edit self) {
   @drummer.swing()
-  @noises.push(:drum)
+  @noises.push(if @drummer.volume == :loud { :drum } else { :soft_drum })
 }
 
 pub fn World.advance(edit self, milliseconds: F32) {
@@ -182,7 +190,7 @@ fn World.tick(edit self) {
 
   @election.step()
   if @drummer.mood == :keeping_time and @election.drum.is_due(@election.crowd.now) {
-    @election.repeat_beat(nearest_spot(@drummer.at), :loud)
+    @election.repeat_beat(nearest_spot(@drummer.at), @drummer.volume)
     @boom()
   }
 }
@@ -210,6 +218,7 @@ pub data Report {
   tenths: Int,
   bulletin: Text,
   mood: Mood,
+  volume: Volume,
   subject: Subject?,
 }
 
@@ -220,6 +229,7 @@ pub fn World.report(self) -> Report {
     tenths: @election.crowd.now / 100,
     bulletin: @bulletin,
     mood: @drummer.mood,
+    volume: @drummer.volume,
     subject: @subject,
   }
 }

@@ -109,6 +109,37 @@ test "the drummer sleeps on in the next town, until the drum is picked up" {
   expect world.drummer.mood == :ready and last_beat(world) == some((2000, 720))
 }
 
+test "a beat keeps the reach that it was struck with, however it's played" {
+  (is_soft, is_tapped) = (each(true, false), each(true, false))
+  var world = small_world()
+  if is_soft { world.obey(:toggle_lullaby) }
+  world.obey(if is_tapped { :touch } else { :beat })
+  world.obey(:toggle_lullaby)
+  if is_tapped { world.obey(:tap(vec2(0.5, 0.5))) }
+  world.advance(20)
+  expect world.election.drum.last?.volume.reach == (if is_soft { 8 } else { 34 })
+  expect world.take_noises() == [if is_soft { :soft_drum } else { :drum }]
+}
+
+test "keeping time plays each beat as the lullaby's button then stands" {
+  var world = small_world()
+  world.obey(:toggle(:keeping_time))
+  for volume in [Volume.loud, :soft, :loud] {
+    run_for(edit world, 8)
+    expect world.election.drum.last?.volume == volume
+    world.obey(:toggle_lullaby)
+    expect world.election.drum.last?.volume == volume
+  }
+}
+
+test "switching the lullaby plays no beat, leaves the drum down, and lasts into the next town" {
+  var world = small_world()
+  world.obey(:toggle(:napping))
+  world.obey(:toggle_lullaby)
+  expect last_beat(world) is none and world.take_noises() == [] and world.drummer.mood == :napping
+  expect world.next_town(200).drummer.volume == :soft
+}
+
 test "the winner is sworn in, and then it's time for the next town" {
   set_time_limit(240s)
   var world = World(Election(3, votes: 3000))

@@ -1,5 +1,6 @@
 // You, still in your nightcap. You have no sack, so you can go anywhere, and quickly.
 import shading { Vec2, abs, exp, sign, sin, vec2 }
+import ../rules/drum { Volume }
 import ../town/plan
 import ./figure { Figure }
 
@@ -8,11 +9,14 @@ const spots_a_second = 48.0
 // While `keeping_time`, the drummer repeats the last tempo without being tapped.
 pub type Mood = ready | keeping_time | napping
 
-// `steering` is the way that the keys point, and `since_tap` is in seconds.
+// `steering` is the way that the keys point, and `since_tap` is in seconds. `volume` is for the
+// next beat, and `last_volume` is that of the last.
 pub type Drummer {
   pub readonly at: Vec2,
   pub readonly since_tap: F32 = 60,
+  pub readonly last_volume: Volume = :loud,
   pub mood: Mood = :ready,
+  pub volume: Volume = :loud,
   goal: Vec2,
   steering: Vec2 = Vec2.zero(),
   facing: F32 = 1,
@@ -29,7 +33,7 @@ pub fn Drummer.steer(edit self, way: Vec2) { (@steering, @goal) = (way, @at) }
 
 pub fn Drummer.is_steered(self) -> Bool { @steering != Vec2.zero() }
 
-pub fn Drummer.swing(edit self) { @since_tap = 0 }
+pub fn Drummer.swing(edit self) { (@since_tap, @last_volume) = (0, @volume) }
 
 pub fn Drummer.advance(edit self, seconds: F32) {
   @since_tap += seconds

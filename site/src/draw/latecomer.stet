@@ -6,7 +6,6 @@ import shading {
 }
 import ../cast/drummer { Drummer }
 import ../geometry { box, disc, oval, stroke }
-import ../rules/drum { Volume }
 import ./lens { Lens }
 import ./paint { Paint }
 import ./palette { cream, ink }
@@ -56,21 +55,21 @@ fn town_drum(edit paint: Paint, point: Vec2) {
   paint.outlined(oval(point, vec2(0, -3.7), vec2(3.2, 1)), cream)
 }
 
-// A dashed circle marks the drum's reach, and each tap sends a ripple out to it.
+// A dashed circle marks the drum's reach, and each tap sends a ripple as far as it's heard.
 pub fn draw_earshot(edit pass: RenderPass, you: Drummer, eye: Lens) {
   if you.mood == :napping { return }
-  earshot = F32(Volume.loud.reach)
+  (earshot, ripple) = (F32(you.volume.reach), F32(you.last_volume.reach))
   age = saturate(you.since_tap / 0.45)
   pass.draw_quads(
     gpu.Buffer.of([you.at]),
     :premultiplied,
-    at => Quad.square(at, earshot + 2),
+    at => Quad.square(at, max(earshot, ripple) + 2),
     (pixel, at) => {
       offset = pixel.position_2d() - at
       var paint = Paint { blur: eye.pixel, line: 0.2 }
-      dashes = sin(offset.y.atan2(offset.x + 0.001) * 36 + eye.time * 2)
+      dashes = sin(offset.y.atan2(offset.x + 0.001) * (earshot + 2) + eye.time * 2)
       paint.outlined(max(abs(offset.length() - earshot) - 0.3, dashes), palette.drum)
-      paint.fill(abs(offset.length() - sqrt(age) * earshot) - 1.2, palette.drum, 1 - age * age)
+      paint.fill(abs(offset.length() - sqrt(age) * ripple) - 1.2, palette.drum, 1 - age * age)
       paint.color
     },
   )
