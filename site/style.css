@@ -38,6 +38,9 @@ canvas { position: fixed; inset: 0; width: 100%; height: 100%; touch-action: non
 .controls .ghost[aria-pressed="true"] { color: var(--ink); background: #4df3ff; }
 .hint { width: 0; min-width: 100%; text-align: center; }
 
+/* It floats above the buttons, so that they don't move under a drummer's finger. */
+.tempo { position: absolute; bottom: calc(100% + 0.5rem); padding-block: 0.1rem; font-weight: 700; pointer-events: none; }
+
 .top {
   position: fixed;
   inset: 0.7rem 0.7rem auto;

@@ -87,7 +87,12 @@ view Page() {
         <Scoreboard names={report.names} standings={report.race} tenths={report.tenths}/>
         <p class="panel crier" role="status">{report.bulletin}</p>
       </div>
-      <Controls mood={report.mood} volume={report.volume} subject={report.subject}/>
+      <Controls
+        mood={report.mood}
+        volume={report.volume}
+        tempo={report.tempo}
+        subject={report.subject}
+      />
     }
   </main>
 }

@@ -1,3 +1,4 @@
+import math
 import shading { Vec2, abs, direction, fract, random, sin, vec2 }
 import test_tabs { BrowserTab, becomes_true, css, open_tab, role, wait }
 import ./cast/figure { Kind }
@@ -583,6 +584,46 @@ test "the button and the L key switch the lullaby, whose beats sound softer"
   expect tab.has_text(css(".hint"), "Tap a beat on the town")
   expect beats_heard() == 0
   expect Speakers.play.calls.count(call => call.args.noise == :soft_drum) == 1
+}
+
+test "beats 1,200 ms apart show 60 a minute when they're soft, and 100 when they're loud" {
+  set_time_limit(4m)
+  is_soft = each(true, false)
+  tab = visit.open_town(7, 480, 400, votes: 3000)
+  wait(200ms)
+  if is_soft { tab.press("l") }
+  expect tab.count(css(".tempo")) == 0
+  for _ in 0..2 {
+    tab.press("space")
+    wait(1200ms)
+  }
+
+  wait(1600ms)
+  expect tab.texts(css(".tempo"))
+    == [if is_soft { "60 beats a minute" } else { "100 beats a minute" }]
+  wait(300ms)
+  expect tab.count(css(".tempo")) == 0
+}
+
+// How many of 48 points on a circle have just this color.
+fn ring_seen(page: Visit, center: Vec2, radius: F32, hex: Int) -> Int {
+  points = List.filled_by(48, k => center + direction((F32(k) + 0.5) * math.tau / 48) * radius)
+  points.count(point => looks_like(page.color_at(point), hex, slack: 3))
+}
+
+test "with the lullaby on, rings show its reach and where each candidate's thumps are counted" {
+  set_time_limit(8m)
+  var page = Visit(7, votes: 3000)
+  page.zoom_in_on(page.twin.drummer.at.mix(page.twin.election.whereabouts(:rhubarb), 0.5), 4)
+  for is_soft in [true, false] {
+    page.act(:toggle_lullaby, tab => tab.click("Lullaby"))
+    page.draw()
+    expect (ring_seen(page, page.twin.drummer.at, 8, 0x4df3ff) > 5) == is_soft
+    for side in Camp.all {
+      center = middle_of(page.twin.election.candidate(side))
+      expect (ring_seen(page, center, 12, [0xff3d7f, 0xffcf33][Int(side)]) > 8) == is_soft
+    }
+  }
 }
 
 test "without a GPU, the page says so" {

@@ -14,8 +14,9 @@ table hint(mood: Mood, volume: Volume) -> Str {
   :napping      | _     => "You've gone back to bed. Tap the town to pick the drum up."
 }
 
-pub view Controls(mood: Mood, volume: Volume, subject: Subject?) {
+pub view Controls(mood: Mood, volume: Volume, tempo: Int?, subject: Subject?) {
   <footer class="panel controls">
+    if tempo is some(beats) { <p class="panel tempo">"{beats} beats a minute"</p> }
     <small class="hint">{hint(mood, volume)}</small>
     <button
       class="primary"

@@ -29,6 +29,9 @@ const opening_center = plan.size / 2 - vec2(0, 40)
 // The crier speaks this often, in milliseconds.
 const bulletin_time = 8000
 
+// The drum's tempo is shown for this many milliseconds after each beat.
+const tempo_time = 3000
+
 // What the camera keeps in view.
 pub table Subject | label: Str {
   town            | "Town"
@@ -53,7 +56,8 @@ pub type Noise = drum | soft_drum | bounce(Camp) | honk | fanfare
 
 // There's no subject once the camera has been moved by hand. `unspent` is the milliseconds that
 // have passed since the last tick. `touched` is the place, time and volume of a beat that the crowd
-// will get if its touch turns out to be a tap.
+// will get if its touch turns out to be a tap. `played_at` is the time of the latest beat, even if
+// that was a flourish.
 pub type World {
   pub readonly election: Election,
   pub readonly drummer: Drummer,
@@ -67,6 +71,7 @@ pub type World {
   noises: List<Noise> = [],
   unspent: F32 = 0,
   touched: (Spot, Int, Volume)? = none,
+  played_at: Int = 0,
 }
   // No command touches a voter or a candidate. Only time does that, a step of the election at a
   // time.
@@ -118,7 +123,7 @@ pub fn World.obey(edit self, command: Command) {
   match command {
     :beat => {
       @drummer.mood = :ready
-      @election.strike_drum(nearest_spot(@drummer.at), @drummer.volume)
+      @strike(nearest_spot(@drummer.at), @drummer.volume)
       @boom()
     }
     :touch if @drummer.mood == :ready => {
@@ -128,7 +133,7 @@ pub fn World.obey(edit self, command: Command) {
     :touch => @touched = none
     :tap(place) => {
       if @touched.take() is some((at, time, volume)) and @drummer.mood == :ready {
-        @election.strike_drum(at, volume, ago: @election.crowd.now - time)
+        @strike(at, volume, ago: @election.crowd.now - time)
       }
 
       @drummer.walk_to(@camera.to_town(place))
@@ -146,6 +151,11 @@ pub fn World.obey(edit self, command: Command) {
       @camera.pan_and_zoom(at, drag, scale)
     }
   }
+}
+
+fn World.strike(edit self, at: Spot, volume: Volume, ago: Size = 0) {
+  @election.strike_drum(at, volume, ago)
+  @played_at = @election.crowd.now
 }
 
 fn World.boom(edit self) {
@@ -191,6 +201,7 @@ fn World.tick(edit self) {
   @election.step()
   if @drummer.mood == :keeping_time and @election.drum.is_due(@election.crowd.now) {
     @election.repeat_beat(nearest_spot(@drummer.at), @drummer.volume)
+    @played_at = @election.crowd.now
     @boom()
   }
 }
@@ -211,7 +222,7 @@ pub fn World.take_noises(edit self) -> List<Noise> { replace(edit @noises, []) }
 
 pub fn World.steps(self) -> Vec2 { buildings.town_hall_steps(@election.town.plan) }
 
-// All that the page shows in words.
+// All that the page shows in words. `tempo` is in beats a minute.
 pub data Report {
   names: Names,
   race: Race,
@@ -219,6 +230,7 @@ pub data Report {
   bulletin: Text,
   mood: Mood,
   volume: Volume,
+  tempo: Int?,
   subject: Subject?,
 }
 
@@ -230,8 +242,14 @@ pub fn World.report(self) -> Report {
     bulletin: @bulletin,
     mood: @drummer.mood,
     volume: @drummer.volume,
+    tempo: @tempo(),
     subject: @subject,
   }
+}
+
+fn World.tempo(self) -> Int? {
+  beat = try @election.drum.last
+  if @election.crowd.now - @played_at < tempo_time { beat.per_minute() } else { none }
 }
 
 pub fn World.figures(self) -> List<Figure> {

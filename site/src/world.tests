@@ -140,6 +140,29 @@ test "switching the lullaby plays no beat, leaves the drum down, and lasts into 
   expect world.next_town(200).drummer.volume == :soft
 }
 
+test "the tempo shows for three seconds after a flourish, a long tap or a beat that's kept" {
+  var world = small_world()
+  expect world.report().tempo is none
+  world.obey(:beat)
+  run_for(edit world, 7)
+  world.obey(:beat)
+  run_for(edit world, 3)
+  match each(0..3) {
+    0 => world.obey(:beat)
+    1 => tap(edit world, tenths: 20)
+    else => {
+      world.obey(:toggle(:keeping_time))
+      run_for(edit world, 4)
+      world.obey(:toggle(:napping))
+    }
+  }
+
+  run_for(edit world, 29)
+  expect world.report().tempo == 86
+  run_for(edit world, 1)
+  expect world.report().tempo is none
+}
+
 test "the winner is sworn in, and then it's time for the next town" {
   set_time_limit(240s)
   var world = World(Election(3, votes: 3000))

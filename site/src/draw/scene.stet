@@ -16,6 +16,7 @@ import ./latecomer
 import ./lens { Lens }
 import ./pomp
 import ./statues
+import ./targets
 import ./terrain { Terrain }
 import ./town_hall
 
@@ -50,6 +51,10 @@ pub fn Scene.draw(edit self, canvas: HTMLCanvasElement, world: World) {
     flour.draw(edit pass, puffs, eye)
     statues.draw(edit pass, @monuments, puffs, eye)
     giggles.draw(edit pass, @hoppers, eye)
+    if world.drummer.volume == :soft and vote.race.outcome() is none {
+      targets.draw(edit pass, vote, eye)
+    }
+
     latecomer.draw_earshot(edit pass, world.drummer, eye)
     figures.draw(edit pass, world.figures(), eye)
     if vote.race.outcome() is some(outcome) {

@@ -59,6 +59,9 @@ pub fn Drum.is_due(self, now: Int) -> Bool {
   now - last.time >= last.period
 }
 
+// The tempo, to the nearest beat a minute.
+pub fn Beat.per_minute(self) -> Int { (60_000 + Int(@period) / 2) / @period }
+
 // Close up, the drum drowns out a voter's neighbors, who come to about 70 in all.
 pub fn Beat.loudness(self, listener: Spot, now: Int) -> u8 {
   spec reach = if @volume == :soft { u8(8) } else { u8(34) }
