@@ -60,7 +60,9 @@ canvas { position: fixed; inset: 0; width: 100%; height: 100%; touch-action: non
 .runner small { padding: 0 0.35rem; border-radius: 6px; font-weight: 700; color: var(--ink); background: var(--camp); }
 .runner.rhubarb { --camp: #ff3d7f; }
 .runner.custard { --camp: #ffcf33; }
-.runner progress { grid-column: 1 / -1; width: 100%; height: 0.5rem; appearance: none; border: 0; background: #352f55; }
+.runner .bar { grid-column: 1 / -1; position: relative; }
+.runner .bar i { position: absolute; top: -2px; width: 9px; height: calc(0.5rem + 4px); translate: -50%; box-sizing: border-box; border: 1px solid var(--ink); border-radius: 5px 5px 1px 1px; background: #e4f0ff; }
+.runner progress { display: block; width: 100%; height: 0.5rem; appearance: none; border: 0; background: #352f55; }
 .runner ::-webkit-progress-bar { height: 100%; background: none; }
 .runner ::-webkit-progress-value { height: 100%; background: var(--camp); }
 .runner ::-moz-progress-bar { background: var(--camp); }

@@ -84,7 +84,12 @@ view Page() {
     if @has_gpu == false { <p class="panel notice">"This page needs WebGPU."</p> }
     if @report is some(report) {
       <div class="top">
-        <Scoreboard names={report.names} standings={report.race} tenths={report.tenths}/>
+        <Scoreboard
+          names={report.names}
+          standings={report.race}
+          ghosts={report.ghosts}
+          tenths={report.tenths}
+        />
         <p class="panel crier" role="status">{report.bulletin}</p>
       </div>
       <Controls

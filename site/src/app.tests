@@ -405,6 +405,7 @@ test "a race ends with confetti and the winner under the hat, and the next town 
   wait(Duration.from_ms(page.twin.election.crowd.now))
   page.draw()
   expect page.tab.texts(css("output"))[Int(side)] == "100%"
+  expect page.tab.texts(css("time")) == ["162.9 s"]
   expect page.tab.has_text(css(".crier"), "nothing but the honk")
   sack = page.twin.steps() + vec2(1.5, -3.8)
   expect looks_like(page.color_at(sack), [0xff3d7f, 0xffcf33][Int(side)])
@@ -623,6 +624,46 @@ test "with the lullaby on, rings show its reach and where each candidate's thump
       center = middle_of(page.twin.election.candidate(side))
       expect (ring_seen(page, center, 12, [0xff3d7f, 0xffcf33][Int(side)]) > 8) == is_soft
     }
+  }
+}
+
+fn ghost_marks(tab: BrowserTab) -> List<Text?> {
+  if tab.count(css(".bar i")) == 0 { return [] }
+  Camp.all.map(side => tab.attribute(css(".{side.name} .bar i"), "aria-label"))
+}
+
+test "a ghost is pale, hides no candidate, and is marked on the scoreboard" {
+  set_time_limit(8m)
+  var page = Visit(7, votes: 3000)
+  wait(200ms)
+  expect ghost_marks(page.tab) == []
+
+  // The first beat finds each ghost just where their candidate is.
+  page.act(:toggle(:keeping_time), tab => tab.click("Keep time"))
+  page.draw()
+  expect looks_like(page.color_on(:rhubarb, vec2(-1.5, -3.5)), 0xff3d7f)
+  expect looks_like(page.color_on(:custard, vec2(-1.5, -3.5)), 0xffcf33)
+
+  wait(40s)
+  page.catch_up()
+  page.zoom_in_on(page.twin.figures()[2].foot, 2)
+  page.draw()
+  expect looks_like(page.color_on(:rhubarb, vec2(-1.3, -4), is_ghost: true), 0xe08aa8)
+  expect looks_like(page.color_on(:custard, vec2(-1.6, -3.5), is_ghost: true), 0xe0c890)
+
+  var quiet = Election(7, votes: 3000)
+  while quiet.crowd.now < page.twin.election.crowd.now { quiet.step() }
+  percents = Camp.all.map(side => quiet.race.paces(side) / 560)
+  expect percents[0] != percents[1] and page.tab.texts(css("output"))[0] != "{percents[0]}%"
+  expect ghost_marks(page.tab)
+    == Camp.all.map(side => some("{side.label} without you: {percents[Int(side)]}%"))
+  for side in Camp.all {
+    (bar, mark) = (
+      page.tab.bounding_box(css(".{side.name} progress")),
+      page.tab.bounding_box(css(".{side.name} .bar i")),
+    )
+    expect ((mark.x + mark.width / 2 - bar.x) / bar.width * 100 - F64(percents[Int(side)])).abs()
+      < 0.2
   }
 }
 

@@ -3,16 +3,28 @@ import ./news { Names }
 import ./rules/camp { Camp }
 import ./rules/race { Race }
 
-pub view Scoreboard(names: Names, standings: Race, tenths: Int) {
+fn percent_done(standings: Race, side: Camp) -> Int { standings.paces(side) * 100 / race.finish }
+
+pub view Scoreboard(names: Names, standings: Race, ghosts: Race?, tenths: Int) {
   <header class="panel scoreboard">
     <h1>"The {names.town} Sack Race"</h1>
     <time>"{tenths / 10}.{tenths % 10} s"</time>
     for side in Camp.all {
-      percent = standings.paces(side) * 100 / race.finish
+      percent = percent_done(standings, side)
       <div class="runner {side.name}">
         <span><small>{side.label}</small>" {names.candidate(side)}"</span>
         <output aria-live="off">"{percent}%"</output>
-        <progress aria-label={side.label} max="100" value={percent}></progress>
+        <div class="bar">
+          <progress aria-label={side.label} max="100" value={percent}></progress>
+          if ghosts is some(other) {
+            reached = percent_done(other, side)
+            <i
+              role="img"
+              aria-label="{side.label} without you: {reached}%"
+              style.left="{reached}%"
+            ></i>
+          }
+        </div>
       </div>
     }
   </header>

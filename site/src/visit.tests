@@ -6,7 +6,8 @@ import ./cast/figure
 import ./election/election { Election }
 import ./world { Command, World }
 
-pub data Visit { tab: BrowserTab, twin: World, window: Vec2 }
+// `began` is when the page's stopwatch would have shown 0.
+pub data Visit { tab: BrowserTab, twin: World, window: Vec2, began: Moment }
 
 pub fn open_town(seed: u32, width: Int, height: Int, votes: Size = 20_000) -> BrowserTab {
   tab = open_blank_tab()
@@ -29,13 +30,16 @@ pub fn Visit.new(seed: u32, votes: Size = 20_000, width: Int = 480, height: Int 
   window = vec2(F32(width), F32(height))
   var twin = World(Election(seed, votes))
   twin.resize(window.x / window.y)
-  Visit { tab: open_town(seed, width, height, votes), twin, window }
+  Visit { tab: open_town(seed, width, height, votes), twin, window, began: Clock.now() }
 }
 
-// Runs the twin until it agrees with the page's stopwatch.
+// Runs the twin until it agrees with the page's stopwatch. That stops at the finish, so after that
+// it goes by the time since it last caught up with the race.
 pub fn Visit.catch_up(edit self) {
-  seconds = @tab.texts(css("time"))[0].cut(' ').0.to_float() else panic("there's no stopwatch")
-  while F64(@twin.seconds()) < seconds - 0.05 { @twin.advance(100) }
+  tenths = @tab.texts(css("time"))[0].cut(' ').0.replace(".", "").to_int()
+    else panic("there's no stopwatch")
+  if not @tab.texts(css("output")).has("100%") { @began = Clock.now() - 100ms * tenths }
+  while @twin.election.crowd.now < (Clock.now() - @began).ms() { @twin.advance(100) }
 }
 
 pub fn Visit.draw(edit self) {
@@ -76,15 +80,16 @@ pub fn Visit.color_at(self, in_town: Vec2) -> TestColor {
 }
 
 // Where a point of the first figure of this kind is drawn, however it's being thrown about.
-fn Visit.place_on(self, kind: figure.Kind, point: Vec2) -> Vec2 {
-  shown = @twin.figures().first_where(it => it.kind == kind) else panic("there's no such figure")
+fn Visit.place_on(self, kind: figure.Kind, point: Vec2, is_ghost: Bool = false) -> Vec2 {
+  shown = @twin.figures().first_where(it => it.kind == kind and it.is_ghost == is_ghost)
+    else panic("there's no such figure")
   from_waist = point * vec2(1 + shown.squash, 1 - shown.squash) + vec2(0, 5)
   turned = (from_waist.rotate(direction(shown.tilt)) - vec2(0, 5)) * vec2(shown.facing, 1)
   shown.foot + turned * shown.scale * figure.boost(@twin.camera.view()) - vec2(0, shown.lift)
 }
 
-pub fn Visit.color_on(self, kind: figure.Kind, point: Vec2) -> TestColor {
-  @color_at(@place_on(kind, point))
+pub fn Visit.color_on(self, kind: figure.Kind, point: Vec2, is_ghost: Bool = false) -> TestColor {
+  @color_at(@place_on(kind, point, is_ghost))
 }
 
 // Whether one of the page's panels covers that point.

@@ -7,6 +7,7 @@ import ./cast/drummer { Drummer, Mood }
 import ./cast/figure { Figure }
 import ./cast/gaggle
 import ./election/election { Election }
+import ./election/ghost_race { GhostRace }
 import ./geometry { nearest_spot }
 import ./news { Names }
 import ./rules/camp { Camp }
@@ -60,6 +61,7 @@ pub type Noise = drum | soft_drum | bounce(Camp) | honk | fanfare
 // that was a flourish.
 pub type World {
   pub readonly election: Election,
+  pub readonly ghost_race: GhostRace? = none,
   pub readonly drummer: Drummer,
   pub readonly camera: Camera,
   pub readonly subject: Subject? = :race,
@@ -68,6 +70,7 @@ pub type World {
   names: Names,
   bulletin: Text = "",
   candidates: List<Candidate>,
+  ghosts: List<Candidate> = [],
   noises: List<Noise> = [],
   unspent: F32 = 0,
   touched: (Spot, Int, Volume)? = none,
@@ -154,8 +157,16 @@ pub fn World.obey(edit self, command: Command) {
 }
 
 fn World.strike(edit self, at: Spot, volume: Volume, ago: Size = 0) {
+  @before_beat()
   @election.strike_drum(at, volume, ago)
+}
+
+// The ghosts set out just before the crowd's first beat, unless that's too late to matter.
+fn World.before_beat(edit self) {
   @played_at = @election.crowd.now
+  if @election.drum.last is none and @election.race.outcome() is none {
+    (@ghost_race, @ghosts) = (GhostRace(@election), @candidates)
+  }
 }
 
 fn World.boom(edit self) {
@@ -187,6 +198,12 @@ pub fn World.advance(edit self, milliseconds: F32) {
     if @candidates[Int(side)].is_taking_off() { @noises.push(:bounce(side)) }
   }
 
+  if @ghost_race is some(other) {
+    for side in Camp.all {
+      @ghosts[Int(side)].advance(other.shown.paces(side), passed / 1000)
+    }
+  }
+
   @drummer.advance(passed / 1000)
   @hold_ceremony(passed / 1000)
   @aim_camera(passed / 1000)
@@ -198,10 +215,11 @@ fn World.tick(edit self) {
     @bulletin = news.bulletin(now / bulletin_time, @election, @names)
   }
 
+  if @election.race.outcome() is none and edit @ghost_race is some(other) { other.keep_up() }
   @election.step()
   if @drummer.mood == :keeping_time and @election.drum.is_due(@election.crowd.now) {
+    @before_beat()
     @election.repeat_beat(nearest_spot(@drummer.at), @drummer.volume)
-    @played_at = @election.crowd.now
     @boom()
   }
 }
@@ -226,6 +244,7 @@ pub fn World.steps(self) -> Vec2 { buildings.town_hall_steps(@election.town.plan
 pub data Report {
   names: Names,
   race: Race,
+  ghosts: Race?,
   tenths: Int,
   bulletin: Text,
   mood: Mood,
@@ -238,7 +257,8 @@ pub fn World.report(self) -> Report {
   Report {
     names: @names,
     race: @election.race,
-    tenths: @election.crowd.now / 100,
+    ghosts: @ghost_race?.shown,
+    tenths: @election.stopwatch / 100,
     bulletin: @bulletin,
     mood: @drummer.mood,
     volume: @drummer.volume,
@@ -254,15 +274,19 @@ fn World.tempo(self) -> Int? {
 
 pub fn World.figures(self) -> List<Figure> {
   boost = figure.boost(@camera.view())
-  var cast = Camp.all.map(
-    side => @candidates[Int(side)].figure(@candidates[Int(side.rival())], @election, boost)
-  )
+  var cast = posed(@candidates, @election, boost)
   if @election.race.outcome() is some(outcome) {
     winner: Figure? = if outcome is :won(side) { cast.remove(Int(side)) } else { none }
     cast += ceremony.figures(winner, @steps(), @ceremony_seconds)
+  } else if @ghost_race is some(other) {
+    cast += posed(@ghosts, other.election, boost).map(it => Figure { ..it, is_ghost: true })
   }
 
   cast + [@drummer.figure(@seconds())] + gaggle.figures(@election.town.plan, @seconds())
+}
+
+fn posed(pair: [Candidate], vote: Election, boost: F32) -> List<Figure> {
+  Camp.all.map(side => pair[Int(side)].figure(pair[Int(side.rival())], vote, boost))
 }
 
 fn World.aim_camera(edit self, seconds: F32) {

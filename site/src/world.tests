@@ -1,3 +1,5 @@
+import random { Rng }
+
 fn small_world() -> World { World(Election(1, votes: 200)) }
 
 fn run_for(edit world: World, tenths: Int) {
@@ -215,5 +217,62 @@ test "in any town, the opening view has both candidates whole, below the panels"
 
       world.advance(100)
     }
+  }
+}
+
+fn any_command(edit rng: Rng) -> Command {
+  (x, y) = rng.float32_pair()
+  commands: List<Command> = [
+    :beat,
+    :touch,
+    :tap(vec2(x, y)),
+    :steer(vec2(x, y) - 0.5),
+    :steer(Vec2.zero()),
+    :toggle(:keeping_time),
+    :toggle(:napping),
+    :toggle_lullaby,
+    :watch(:you),
+  ]
+  commands[rng.below(commands.size)]
+}
+
+fn are_alike(first: Election, second: Election) -> Bool {
+  first.crowd.voters == second.crowd.voters
+    and first.race == second.race
+    and first.stopwatch == second.stopwatch
+}
+
+test "whatever is played, at any frame rate, the ghosts run the race with the drum down" {
+  set_time_limit(4m)
+  seed = each(0..6)
+  var rng = random.new(u32(seed)), world = World(Election(u32(seed), votes: 1500))
+  var asleep = copy world
+  asleep.obey(:toggle(:napping))
+  for _ in 0..400 {
+    if rng.chance(0.2) { world.obey(any_command(edit rng)) }
+    frame = F32(rng.float() * 130)
+    world.advance(frame)
+    asleep.advance(frame)
+    ghosts = world.figures().filter(it => it.is_ghost).map(it => Figure { ..it, is_ghost: false })
+    expect ghosts.is_empty() == (last_beat(world) is none)
+    if world.ghost_race is some(other) {
+      expect are_alike(other.election, asleep.election)
+      expect world.report().ghosts == asleep.election.race
+      expect ghosts == posed(asleep.candidates, asleep.election, figure.boost(world.camera.view()))
+    }
+  }
+
+  expect world.ghost_race is not none and not are_alike(world.election, asleep.election)
+}
+
+test "the ghosts leave the real race just as it would be without them" {
+  set_time_limit(120s)
+  var world = World(Election(7, votes: 1500)), alone = Election(7, votes: 1500)
+  for _ in 0..30 {
+    run_for(edit world, 6)
+    for _ in 0..30 { alone.step() }
+    expect are_alike(world.election, alone)
+    world.obey(:beat)
+    alone.strike_drum(nearest_spot(world.drummer.at))
   }
 }

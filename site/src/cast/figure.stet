@@ -14,6 +14,7 @@ pub data Figure {
   facing: F32 = 1,
   fuss: F32 = 0,
   scale: F32 = 1,
+  is_ghost: Bool = false,
 }
 
 // From far off, figures are drawn this many times larger than life.

@@ -1,7 +1,7 @@
 // The leading characters, who are drawn over everything else so that they can't be lost.
 import gpu
 import graphics { RenderPass }
-import shading { Quad, Rgba, Vec2, direction, vec2 }
+import shading { Quad, Rgba, Vec2, direction, srgb, vec2 }
 import ../cast/figure { Figure, boost }
 import ../geometry { oval }
 import ./goose
@@ -15,10 +15,14 @@ import ./pomp
 // A figure turns about this point.
 const waist = vec2(0, -5)
 
+const pallor = srgb(0xe4f0ff)
+
 pub fn draw(edit pass: RenderPass, all: [Figure], eye: Lens) {
   sized = all.map(figure => Figure { ..figure, scale: figure.scale * boost(eye.view) })
+
+  // Ghosts go first, so that they hide none of the others.
   pass.draw_quads(
-    gpu.Buffer.of(sized.sorted_by(figure => figure.foot.y)),
+    gpu.Buffer.of(sized.sorted_by(figure => (not figure.is_ghost, figure.foot.y))),
     :premultiplied,
     figure => Quad.rectangle(
       figure.foot + waist * figure.scale - vec2(0, figure.lift / 2),
@@ -45,10 +49,11 @@ fn color_at(figure: Figure, on_ground: Vec2, eye: Lens) -> Rgba {
 
   // A shadow and a sticker's white border lift the figure out of the confetti.
   var backing = Paint { blur: body.blur, line: 0 }
-  if figure.kind != :hat {
+  if figure.kind != :hat and not figure.is_ghost {
     backing.fill(oval(on_ground, Vec2.zero(), vec2(4.4, 1.7)), palette.ink, 0.75)
   }
 
   backing.fill(body.silhouette - 0.7, palette.cream)
-  body.color + backing.color * (1 - body.color.a)
+  color = body.color + backing.color * (1 - body.color.a)
+  if figure.is_ghost { color.mix(pallor.opaque() * color.a, 0.27) * 0.82 } else { color }
 }

@@ -15,11 +15,13 @@ import ./steering { Outlook }
 
 pub const votes_each = 20_000
 
+// `stopwatch` is in milliseconds, and stops at the finish.
 pub type Election {
   pub readonly town: Town,
   pub readonly crowd: Crowd,
   pub readonly race: Race,
   pub readonly drum: Drum,
+  pub readonly stopwatch: Int = 0,
 }
   // So `step` is the only way for a voter to change, or for a candidate to move.
   claim every method except [step] { identical(@crowd, old @crowd) and @race == old @race }
@@ -29,7 +31,7 @@ pub fn Election.new(seed: u32, votes: Size = votes_each) -> Election {
   claim every side: Camp { headcount(result.crowd.voters, side) == votes }
   claim every person in result.crowd.voters { person.is_fresh() }
   claim every side: Camp { result.race.paces(side) == 0 }
-  claim result.drum.last is none
+  claim result.drum.last is none and result.stopwatch == 0
   claim never panics except [lineup.streets_are_full]
 
   place = Town(seed)
@@ -41,6 +43,7 @@ pub fn Election.new(seed: u32, votes: Size = votes_each) -> Election {
 // Moves on by one of the crowd's ticks.
 pub fn Election.step(edit self) {
   claim @crowd.now == old @crowd.now + crowd.tick and @drum == old @drum
+  claim @stopwatch == if old @race.outcome() is none { @crowd.now } else { old @stopwatch }
 
   // Nobody joins, leaves, changes sides or gets any abler.
   claim crowd.are_same_people(old @crowd.voters, @crowd.voters)
@@ -96,6 +99,7 @@ pub fn Election.step(edit self) {
     @drum.last,
     (person, neighbors, floor) => steering.choose(person, neighbors, floor, @town, seen),
   )
+  if @race.outcome() is none { @stopwatch = @crowd.now }
   @race.bounce(@thump(:rhubarb), @thump(:custard))
 }
 
