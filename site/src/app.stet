@@ -6,6 +6,7 @@ import ./address
 import ./controls { Controls }
 import ./draw/scene { Scene }
 import ./election/election { Election }
+import ./historians
 import ./input
 import ./scoreboard { Scoreboard }
 import ./sound { BrowserSpeakers, Speakers }
@@ -55,6 +56,7 @@ task play {
       continue
     }
 
+    historians.count(edit world, passed)
     world.advance(passed)
     for noise in world.take_noises() { sound.play(noise) }
     @report = world.report()
@@ -88,7 +90,7 @@ view Page() {
           names={report.names}
           standings={report.race}
           ghosts={report.ghosts}
-          tenths={report.tenths}
+          stopwatch={report.stopwatch}
         />
         <p class="panel crier" role="status">{report.bulletin}</p>
       </div>

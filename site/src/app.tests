@@ -415,7 +415,11 @@ test "a race ends with confetti and the winner under the hat, and the next town 
   page.draw()
   expect looks_like(page.color_at(page.twin.steps() - vec2(0, 9)), 0x7a4fd0)
 
-  wait(18s)
+  wait(9s)
+  expect page.tab.texts(css(".crier"))
+    == ["You slept through it. Rhubarb won in 162.9 s, with you or without you."]
+
+  wait(12s)
   expect page.tab.texts(css("h1")) == ["The {Names(8).town} Sack Race"]
   expect pressed(page.tab) == [false, true]
   page.tab.click("Next town")

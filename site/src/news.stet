@@ -4,6 +4,7 @@ import ./election/election { Election }
 import ./election/geese
 import ./rules/camp { Camp }
 import ./rules/race { Outcome }
+import ./rules/verdict { Verdict }
 
 const prefixes = ["Much", "Little", "Nether", "Upper", "Great", "Chipping", "Long"]
 const towns = ["Dithering", "Quibbling", "Wavering", "Deadlock", "Shrugging", "Muddling", "Umming"]
@@ -92,7 +93,7 @@ fn standings(vote: Election, names: Names) -> Text {
 }
 
 // What the crier says at each line of the swearing-in.
-pub fn proclamation(line: Int, outcome: Outcome, names: Names, has_drummed: Bool) -> Text {
+pub fn proclamation(line: Int, outcome: Outcome, names: Names, judged: Verdict?) -> Text {
   match (line, outcome) {
     (0, :won(side)) => "{names.candidate(side)} wins for {side.label}, without a single hop!"
     (0, :dead_heat) => "A dead heat! Under the town's charter, the goose is mayor."
@@ -100,9 +101,30 @@ pub fn proclamation(line: Int, outcome: Outcome, names: Names, has_drummed: Bool
     (2, _) => "“Honk,” says the new Mayor of {names.town}. Bring down the Hat of Office!"
     (3, _) => "It's a big job. They'll grow into it."
     (4, _) => "Good heavens. The mayor can hop."
-    (5, _) if has_drummed =>
-      "Historians agree that you, who didn't vote, had nothing to do with it."
-    (5, _) => "You have now slept through two elections."
+    (5, _) =>
+      judged.map(it => announce(it)) else "Did you swing it? The historians are still counting."
     else => "Word comes from the next town. You'll never guess how their vote went."
   }
 }
+
+fn announce(judged: Verdict) -> Text {
+  (real, other) = (judged.with_you, judged.without_you)
+  (time, other_time) = (stopwatch(real.time), stopwatch(other.time))
+  happened = match real.outcome {
+    :won(side) => "{side.label} won in {time}"
+    :dead_heat => "It was a dead heat in {time}"
+  }
+
+  otherwise = match other.outcome {
+    :won(side) => "{side.label} would have won"
+    :dead_heat => "it would have been a dead heat"
+  }
+
+  match judged.credit {
+    :slept => "You slept through it. {happened}, with you or without you."
+    :swung => "You swung it! {happened}. Without you, {otherwise} in {other_time}."
+    :made_no_difference => "{happened}. Without you, {otherwise} anyway, in {other_time}."
+  }
+}
+
+pub fn stopwatch(milliseconds: Int) -> Text { "{milliseconds / 1000}.{milliseconds / 100 % 10} s" }

@@ -21,3 +21,19 @@ test "the crier names whoever is really ahead, and counts who has caught the bea
 test "the crier notices a candidate who has nobody behind them" {
   expect bulletin(3, Election(1, votes: 5), names).starts_with("Bo has run out of supporters")
 }
+
+fn said(real: Outcome, other: Outcome?) -> Text {
+  without_you = other.map(outcome => verdict.Ending { outcome, time: 162_980 })
+  proclamation(5, real, names, Verdict(verdict.Ending { outcome: real, time: 94_060 }, without_you))
+}
+
+test "a verdict can have a dead heat on either side" {
+  expect said(:dead_heat, none)
+    == "You slept through it. It was a dead heat in 94.0 s, with you or without you."
+  expect said(:dead_heat, some(:won(:custard)))
+    == "You swung it! It was a dead heat in 94.0 s. Without you, Custard would have won in 162.9 s."
+  expect said(:won(:custard), some(:dead_heat))
+    == "You swung it! Custard won in 94.0 s. Without you, it would have been a dead heat in 162.9 s."
+  expect said(:dead_heat, some(:dead_heat))
+    == "It was a dead heat in 94.0 s. Without you, it would have been a dead heat anyway, in 162.9 s."
+}

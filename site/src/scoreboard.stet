@@ -5,10 +5,10 @@ import ./rules/race { Race }
 
 fn percent_done(standings: Race, side: Camp) -> Int { standings.paces(side) * 100 / race.finish }
 
-pub view Scoreboard(names: Names, standings: Race, ghosts: Race?, tenths: Int) {
+pub view Scoreboard(names: Names, standings: Race, ghosts: Race?, stopwatch: Int) {
   <header class="panel scoreboard">
     <h1>"The {names.town} Sack Race"</h1>
-    <time>"{tenths / 10}.{tenths % 10} s"</time>
+    <time>{news.stopwatch(stopwatch)}</time>
     for side in Camp.all {
       percent = percent_done(standings, side)
       <div class="runner {side.name}">

@@ -15,11 +15,12 @@ import ./rules/crowd
 import ./rules/drum { Volume }
 import ./rules/race { Race }
 import ./rules/spot { Spot }
+import ./rules/verdict { Verdict }
 import ./town/buildings
 import ./town/plan
 
 // A hidden tab gets no frames, and a slow machine few, so no frame counts for more than this.
-const longest_frame = 100.0
+pub const longest_frame = 100.0
 
 // The camera stands back for this long, before it closes in on the race.
 const opening_seconds = 5.0
@@ -66,6 +67,7 @@ pub type World {
   pub readonly camera: Camera,
   pub readonly subject: Subject? = :race,
   pub readonly ceremony_seconds: F32 = 0,
+  pub readonly verdict: Verdict? = none,
   pub readonly is_over: Bool = false,
   names: Names,
   bulletin: Text = "",
@@ -75,6 +77,7 @@ pub type World {
   unspent: F32 = 0,
   touched: (Spot, Int, Volume)? = none,
   played_at: Int = 0,
+  since_verdict: F32 = 0,
 }
   // No command touches a voter or a candidate. Only time does that, a step of the election at a
   // time.
@@ -227,12 +230,30 @@ fn World.tick(edit self) {
 fn World.hold_ceremony(edit self, seconds: F32) {
   outcome = @election.race.outcome() else return
   if @ceremony_seconds == 0 { @noises.push(:fanfare) }
-  previous = ceremony.line_at(@ceremony_seconds)
+  previous = ceremony.line_at(@ceremony_seconds, @since_verdict)
   @ceremony_seconds += seconds
-  line = ceremony.line_at(@ceremony_seconds)
+  if @verdict is not none { @since_verdict += seconds }
+  line = ceremony.line_at(@ceremony_seconds, @since_verdict)
+  if line == ceremony.verdict_line and @verdict is none and not @is_over { @give_verdict() }
   if line > previous { @noises.push(:honk) }
-  @bulletin = news.proclamation(line, outcome, @names, has_drummed: @election.drum.last is not none)
+  @bulletin = news.proclamation(line, outcome, @names, @verdict)
   if line >= ceremony.line_count { @is_over = true }
+}
+
+// Whether the real race is over, and the race without you isn't.
+pub fn World.is_counting(self) -> Bool {
+  @election.ending() is not none and @ghost_race is some(other) and other.election.ending() is none
+}
+
+// Runs the race without you on by a tick, if the verdict is waiting for it.
+pub fn World.count_on(edit self) {
+  if @is_counting() and edit @ghost_race is some(other) { other.run_on() }
+}
+
+fn World.give_verdict(edit self) {
+  real = @election.ending() else return
+  if @is_counting() { return }
+  @verdict = Verdict(real, @ghost_race?.election.ending())
 }
 
 // The noises that have been made since this was last called.
@@ -240,12 +261,12 @@ pub fn World.take_noises(edit self) -> List<Noise> { replace(edit @noises, []) }
 
 pub fn World.steps(self) -> Vec2 { buildings.town_hall_steps(@election.town.plan) }
 
-// All that the page shows in words. `tempo` is in beats a minute.
+// All that the page shows in words. `stopwatch` is in milliseconds, and `tempo` in beats a minute.
 pub data Report {
   names: Names,
   race: Race,
   ghosts: Race?,
-  tenths: Int,
+  stopwatch: Int,
   bulletin: Text,
   mood: Mood,
   volume: Volume,
@@ -258,7 +279,7 @@ pub fn World.report(self) -> Report {
     names: @names,
     race: @election.race,
     ghosts: @ghost_race?.shown,
-    tenths: @election.stopwatch / 100,
+    stopwatch: @election.stopwatch,
     bulletin: @bulletin,
     mood: @drummer.mood,
     volume: @drummer.volume,

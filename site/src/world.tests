@@ -1,4 +1,5 @@
 import random { Rng }
+import ./historians
 
 fn small_world() -> World { World(Election(1, votes: 200)) }
 
@@ -178,7 +179,9 @@ test "the winner is sworn in, and then it's time for the next town" {
   on_steps = world.figures().filter(it => (it.foot - world.steps()).length() < 0.01)
   expect on_steps.map(it => it.kind.name) == [side.name] and not world.is_over
 
-  run_for(edit world, 310)
+  run_for(edit world, 330)
+  expect world.bulletin.starts_with("Word comes from the next town") and not world.is_over
+  run_for(edit world, 10)
   expect world.is_over
 }
 
@@ -275,4 +278,96 @@ test "the ghosts leave the real race just as it would be without them" {
     world.obey(:beat)
     alone.strike_drum(nearest_spot(world.drummer.at))
   }
+}
+
+// A frame as the page plays it, with a beat on a candidate's spot if one is due.
+pub fn play_frame(edit world: World, drumming_on: Camp? = none, gap: Int = 600) {
+  if drumming_on is some(side) and world.election.crowd.now % gap == 0 {
+    volume = world.drummer.volume
+    world.drummer = Drummer(world.election.whereabouts(side))
+    world.drummer.volume = volume
+    world.obey(:beat)
+  }
+
+  historians.count(edit world, 100)
+  world.advance(100)
+}
+
+pub fn race_to_finish(edit world: World, drumming_on: Camp? = none, gap: Int = 600) {
+  while world.election.ending() is none {
+    expect world.seconds() < 1200
+    play_frame(edit world, drumming_on, gap)
+  }
+}
+
+fn await_verdict(edit world: World) -> Text {
+  while world.verdict is none {
+    expect world.ceremony_seconds < 200 and not world.is_over
+    play_frame(edit world)
+  }
+
+  world.report().bulletin
+}
+
+fn has_ghosts(world: World) -> Bool { world.figures().any(it => it.is_ghost) }
+
+test "with no beat before the finish there are no ghosts, and I slept through it" {
+  set_time_limit(10m)
+  (votes, time) = each((3000, "162.9 s"), (20_000, "250.4 s"))
+  var world = World(Election(7, votes))
+  world.obey(:touch)  // It only becomes a beat once the race is over.
+  race_to_finish(edit world)
+  world.obey(:tap(vec2(0.5, 0.5)))
+  run_for(edit world, 10)
+  world.obey(:beat)
+  expect last_beat(world) is not none and world.report().ghosts is none and not has_ghosts(world)
+  expect await_verdict(edit world)
+    == "You slept through it. Rhubarb won in {time}, with you or without you."
+  expect news.stopwatch(world.report().stopwatch) == time and 24.9 < world.ceremony_seconds < 25.2
+}
+
+test "hurrying town 7 along earns no credit, and the ghosts leave for the swearing-in" {
+  set_time_limit(4m)
+  var world = World(Election(7, votes: 3000))
+  for _ in 0..600 { play_frame(edit world, drumming_on: :custard) }
+  marks = try world.report().ghosts
+  expect Camp.all.map(side => marks.paces(side) / 560) == [32, 23] and has_ghosts(world)
+
+  race_to_finish(edit world, drumming_on: :custard)
+  at_finish = world.report().ghosts
+  expect not has_ghosts(world)
+  expect await_verdict(edit world)
+    == "Rhubarb won in 94.8 s. Without you, Rhubarb would have won anyway, in 162.9 s."
+  expect world.report().ghosts == at_finish
+}
+
+test "a lullaby loses a candidate the race, while the ghosts wait at the end of theirs" {
+  set_time_limit(4m)
+  var world = World(Election(7, votes: 3000))
+  world.obey(:toggle_lullaby)
+  for _ in 0..1650 { play_frame(edit world, drumming_on: :rhubarb, gap: 1000) }
+  waiting = world.figures().filter(it => it.is_ghost).map(it => it.foot)
+  for _ in 0..100 { play_frame(edit world, drumming_on: :rhubarb, gap: 1000) }
+  expect world.figures().filter(it => it.is_ghost).map(it => it.foot) == waiting
+  expect waiting.size == 2 and world.report().ghosts?.outcome() == some(:won(:rhubarb))
+
+  race_to_finish(edit world, drumming_on: :rhubarb, gap: 1000)
+  expect not world.is_counting()
+  expect await_verdict(edit world).starts_with("You swung it! Custard won")
+}
+
+test "at full size, the town goes on while the historians count, and then waits for the verdict" {
+  set_time_limit(15m)
+  var world = World(Election(7))
+  race_to_finish(edit world, drumming_on: :custard)
+  for _ in 0..450 { play_frame(edit world) }
+  expect world.report().bulletin == "Did you swing it? The historians are still counting."
+  expect world.election.crowd.voters.any(it => it.since > world.election.crowd.now - 20)
+
+  said = await_verdict(edit world)
+  expect said.contains("Without you, Rhubarb would have won") and said.ends_with("in 250.4 s.")
+  for _ in 0..79 { play_frame(edit world) }
+  expect world.report().bulletin == said and not world.is_over
+  for _ in 0..53 { play_frame(edit world) }
+  expect world.is_over
 }

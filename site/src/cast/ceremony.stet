@@ -8,9 +8,20 @@ import ./figure { Figure }
 const line_seconds = 5
 pub const line_count = 7
 
+// This line is the exception. It waits for the verdict, and then stays for this many seconds.
+pub const verdict_line = 5
+const verdict_seconds = 8
+
 const hat_lands = 13
 
-pub fn line_at(seconds: F32) -> Int { (seconds / line_seconds).to_int_clamped() }
+// `since_verdict` is in seconds too, and is 0 until there is one.
+pub fn line_at(seconds: F32, since_verdict: F32) -> Int {
+  if since_verdict < verdict_seconds {
+    min((seconds / line_seconds).to_int_clamped(), verdict_line)
+  } else {
+    verdict_line + 1 + ((since_verdict - verdict_seconds) / line_seconds).to_int_clamped()
+  }
+}
 
 // If there's no winner, the goose takes the hat itself.
 pub fn figures(winner: Figure?, steps: Vec2, seconds: F32) -> List<Figure> {

@@ -7,6 +7,7 @@ import ../rules/crowd { Crowd, has_just_landed, headcount, is_beside }
 import ../rules/drum { Drum, Volume }
 import ../rules/race { Race, Thump }
 import ../rules/spot { Spot }
+import ../rules/verdict { Ending }
 import ../town/plan
 import ../town/town { Town }
 import ./geese
@@ -101,6 +102,10 @@ pub fn Election.step(edit self) {
   )
   if @race.outcome() is none { @stopwatch = @crowd.now }
   @race.bounce(@thump(:rhubarb), @thump(:custard))
+}
+
+pub fn Election.ending(self) -> Ending? {
+  Ending { outcome: try @race.outcome(), time: @stopwatch }
 }
 
 fn Election.outlook(self) -> Outlook {

@@ -1,0 +1,20 @@
+// They run out the race without you, in the time that the page can spare.
+import ./world { World }
+
+// Some browsers' clocks stand still for a tenth of a second. If it hasn't moved after this many
+// ticks, it's no guide to when they should stop.
+const unclocked_ticks = 10
+
+// They take half as long as the last frame did, in milliseconds, which leaves the other half for
+// moving and answering on a machine of any speed.
+pub fn count(edit page: World, last_frame: F32) {
+  allowed = (min(last_frame, world.longest_frame) * 1000 / 2).to_int_clamped()
+  began = Clock.monotonic_micros()
+  var ticks = 0
+  while page.is_counting() {
+    page.count_on()
+    ticks += 1
+    spent = Clock.monotonic_micros() - began
+    if spent >= allowed or (spent == 0 and ticks == unclocked_ticks) { return }
+  }
+}
