@@ -54,6 +54,7 @@ canvas { position: fixed; inset: 0; width: 100%; height: 100%; touch-action: non
 
 .scoreboard { width: 21rem; display: grid; grid-template-columns: 1fr auto; align-items: baseline; gap: 0.2rem; }
 .scoreboard h1 { margin: 0; font-size: 1rem; font-weight: 700; }
+.footnote { grid-column: 1 / -1; display: flex; justify-content: space-between; line-height: 1; }
 .scoreboard :is(time, output) { font-variant-numeric: tabular-nums; }
 
 .runner { grid-column: 1 / -1; display: grid; grid-template-columns: 1fr auto; gap: 0.1rem; }
@@ -73,6 +74,8 @@ canvas { position: fixed; inset: 0; width: 100%; height: 100%; touch-action: non
 @media (max-width: 640px) {
   .scoreboard, .crier { width: 100%; max-width: none; }
   .crier { font-size: 0.95rem; }
+  .controls { padding-inline: 0.3rem; }
+  .controls > button:not(.icon) { padding-inline: 0.4rem; gap: 0.25rem; }
 }
 
 @media (max-height: 480px) {

@@ -42,15 +42,17 @@ task play {
   loop {
     now = await Window.next_frame()
     passed = F32(now - replace(edit last_frame, now))
-    if world.is_over {
-      (world, picture) = (world.next_town(votes), none)
-      input.resend_held_keys()
-    }
-
     graphics.resize_to_display(canvas)
     world.resize(F32(max(canvas.width, 1)) / F32(max(canvas.height, 1)))
-    for command in input.take_commands() { world.obey(command) }
+    for command in input.take_commands() {
+      world.obey(command)
+      if command is :leave_town | :recount { move_on(edit world, edit picture, votes) }
+    }
+
+    // This comes after the commands, since those were meant for the town that was on show.
+    if world.is_over { move_on(edit world, edit picture, votes) }
     if @has_gpu != true {
+      if @report is not none { @report = world.report() }
       picture = none
       _ = world.take_noises()  // Or they'd all sound at once when it's back.
       continue
@@ -63,6 +65,14 @@ task play {
     if picture is none { picture = Scene(world.election) }
     if edit picture is some(shown) { shown.draw(canvas, world) }
   }
+}
+
+fn move_on(edit world: World, edit picture: Scene?, votes: Size) {
+  proved require votes <= election.votes_each
+
+  world = if world.wants_recount { world.recount(votes) } else { world.next_town(votes) }
+  picture = none
+  input.resend_held_keys()
 }
 
 view Page() {
@@ -87,6 +97,8 @@ view Page() {
     if @report is some(report) {
       <div class="top">
         <Scoreboard
+          town={report.town}
+          score={report.score}
           names={report.names}
           standings={report.race}
           ghosts={report.ghosts}

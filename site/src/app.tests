@@ -418,6 +418,7 @@ test "a race ends with confetti and the winner under the hat, and the next town 
   wait(9s)
   expect page.tab.texts(css(".crier"))
     == ["You slept through it. Rhubarb won in 162.9 s, with you or without you."]
+  expect page.tab.texts(css(".record")) == ["Swung 0 of 1"]
 
   wait(12s)
   expect page.tab.texts(css("h1")) == ["The {Names(8).town} Sack Race"]
@@ -426,6 +427,7 @@ test "a race ends with confetti and the winner under the hat, and the next town 
   wait(300ms)
   expect page.tab.texts(css("h1")) == ["The {Names(9).town} Sack Race"]
   expect page.tab.texts(css("output")) == ["0%", "0%"]
+  expect page.tab.texts(css(".footnote > *")) == ["Town 9", "Swung 0 of 1"]
   expect pressed(page.tab) == [false, true]
 }
 
@@ -669,6 +671,51 @@ test "a ghost is pale, hides no candidate, and is marked on the scoreboard" {
     expect ((mark.x + mark.width / 2 - bar.x) / bar.width * 100 - F64(percents[Int(side)])).abs()
       < 0.2
   }
+}
+
+test "a recount is the same town, and treats the drum's buttons as the next town does"
+    with Speakers = FakeSpeakers {} {
+  set_time_limit(4m)
+  tab = visit.open_town(7, 480, 400, votes: 3000)
+  wait(200ms)
+  tab.press("space")
+  wait(1s)
+  expect ghost_marks(tab).size == 2
+  tab.click("Drum down")
+  tab.click("Lullaby")
+  for (button, town) in [("Recount", 7), ("Next town", 8)] {
+    tab.click(role(:button, button))
+    wait(100ms)
+    expect tab.texts(css(".footnote > *")) == ["Town {town}"]
+      and tab.texts(css("time")) == ["0.1 s"]
+    expect tab.has_text(css(".crier"), "3,000 votes each")
+    wait(1s)
+    expect pressed(tab) == [false, true] and tab.attribute("Lullaby", "aria-pressed") == "true"
+    expect ghost_marks(tab) == []
+  }
+
+  tab.click("Lullaby")
+  tab.click("Keep time")
+  wait(1s)
+  heard = beats_heard()
+  tab.click("Recount")
+  wait(2s)
+  expect pressed(tab) == [false, false] and beats_heard() == heard > 1 and ghost_marks(tab) == []
+}
+
+test "Recount and Next town both count when they come in one frame, or with the GPU away" {
+  set_time_limit(4m)
+  tab = visit.open_town(7, 480, 400, votes: 3000)
+  wait(200ms)
+  for button in ["Next town", "Recount"] { tab.click(role(:button, button)) }
+  wait(100ms)
+  expect tab.texts(css(".town")) == ["Town 8"]
+
+  tab.lose_gpu(missing_for: 3s)
+  wait(200ms)
+  for button in ["Recount", "Next town"] { tab.click(role(:button, button)) }
+  wait(100ms)
+  expect tab.texts(css(".town")) == ["Town 9"]
 }
 
 test "without a GPU, the page says so" {

@@ -8,7 +8,7 @@ const farthest = 600.0
 
 // `span` is the number of spots along the window's shorter side, and `aspect` is its width over its
 // height.
-pub type Camera { center: Vec2, span: F32, aspect: F32 = 1.6 }
+pub type Camera { center: Vec2, span: F32, pub readonly aspect: F32 = 1.6 }
 
 pub fn Camera.new(center: Vec2, span: F32) -> Camera { Camera { center, span } }
 

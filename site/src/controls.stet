@@ -45,6 +45,9 @@ pub view Controls(mood: Mood, volume: Volume, tempo: Int?, subject: Subject?) {
         </button>
       }
     </div>
+    <button class="ghost" on.click={input.send(:recount)}>
+      <Icon name={icons.rotate_ccw}/>"Recount"
+    </button>
     <button
       class="ghost icon"
       aria-label="Next town"

@@ -2,10 +2,18 @@
 import ./news { Names }
 import ./rules/camp { Camp }
 import ./rules/race { Race }
+import ./rules/verdict { Score }
 
 fn percent_done(standings: Race, side: Camp) -> Int { standings.paces(side) * 100 / race.finish }
 
-pub view Scoreboard(names: Names, standings: Race, ghosts: Race?, stopwatch: Int) {
+pub view Scoreboard(
+  town: u32,
+  score: Score?,
+  names: Names,
+  standings: Race,
+  ghosts: Race?,
+  stopwatch: Int,
+) {
   <header class="panel scoreboard">
     <h1>"The {names.town} Sack Race"</h1>
     <time>{news.stopwatch(stopwatch)}</time>
@@ -27,5 +35,9 @@ pub view Scoreboard(names: Names, standings: Race, ghosts: Race?, stopwatch: Int
         </div>
       </div>
     }
+    <small class="footnote">
+      <span class="town">"Town {town}"</span>
+      if score is some(tally) { <b class="record">"Swung {tally.swung} of {tally.towns}"</b> }
+    </small>
   </header>
 }

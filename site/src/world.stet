@@ -15,7 +15,7 @@ import ./rules/crowd
 import ./rules/drum { Volume }
 import ./rules/race { Race }
 import ./rules/spot { Spot }
-import ./rules/verdict { Verdict }
+import ./rules/verdict { Record, Score, Verdict }
 import ./town/buildings
 import ./town/plan
 
@@ -26,7 +26,7 @@ pub const longest_frame = 100.0
 const opening_seconds = 5.0
 
 // Meanwhile it looks above the middle of town, to keep the starting line clear of the scoreboard.
-const opening_center = plan.size / 2 - vec2(0, 40)
+const opening_center = plan.size / 2 - vec2(0, 50)
 
 // The crier speaks this often, in milliseconds.
 const bulletin_time = 8000
@@ -51,6 +51,7 @@ pub type Command =
   | toggle(Mood)
   | toggle_lullaby
   | leave_town
+  | recount
   | watch(Subject)
   | look(at: Vec2, drag: Vec2, scale: F32)
 
@@ -68,7 +69,9 @@ pub type World {
   pub readonly subject: Subject? = :race,
   pub readonly ceremony_seconds: F32 = 0,
   pub readonly verdict: Verdict? = none,
+  pub readonly record: Record,
   pub readonly is_over: Bool = false,
+  pub readonly wants_recount: Bool = false,
   names: Names,
   bulletin: Text = "",
   candidates: List<Candidate>,
@@ -85,11 +88,12 @@ pub type World {
     identical(@election.crowd, old @election.crowd) and @election.race == old @election.race
   }
 
-pub fn World.new(take vote: Election) -> World {
+pub fn World.new(take vote: Election, take record: Record = Record()) -> World {
   World {
     drummer: Drummer(vote.town.plan.route(plan.starting_line - 0.04)),
     names: Names(vote.town.seed),
     election: vote,
+    record,
     camera: Camera(opening_center, plan.size.y),
     candidates: Camp.all.map(side => Candidate(side)),
   }
@@ -97,15 +101,37 @@ pub fn World.new(take vote: Election) -> World {
 
 pub fn World.next_town(self, votes: Size) -> World {
   proved require votes <= election.votes_each
+  claim result.carries_on_from(self)
 
-  // A drum that's down stays down, and any other is silent until it's played.
-  claim (result.drummer.mood == :napping) == (@drummer.mood == :napping)
-  claim result.drummer.mood != :keeping_time and result.election.drum.last is none
-  claim result.drummer.volume == @drummer.volume
+  @line_up(@election.town.seed +% 1, votes)
+}
 
-  var next = World(Election(@election.town.seed +% 1, votes))
+pub fn World.recount(self, votes: Size) -> World {
+  proved require votes <= election.votes_each
+  claim result.carries_on_from(self)
+
+  @line_up(@election.town.seed, votes)
+}
+
+// A drum that's down stays down, and any other is silent until it's played. The lullaby and the
+// record last too.
+spec fn World.carries_on_from(self, last: World) -> Bool {
+  (@drummer.mood == :napping) == (last.drummer.mood == :napping)
+    and @drummer.mood != :keeping_time
+    and @election.drum.last is none
+    and @ghost_race is none
+    and @verdict is none
+    and @drummer.volume == last.drummer.volume
+    and identical(@record, last.record)
+}
+
+fn World.line_up(self, seed: u32, votes: Size) -> World {
+  proved require votes <= election.votes_each
+
+  var next = World(Election(seed, votes), copy @record)
   if @drummer.mood == :napping { next.drummer.mood = :napping }
   next.drummer.volume = @drummer.volume
+  next.camera.resize(@camera.aspect)
   next
 }
 
@@ -150,7 +176,8 @@ pub fn World.obey(edit self, command: Command) {
     }
     :toggle(mood) => @drummer.mood = if @drummer.mood == mood { :ready } else { mood }
     :toggle_lullaby => @drummer.volume = if @drummer.volume == :loud { :soft } else { :loud }
-    :leave_town => @is_over = true
+    :leave_town => (@is_over, @wants_recount) = (true, false)
+    :recount => (@is_over, @wants_recount) = (true, true)
     :watch(subject) => @subject = subject
     :look(at, drag, scale) => {
       @subject = none
@@ -253,7 +280,9 @@ pub fn World.count_on(edit self) {
 fn World.give_verdict(edit self) {
   real = @election.ending() else return
   if @is_counting() { return }
-  @verdict = Verdict(real, @ghost_race?.election.ending())
+  judged = Verdict(real, @ghost_race?.election.ending())
+  @record.enter(@election.town.seed, judged.credit)
+  @verdict = judged
 }
 
 // The noises that have been made since this was last called.
@@ -263,6 +292,8 @@ pub fn World.steps(self) -> Vec2 { buildings.town_hall_steps(@election.town.plan
 
 // All that the page shows in words. `stopwatch` is in milliseconds, and `tempo` in beats a minute.
 pub data Report {
+  town: u32,
+  score: Score?,
   names: Names,
   race: Race,
   ghosts: Race?,
@@ -276,6 +307,8 @@ pub data Report {
 
 pub fn World.report(self) -> Report {
   Report {
+    town: @election.town.seed,
+    score: @record.score(),
     names: @names,
     race: @election.race,
     ghosts: @ghost_race?.shown,

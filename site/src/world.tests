@@ -203,7 +203,7 @@ test "a beat makes one noise, and so does each bounce" {
 }
 
 // The panels at the top of the page reach this far down these two windows, in pixels.
-const windows = [(vec2(960, 600), F32(120)), (vec2(390, 760), F32(185))]
+const windows = [(vec2(960, 600), F32(135)), (vec2(390, 760), F32(200))]
 
 test "in any town, the opening view has both candidates whole, below the panels" (seed: u32) {
   set_time_limit(120s)
@@ -323,7 +323,46 @@ test "with no beat before the finish there are no ghosts, and I slept through it
   expect last_beat(world) is not none and world.report().ghosts is none and not has_ghosts(world)
   expect await_verdict(edit world)
     == "You slept through it. Rhubarb won in {time}, with you or without you."
+  expect world.report().score == Score { swung: 0, towns: 1 }
   expect news.stopwatch(world.report().stopwatch) == time and 24.9 < world.ceremony_seconds < 25.2
+}
+
+fn swing_town_6() -> World {
+  var world = World(Election(6, votes: 3000))
+  race_to_finish(edit world, drumming_on: :rhubarb)
+  expect world.report().score is none
+  expect await_verdict(edit world)
+    == "You swung it! Rhubarb won in 105.0 s. Without you, Custard would have won in 186.5 s."
+  expect world.report().score == Score { swung: 1, towns: 1 }
+  world
+}
+
+test "a swung town stays on my record if I leave its recount before the verdict" {
+  set_time_limit(8m)
+  var world = swing_town_6().recount(3000)
+  race_to_finish(edit world)
+  while world.ceremony_seconds < 24.85 { world.advance(100) }
+  expect world.verdict is none
+  world.obey(:leave_town)
+  run_for(edit world, 2)
+  expect world.report().score == Score { swung: 1, towns: 1 }
+
+  world = world.next_town(3000)
+  race_to_finish(edit world)
+  expect await_verdict(edit world).starts_with("You slept through it")
+  expect world.report().town == 7 and world.report().score == Score { swung: 1, towns: 2 }
+}
+
+test "a recount starts the town from its line-up, and its verdict replaces the last" {
+  set_time_limit(8m)
+  var world = swing_town_6().recount(3000)
+  expect are_alike(world.election, Election(6, votes: 3000))
+  expect world.report().stopwatch == 0 and world.report().ghosts is none and not has_ghosts(world)
+
+  race_to_finish(edit world)
+  expect await_verdict(edit world)
+    == "You slept through it. Custard won in 186.5 s, with you or without you."
+  expect world.report().score == Score { swung: 0, towns: 1 }
 }
 
 test "hurrying town 7 along earns no credit, and the ghosts leave for the swearing-in" {
@@ -362,6 +401,7 @@ test "at full size, the town goes on while the historians count, and then waits 
   race_to_finish(edit world, drumming_on: :custard)
   for _ in 0..450 { play_frame(edit world) }
   expect world.report().bulletin == "Did you swing it? The historians are still counting."
+  expect world.next_town(200).report().score is none
   expect world.election.crowd.voters.any(it => it.since > world.election.crowd.now - 20)
 
   said = await_verdict(edit world)

@@ -18,3 +18,29 @@ pub fn Verdict.new(real: Ending, other: Ending?) -> Verdict {
   credit: Credit = if real.outcome == without_you.outcome { :made_no_difference } else { :swung }
   Verdict { credit, with_you: real, without_you }
 }
+
+// The latest verdict in each town that has had one, by the town's number.
+pub type Record { pub readonly credits: Map<u32, Credit> = Map() }
+
+pub fn Record.new() -> Record { Record {} }
+
+pub fn Record.enter(edit self, town: u32, credit: Credit) {
+  claim @credits.get(town) == credit
+  claim every other: u32 {
+    other == town or @credits.get(other) == (old @credits).get(other)
+  }
+
+  @credits[town] = credit
+}
+
+pub data Score { swung: Int, towns: Int }
+
+pub fn Record.score(self) -> Score? {
+  claim (result is none) == (@credits.size == 0)
+  claim if result is some(score) {
+    score.towns == @credits.size and score.swung == @credits.values().count(it => it == :swung)
+  }
+
+  if @credits.size == 0 { return none }
+  Score { swung: @credits.values().count(it => it == :swung), towns: @credits.size }
+}
