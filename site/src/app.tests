@@ -718,6 +718,53 @@ test "Recount and Next town both count when they come in one frame, or with the 
   expect tab.texts(css(".town")) == ["Town 9"]
 }
 
+// Every panel and button is inside the window, and clear of the others of its kind.
+fn everything_fits(tab: BrowserTab, width: Int, height: Int) -> Bool {
+  [".panel", "button"].all(kind => {
+    boxes = tab.bounding_boxes(css(kind))
+    boxes.all(
+      it => it.x >= 0
+        and it.x + it.width <= F64(width)
+        and it.y >= 0
+        and it.y + it.height <= F64(height)
+        and boxes.count(other => other.overlaps(it)) == 1
+    )
+  })
+}
+
+test "the page answers while the historians count, and then has room for the verdict and my record" {
+  set_time_limit(15m)
+  tab = visit.open_town(4, 390, 760, votes: 3000)
+  wait(200ms)
+  tab.press("space")
+  wait(500ms)
+  tab.press("space")
+  tab.click("Keep time")
+  wait(215s)
+  expect tab.texts(css(".crier")) == ["Did you swing it? The historians are still counting."]
+  tab.click("Lullaby")
+  wait(100ms)
+  expect tab.attribute("Lullaby", "aria-pressed") == "true" and tab.count(css(".record")) == 0
+
+  expect becomes_true(90s, () => tab.count(css(".record")) == 1)
+  for (width, height) in [(960, 600), (390, 760)] {
+    tab.resize(width, height)
+    wait(3900ms)
+    expect tab.texts(css(".crier"))
+      == ["You swung it! Rhubarb won in 185.6 s. Without you, Custard would have won in 364.1 s."]
+    expect tab.texts(css(".record")) == ["Swung 1 of 1"] and tab.count(css(".tempo")) == 1
+    expect everything_fits(tab, width, height)
+  }
+
+  // No town has a longer name than the next. Its panels end where the opening view expects.
+  expect becomes_true(6s, () => tab.texts(css("h1")) == ["The Chipping Quibbling Sack Race"])
+  for (window, panels) in world.windows {
+    tab.resize(window.x.to_int_clamped(), window.y.to_int_clamped())
+    wait(100ms)
+    expect tab.bounding_boxes(css(".top .panel")).all(it => it.y + it.height < F64(panels))
+  }
+}
+
 test "without a GPU, the page says so" {
   expect open_tab("/").is_visible("This page needs WebGPU.")
 }

@@ -203,7 +203,7 @@ test "a beat makes one noise, and so does each bounce" {
 }
 
 // The panels at the top of the page reach this far down these two windows, in pixels.
-const windows = [(vec2(960, 600), F32(135)), (vec2(390, 760), F32(200))]
+pub const windows = [(vec2(960, 600), F32(135)), (vec2(390, 760), F32(200))]
 
 test "in any town, the opening view has both candidates whole, below the panels" (seed: u32) {
   set_time_limit(120s)
