@@ -60,7 +60,7 @@ pub type Noise = drum | soft_drum | bounce(Camp) | honk | fanfare
 // There's no subject once the camera has been moved by hand. `unspent` is the milliseconds that
 // have passed since the last tick. `touched` is the place, time and volume of a beat that the crowd
 // will get if its touch turns out to be a tap. `played_at` is the time of the latest beat, even if
-// that was a flourish.
+// that was a flourish. `start` is the line-up, which only the proofs remember.
 pub type World {
   pub readonly election: Election,
   pub readonly ghost_race: GhostRace? = none,
@@ -81,6 +81,7 @@ pub type World {
   touched: (Spot, Int, Volume)? = none,
   played_at: Int = 0,
   since_verdict: F32 = 0,
+  start: ProofOnly<Election>,
 }
   // No command touches a voter or a candidate. Only time does that, a step of the election at a
   // time.
@@ -88,8 +89,64 @@ pub type World {
     identical(@election.crowd, old @election.crowd) and @election.race == old @election.race
   }
 
+  // The race without you is the one that the line-up gives with the drum down. It's the real race
+  // until the crowd gets a beat, and the ghosts' after that.
+  claim if @election.drum.last is none { @election.is_undrummed(@start) }
+  claim if @ghost_race is some(other) {
+    other.election.is_undrummed(@start)
+      and (other.election.ending() is none or other.election.stopwatch == other.election.crowd.now)
+  } else if @election.ending() is some(real) {
+    @start.ends_undrummed(real)
+  } else {
+    @election.drum.last is none
+  }
+
+  // The ghosts set out only for a beat that comes before the finish, and are never forgotten.
+  claim every method except [before_beat] {
+    if old @ghost_race is none and @ghost_race is not none {
+      old @election.ending() is none and @election.drum.last is not none
+    }
+  }
+
+  claim every method { old @ghost_race is none or @ghost_race is not none }
+
+  // During the race they're shown as of this moment, or as they finished.
+  claim if @election.ending() is none and @ghost_race is some(other) {
+    other.shown == other.election.race
+      and other.election.crowd.now <= @election.crowd.now
+      and (other.election.crowd.now == @election.crowd.now or other.election.ending() is not none)
+  }
+
+  // A verdict has the true endings of both races, and gives credit just if their results differ.
+  claim if @verdict is some(judged) {
+    @election.ending() == judged.with_you
+      and @start.ends_undrummed(judged.without_you)
+      and (judged.credit == :swung) == (judged.with_you.outcome != judged.without_you.outcome)
+      and (judged.credit == :slept) == (@ghost_race is none)
+      and @record.credits.get(@election.town.seed) == judged.credit
+  }
+
+  // The record changes only with a verdict, and only for this town. None comes once you've left.
+  claim every method { @verdict is not none or identical(@record, old @record) }
+  claim every method {
+    every town: u32 {
+      town == @election.town.seed or @record.credits.get(town) == (old @record).credits.get(town)
+    }
+  }
+
+  claim every pub method {
+    if old @is_over or old @verdict is not none { @verdict == old @verdict }
+  }
+  claim every method {
+    identical(@start, old @start) and @election.town.seed == old @election.town.seed
+  }
+
 pub fn World.new(take vote: Election, take record: Record = Record()) -> World {
+  proved require vote.drum.last is none and vote.ending() is none
+  claim identical(result.start, vote)
+
   World {
+    start: proof_only(vote),
     drummer: Drummer(vote.town.plan.route(plan.starting_line - 0.04)),
     names: Names(vote.town.seed),
     election: vote,
@@ -109,6 +166,7 @@ pub fn World.next_town(self, votes: Size) -> World {
 pub fn World.recount(self, votes: Size) -> World {
   proved require votes <= election.votes_each
   claim result.carries_on_from(self)
+  claim identical(result.election, Election(@election.town.seed, votes))
 
   @line_up(@election.town.seed, votes)
 }
@@ -193,6 +251,9 @@ fn World.strike(edit self, at: Spot, volume: Volume, ago: Size = 0) {
 
 // The ghosts set out just before the crowd's first beat, unless that's too late to matter.
 fn World.before_beat(edit self) {
+  claim identical(@election, old @election)
+    and (@election.ending() is not none or @ghost_race is not none)
+
   @played_at = @election.crowd.now
   if @election.drum.last is none and @election.race.outcome() is none {
     (@ghost_race, @ghosts) = (GhostRace(@election), @candidates)
@@ -213,12 +274,26 @@ pub fn World.advance(edit self, milliseconds: F32) {
   // The drum never plays by itself, unless it's been asked to keep time.
   claim if old @drummer.mood != :keeping_time { @election.drum == old @election.drum }
 
-  // Nor is it picked up as time goes by, unless a key is walking the drummer.
+  // Then the real race is just stepped, whatever the ghosts do and however long the frame was.
+  claim if old @drummer.mood != :keeping_time {
+    identical((old @election).left_until(@election.crowd.now), some(@election))
+  }
+
+  // Nor is the drum picked up as time goes by, unless a key is walking the drummer.
   claim if not old @drummer.is_steered() { @drummer.mood == old @drummer.mood }
 
   passed = milliseconds.clamp(0, longest_frame)
   @unspent += passed
   while @unspent >= crowd.tick {
+    invariant if old @drummer.mood != :keeping_time { @election.drum == old @election.drum }
+    invariant if old @drummer.mood != :keeping_time {
+      identical((old @election).left_until(@election.crowd.now), some(@election))
+    }
+
+    invariant if old @ghost_race is none and @ghost_race is not none {
+      @election.drum.last is not none
+    }
+
     @tick()
     @unspent -= crowd.tick
   }
@@ -240,6 +315,12 @@ pub fn World.advance(edit self, milliseconds: F32) {
 }
 
 fn World.tick(edit self) {
+  // The real race takes its own step, which the ghosts have no part in.
+  claim election.stepped(old @election) is some(alone)
+    and identical(@election.crowd, alone.crowd)
+    and @election.race == alone.race
+    and (old @drummer.mood == :keeping_time or identical(@election, alone))
+
   now = @election.crowd.now
   if now % bulletin_time == 0 {
     @bulletin = news.bulletin(now / bulletin_time, @election, @names)
@@ -274,6 +355,8 @@ pub fn World.is_counting(self) -> Bool {
 
 // Runs the race without you on by a tick, if the verdict is waiting for it.
 pub fn World.count_on(edit self) {
+  claim identical(@election, old @election)
+
   if @is_counting() and edit @ghost_race is some(other) { other.run_on() }
 }
 

@@ -104,6 +104,34 @@ pub fn Election.step(edit self) {
   @race.bounce(@thump(:rhubarb), @thump(:custard))
 }
 
+// What this election comes to at a later time, if it's only stepped. That's all that happens to
+// one while the drum is down.
+pub spec fn Election.left_until(self, time: Int) -> Election? {
+  decreases max(time - @crowd.now, 0)
+
+  if time <= @crowd.now { return self }
+  earlier = try @left_until(time - crowd.tick)
+  if stepped(earlier) returns _ { stepped(earlier) } else { none }
+}
+
+// To a proof, this is none if the step doesn't return.
+pub fn stepped(take vote: Election) -> Election? {
+  vote.step()
+  vote
+}
+
+// Whether `start` would have come to just this, to the last voter, with the drum down.
+pub spec fn Election.is_undrummed(self, start: Election) -> Bool {
+  @drum.last is none
+    and start.crowd.now <= @crowd.now
+    and identical(start.left_until(@crowd.now), some(self))
+}
+
+// Whether this election would end in just that way, and at just that time, with the drum down.
+pub spec fn Election.ends_undrummed(self, end: Ending) -> Bool {
+  @left_until(end.time) is some(later) and later.ending() == end
+}
+
 pub fn Election.ending(self) -> Ending? {
   Ending { outcome: try @race.outcome(), time: @stopwatch }
 }
