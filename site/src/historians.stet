@@ -5,10 +5,13 @@ import ./world { World }
 // ticks, it's no guide to when they should stop.
 const unclocked_ticks = 10
 
-// They take half as long as the last frame did, in milliseconds, which leaves the other half for
-// moving and answering on a machine of any speed.
+// A slow frame gives the real race more to catch up on, so they never take over this many
+// milliseconds, or on a slow machine each frame would be slower than the last.
+const longest_turn = 16.0
+
+// They take half as long as the last frame did, which leaves the rest for moving and answering.
 pub fn count(edit page: World, last_frame: F32) {
-  allowed = (min(last_frame, world.longest_frame) * 1000 / 2).to_int_clamped()
+  allowed = (min(last_frame / 2, longest_turn) * 1000).to_int_clamped()
   began = Clock.monotonic_micros()
   var ticks = 0
   while page.is_counting() {

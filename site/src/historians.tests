@@ -31,6 +31,6 @@ test "the historians wait for the finish, and then take half of each frame until
   expect ticks_counted(edit page, 16, micros_a_tick: 100) == 80
   expect ticks_counted(edit page, 16, micros_a_tick: 30_000) == 1
   expect ticks_counted(edit page, 16, micros_a_tick: 0) == 10
-  expect ticks_counted(edit page, 60_000, micros_a_tick: 1000) == 50  // The tab was hidden.
+  expect ticks_counted(edit page, 100, micros_a_tick: 1000) == 16
   expect ticks_counted(edit page, 16, micros_a_tick: 1) < 4000 and not page.is_counting()
 }

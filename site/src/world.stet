@@ -20,7 +20,7 @@ import ./town/buildings
 import ./town/plan
 
 // A hidden tab gets no frames, and a slow machine few, so no frame counts for more than this.
-pub const longest_frame = 100.0
+const longest_frame = 100.0
 
 // The camera stands back for this long, before it closes in on the race.
 const opening_seconds = 5.0
