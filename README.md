@@ -24,12 +24,13 @@ From the crowd's first beat, pale ghosts run *the race without you*, which is th
 - A soft beat carries 8 spots instead of 34, and a gap that a loud beat would halve gives the slowest tempo, 60 a minute. A tap is as soft or loud as it was when you touched the town.
 - The drum's tempo shows for three seconds after each beat, even one that came too soon for the crowd.
 - At the finish the stopwatch and the ghosts' marks stop, and the ghosts and the candidates' rings leave the street.
-- If the race without you isn't over by then, it's run out unseen, in half of each frame's time. The verdict is due 25 seconds into the swearing-in, and only if the historians are still counting then does the crier say so. It stays for eight seconds.
+- If the race without you isn't over by then, it's run out unseen, in half of each frame's time, up to 16 milliseconds. The verdict is due 25 seconds into the swearing-in, and only if the historians are still counting then does the crier say so. It stays for eight seconds.
 - A race counts once the crier has given its verdict, and not if you leave before that.
+- While the ghosts run there are two crowds to move, which is twice the work. If the page slows down when you drum, ask for fewer votes.
 
 ## The rules it keeps
 
-`stet prove` checks the proofs, and `stet test` runs the tests. The four rules are claimed together on `Election.step`, which is one tick of the race. It's proved that no command of yours changes a voter or a candidate directly. **Next town** starts a new election.
+`stet prove` checks the proofs, and `stet test` runs the tests. The first four rules are claimed together on `Election.step`, which is one tick of the race, and those about the ghosts and the verdict on `World`. It's proved that no command of yours changes a voter or a candidate directly. **Next town** and **Recount** start a new election.
 
 **The camps are exactly equal in number and ability.**
 - Proved: an election begins with the number of voters that's asked for in each camp. They come in pairs, one from each camp, with the same natural tempo, stride and clumsiness. Everyone begins on their feet, in their own tempo. Nobody ever joins, leaves, changes sides or changes ability. Both candidates are moved by the same rule, at the same moment.
@@ -42,10 +43,10 @@ From the crowd's first beat, pale ghosts run *the race without you*, which is th
 
 **Rhythm passes only between neighbors, or from your drum.**
 - Proved: a voter's rhythm changes only when they come down. If they trip, it goes back to their natural tempo. If they land, it's worked out from their own, from exactly those who are on their feet within four spots at that moment, and from the drum, and nothing else comes into it.
-- Proved: the drum is heard just within 34 spots, for 1.1 seconds, and a beat that's farther off or older does nothing. A voter who hears no neighbor and no drum keeps their tempo, or drifts back toward their natural one. The crowd only gets a beat when you play one, finish a tap, or have the drum keep time. After its first beat, a stroke either keeps the drum's tempo, or sets it to the gap since the last or to half of that.
+- Proved: a beat is heard just within its reach, for 1.1 seconds, and a beat that's farther off or older does nothing. A voter who hears no neighbor and no drum keeps their tempo, or drifts back toward their natural one. The crowd only gets a beat when you play one, finish a tap, or have the drum keep time. After its first beat, a stroke either keeps the drum's tempo, or sets it to the gap since the last, or else to half of that if it's loud and to the slowest if it's soft.
 - Tested: each voter's first landing is drawn from the town's seed, and owes nothing to their place, their camp or anyone else's. The town opens as a jiggle, with no beat that all of it shares, and has rolling bands by 40 seconds.
 - Tested: what a voter makes of what they hear. Neighbors fall into step, and both camps follow the drum. A beat comes from where you stand, in the tempo that you tap.
-- Proved: a drum that's down gives the crowd no beat, and is still down in the next town. Only a beat, a tap, a key that walks you or one of the drum's buttons picks it up. The next town always begins with no beat, and without Keep time.
+- Proved: a drum that's down gives the crowd no beat, and is still down in the next town or a recount. Only a beat, a tap, a key that walks you, Keep time or Drum down picks it up. The next town or a recount always begins with no beat and no ghosts, and without Keep time.
 - You hear the drum as soon as you touch the town. If that turns into a drag or a pinch, the crowd gets no beat.
 
 **Candidates advance only on their own supporters' landings.**
@@ -62,17 +63,27 @@ From the crowd's first beat, pale ghosts run *the race without you*, which is th
 - Tested, on generated seeds: every street spot has a way on, and a lone voter can follow it away from any curb. Where the flow parts at a curb, they may dither first, in rare cases for a minute.
 
 **Every beat, soft or loud, is heard alike by both camps, and only within its own reach.**
+- Proved: a voter of either camp hears a soft beat just within 8 spots, and a loud one just within 34. Both are as loud at the center. A beat that the drum takes has the place and reach that it's handed. A soft one that comes one to two seconds after the last has the slowest tempo.
+- Proved: only its own command switches the lullaby. That plays no beat and leaves the drum down, and it lasts into the next town or a recount.
+- Tested: that each beat is handed the reach that the button had when it was struck, how it fades, the tempo that's shown, the softer sound and the rings.
+- Only surveyed: that a slow lullaby usually loses a candidate the race. The tests try one town.
 
 **The race without you is exactly the one that you'd see with the drum down, and never affects the real one.**
+- Proved: whatever the commands and however long the frames, the ghosts' race is, to the last voter, what the line-up comes to if it's only stepped. So is the real race until the crowd gets a beat. Until the finish, the ghosts' progress is that of the same moment, or of their own finish.
+- Proved: each tick of the real race is its own step, in which the ghosts have no part, and the historians' counting leaves it alone. A recount is the line-up that the town's number and the crowd's size give.
+- Tested: where the ghosts are drawn and marked, that they're pale and behind the candidates, and that they leave at the finish. So are the counting's share of each frame, and that it gets to the end.
 
 **The verdict and your record credit you with just the results that you changed.**
+- Proved: a verdict has the real race's result and time, and those that the line-up gives with the drum down. It says that you swung it just if the two results differ, and that you slept just if no ghosts set out. They set out for any beat that the crowd gets before the finish, and for nothing else.
+- Proved: the record changes only with a verdict, and then only for that town, which has its latest. No verdict comes once you've left, and the record lasts into the next town or a recount. The score counts the towns in it, and those that you swung.
+- Tested: the crier's words, that the verdict comes and stays for eight seconds, and that the scoreboard shows the score. All of the panels and buttons fit at 960x600 and at 390x760.
 
 ### Where the proofs stop
 
 - They're about calls that return. Only the line-up is proved not to panic, and nothing proves that a race ends.
 - They rely on Stet's own libraries, such as its random numbers, working as described.
 - The claims about rhythm and steering use the code's own formulas. So they say what those may depend on, and not that they're well tuned.
-- The claims take the 34 spots, 1.1 seconds, 12 spots and 120 milliseconds from the code, so only tests hold those numbers.
+- The claims take the 1.1 seconds, 12 spots and 120 milliseconds from the code, so only tests hold those numbers.
 - None is about what's drawn, or about which command a tap or a key gives.
 
 The rest is only tested: the town's layout, that voters keep to the streets, the controls, when the drum is heard, and the crier. The page's tests run a twin of the world, and look where it says for voters, flour, the fallen and their floating "HA"s, the candidates, the drummer, a goose, the buildings, the monuments, the hat and the confetti. Nobody has listened to the sound, and it has only been drawn on a software GPU.
@@ -107,7 +118,7 @@ It's all in site/src.
 - rules/ has the rules, in whole numbers. Start with crowd.stet. Their lemmas are in rules/proofs/.
 - town/ makes a town from a seed, and election/ runs a race in it.
 - cast/ poses the leading characters, and draw/ has the shaders. There are no images.
-- world.stet puts those on a clock, and app.stet is the page.
+- world.stet puts those on a clock, historians.stet finds time for the counting, and app.stet is the page.
 
 A voter decides things only on landing, so the CPU handles about one in forty of them in a frame, and the GPU plays out each hop.
 
