@@ -327,7 +327,9 @@ fn World.tick(edit self) {
   }
 
   if @election.race.outcome() is none and edit @ghost_race is some(other) { other.keep_up() }
+  prove if @ghost_race is some(other) { other.election.is_undrummed(@start) }
   @election.step()
+  prove if @election.drum.last is none { @election.is_undrummed(@start) }
   if @drummer.mood == :keeping_time and @election.drum.is_due(@election.crowd.now) {
     @before_beat()
     @election.repeat_beat(nearest_spot(@drummer.at), @drummer.volume)
