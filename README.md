@@ -11,22 +11,33 @@ You didn't vote, so you have the drum.
 | Drum | Tap the town, press Space, or press **Beat**. Try a little faster than the crowd. Much over two beats a second knocks them over, and they ignore a beat that's within 0.42 seconds of the last one that they took. |
 | Walk | Tap where you want to go, or use the arrows or WASD. |
 | Hold a candidate back | **Lullaby**, or L, makes your beats soft. Then tap slowly in the ring at that candidate's feet. It stays on from town to town. |
+| Shoo a goose | Tap it, or press G for the nearest one on the ground within 34 spots. |
 | Hold your last tempo | **Keep time**, which ends with its town. |
 | See who wins anyway | **Drum down**. It stays down from town to town, until you drum, walk, or press either button. |
 | Try this town again | **Recount**. Like **Next town**, it works at any time. |
 | Look about | Drag, pinch or turn the wheel, press + or -, or choose **Town**, **Race** or **You**. |
 | Visit a particular town | Open `/?town=7`. On a slow machine, add `&votes=5000` for a smaller crowd. |
 
+## Shooing the geese
+
+A goose bowls over anyone who lands within 4 spots of it. Shoo it, and it honks and flaps up with its goslings for ten seconds, in which it trips nobody. It keeps to its round overhead, and comes down where it would have walked to. Every town and recount begins with all four on the ground.
+
+- A tap has to begin on the grown goose as it's drawn, white border and all, even if someone stands in front of it. The ten seconds begin when the tap ends, and go by the race's clock, so they pause when the race does.
+- A shoo is only a shoo. It plays no beat, doesn't walk you, and leaves the drum down if it's down. A drag or a pinch that begins on a goose shoos nothing, and is silent.
+- A tap on a gosling, a shadow, a goose in the air or the goose that reads the oath is an ordinary tap. If G shoos a goose while your finger is on it, that tap does nothing more.
+- G reaches 34 spots even with **Lullaby** on, and holding it down shoos only once.
+- A shoo can change who wins, so it counts as taking part: the ghosts set out, and the crier won't say that you slept through it. Their geese stay on the ground.
+
 ## Did you swing it?
 
-From the crowd's first beat, pale ghosts run *the race without you*, which is the one that this town and crowd would have run with the drum down. The scoreboard's bars mark how far they've got. At the swearing-in the crier compares the two: you slept through it, you swung it, or they'd have won anyway. The scoreboard keeps your record until the page is reloaded, and each town counts once, by its latest verdict.
+From the crowd's first beat or your first shoo, pale ghosts run *the race without you*, which is the one that this town and crowd would have run with the drum down and the geese left alone. The scoreboard's bars mark how far they've got. At the swearing-in the crier compares the two: you slept through it, you swung it, or they'd have won anyway. The scoreboard keeps your record until the page is reloaded, and each town counts once, by its latest verdict.
 
 - A soft beat carries 8 spots instead of 34, and a gap that a loud beat would halve gives the slowest tempo, 60 a minute. A tap is as soft or loud as it was when you touched the town.
 - The drum's tempo shows for three seconds after each beat, even one that came too soon for the crowd.
 - At the finish the stopwatch and the ghosts' marks stop, and the ghosts and the candidates' rings leave the street.
 - If the race without you isn't over by then, it's run out unseen, in half of each frame's time, up to 16 milliseconds. The verdict is due 25 seconds into the swearing-in, and only if the historians are still counting then does the crier say so. It stays for eight seconds.
 - A race counts once the crier has given its verdict, and not if you leave before that.
-- While the ghosts run there are two crowds to move, which is twice the work. If the page slows down when you drum, ask for fewer votes.
+- While the ghosts run there are two crowds to move, which is twice the work. If the page slows down when you drum or shoo, ask for fewer votes.
 
 ## The rules it keeps
 
