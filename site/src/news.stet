@@ -60,7 +60,7 @@ fn sighting(vote: Election, side: Camp) -> Text? {
   if vote.race.paces(side) > race.finish * 9 / 10 { return "can see the town hall, on the way up." }
   if vote.thump(side).near < 25 { return "has run out of supporters, and is waiting for more." }
   if streets.river.distance(at) < 12 { return "is crossing that bridge, having come to it." }
-  for family in 0..geese.families {
+  for family in vote.walking_geese() {
     goose = geese.whereabouts(streets, family, F32(vote.crowd.now) / 1000)
     if (goose - at).length() < 16 { return "is taking questions from a goose." }
   }

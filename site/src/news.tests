@@ -37,3 +37,15 @@ test "a verdict can have a dead heat on either side" {
   expect said(:dead_heat, some(:dead_heat))
     == "It was a dead heat in 94.0 s. Without you, it would have been a dead heat anyway, in 162.9 s."
 }
+
+test "nobody takes questions from a goose that's in the air" {
+  set_time_limit(120s)
+  var vote = Election(7, votes: 3000)
+  while sighting(vote, :rhubarb) != "is taking questions from a goose." {
+    expect vote.ending() is none
+    vote.step()
+  }
+
+  vote.shoo(2)
+  expect sighting(vote, :rhubarb) != "is taking questions from a goose."
+}

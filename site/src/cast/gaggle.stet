@@ -1,13 +1,14 @@
 // Each goose, and the goslings that follow in its footsteps.
 import shading { abs, sign, sin, smoothstep }
 import ../election/geese
+import ../rules/flights
 import ../town/plan { Plan }
 import ./figure { Figure }
 
 const family_size = 4
 
 pub fn figures(streets: Plan, seconds: F32) -> List<Figure> {
-  List.filled_by(geese.families * family_size, k => {
+  List.filled_by(flights.families * family_size, k => {
     (family, place) = (k / family_size, k % family_size)
     then = seconds - F32(place) * 1.6
     foot = geese.whereabouts(streets, family, then)

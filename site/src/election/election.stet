@@ -5,6 +5,7 @@ import ../geometry { nearest_spot }
 import ../rules/camp { Camp }
 import ../rules/crowd { Crowd, has_just_landed, headcount, is_beside }
 import ../rules/drum { Drum, Volume }
+import ../rules/flights { Family, Flights }
 import ../rules/race { Race, Thump }
 import ../rules/spot { Spot }
 import ../rules/verdict { Ending }
@@ -22,6 +23,7 @@ pub type Election {
   pub readonly crowd: Crowd,
   pub readonly race: Race,
   pub readonly drum: Drum,
+  pub readonly flights: Flights,
   pub readonly stopwatch: Int = 0,
 }
   // So `step` is the only way for a voter to change, or for a candidate to move.
@@ -38,7 +40,7 @@ pub fn Election.new(seed: u32, votes: Size = votes_each) -> Election {
   place = Town(seed)
   var rng = random.stream(seed, 1)
   voters = Crowd(lineup.pairs(place, votes, edit rng))
-  Election { town: place, crowd: voters, race: Race(), drum: Drum() }
+  Election { town: place, crowd: voters, race: Race(), drum: Drum(), flights: Flights() }
 }
 
 // Moves on by one of the crowd's ticks.
@@ -137,20 +139,17 @@ pub fn Election.ending(self) -> Ending? {
 }
 
 fn Election.outlook(self) -> Outlook {
-  seconds = F32(@crowd.now) / 1000
   Outlook {
     rhubarb: @town.signposts.at(@rallying_point(:rhubarb)).laps,
     custard: @town.signposts.at(@rallying_point(:custard)).laps,
-    birds: List.filled_by(
-      geese.families,
-      k => nearest_spot(geese.whereabouts(@town.plan, k, seconds)),
-    ),
+    birds: @walking_geese().map(family => @goose(family)),
   }
 }
 
 // If the candidates changed places, each camp would be shown just what the other was.
 pub proof fn both_camps_are_shown_one_race(vote: Election, swapped: Election) {
   require identical(vote.town, swapped.town), vote.crowd.now == swapped.crowd.now
+  require vote.flights == swapped.flights
   require every side: Camp { vote.race.paces(side) == swapped.race.paces(side.rival()) }
 
   claim identical(vote.outlook().rhubarb, swapped.outlook().custard)
@@ -169,6 +168,19 @@ pub fn Election.strike_drum(edit self, at: Spot, volume: Volume = :loud, ago: Si
 
 pub fn Election.repeat_beat(edit self, at: Spot, volume: Volume) {
   @drum.repeat(at, @crowd.now, volume)
+}
+
+pub fn Election.shoo(edit self, family: Family) { @flights.shoo(family, @crowd.now) }
+
+pub fn Election.is_flying(self, family: Family) -> Bool { @flights.is_up(family, @crowd.now) }
+
+pub fn Election.walking_geese(self) -> List<Family> {
+  flights.all.filter(family => not @is_flying(family))
+}
+
+// The spot that a goose is on, or over.
+pub fn Election.goose(self, family: Family) -> Spot {
+  nearest_spot(geese.whereabouts(@town.plan, family, F32(@crowd.now) / 1000))
 }
 
 pub fn Election.thump(self, side: Camp) -> Thump { @crowd.thump(side, @candidate(side)) }

@@ -1,3 +1,4 @@
+import ../rules/voter { Voter }
 import ../town/signposts
 
 // They're spread over the towns that the page picks from, and end with the last that has an
@@ -169,4 +170,62 @@ test "drumming beside a candidate speeds them up" {
   run_for(edit helped, 20, drumming_for: side)
   run_for(edit alone, 20)
   expect helped.race.paces(side) > alone.race.paces(side) * 5 / 4
+}
+
+fn fingerprint(election: Election) -> Int {
+  election.crowd.voters.sum(it => it.at.index() * it.until % 1_000_003)
+}
+
+// The numbers are from before geese could be shooed.
+test "a race with no shoo goes just as it used to, with the drum or without" {
+  set_time_limit(120s)
+  (side, before) = each((none, 2_995_680_675), (some(Camp.custard), 2_987_558_158))
+  var election = Election(7, votes: 3000)
+  run_for(edit election, 90, drumming_for: side)
+  expect fingerprint(election) == before
+}
+
+// Takes a drummed step, and returns those who landed within 4 spots of a goose, as they now are.
+fn step_beside(edit election: Election, family: Family) -> List<Voter> {
+  now = election.crowd.now
+  if now % 600 == 0 { election.strike_drum(election.candidate(:custard)) }
+  bird = nearest_spot(geese.whereabouts(election.town.plan, family, F32(now) / 1000))
+  var landing = List<Size>()
+  for id, it in election.crowd.voters {
+    if it.posture == :hopping and it.until <= now + crowd.tick and it.at.is_within(4, bird) {
+      landing.push(id)
+    }
+  }
+
+  election.step()
+  landing.map(id => election.crowd.voters[id])
+}
+
+// Any other fall lasts a random time.
+fn is_bowled_over(person: Voter) -> Bool {
+  person.posture == :fallen and person.until - person.since == 2500
+}
+
+test "a shooed goose trips nobody of either camp for ten seconds, and then trips them again" {
+  set_time_limit(120s)
+  var election = Election(7, votes: 3000), victims = List<Voter>()
+  while victims.size < 40 { victims += step_beside(edit election, 2) }
+  expect victims.all(it => is_bowled_over(it))
+
+  election.shoo(2)
+  var spared = List<Voter>()
+  for _ in 0..500 {
+    expect election.walking_geese() == [0, 1, 3]
+    spared += step_beside(edit election, 2)
+  }
+
+  expect not spared.any(it => is_bowled_over(it))
+  for side in Camp.all {
+    expect spared.count(it => it.camp == side and it.posture == :hopping) > 50
+  }
+
+  expect election.walking_geese() == [0, 1, 2, 3]
+  victims = []
+  for _ in 0..50 { victims += step_beside(edit election, 2) }
+  expect victims.size > 10 and victims.all(it => is_bowled_over(it))
 }

@@ -15,7 +15,8 @@ const tries = 5
 // The laps on the signposts where a voter's own candidate is, and where the other one is.
 data Fronts { own: F32, rival: F32 }
 
-// What the whole town can see in a tick: the laps where each candidate is, and the geese.
+// What the whole town can see in a tick: the laps where each candidate is, and the geese that
+// are on the ground.
 pub data Outlook { rhubarb: F32, custard: F32, birds: List<Spot> }
 
 pub fn choose(
