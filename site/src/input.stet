@@ -47,12 +47,14 @@ table zoom_of(name: Str) -> F32? {
 // Space is always the drum, even when a button has the focus. Enter presses that.
 pub fn key_down(event: KeyEvent) {
   if event.ctrl or event.meta or event.alt { return }
-  if event.key is " " | "Enter" { sound.wake() }
+  if event.key is " " | "Enter" | "g" | "G" { sound.wake() }
   if event.key == " " {
     event.prevent_default()
     if not event.repeat { send(:beat) }
   } else if event.key is "l" | "L" {
     if not event.repeat { send(:toggle_lullaby) }
+  } else if event.key is "g" | "G" {
+    if not event.repeat { send(:shoo) }
   } else if zoom_of(event.key) is some(scale) {
     send(:look(vec2(0.5, 0.5), Vec2.zero(), scale))
   } else if way_of(event.code) is not none and not @held_keys.has(event.code) {

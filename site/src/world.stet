@@ -13,6 +13,7 @@ import ./news { Names }
 import ./rules/camp { Camp }
 import ./rules/crowd
 import ./rules/drum { Volume }
+import ./rules/flights { Family }
 import ./rules/race { Race }
 import ./rules/spot { Spot }
 import ./rules/verdict { Record, Score, Verdict }
@@ -47,6 +48,7 @@ pub type Command =
   | beat
   | touch
   | tap(Vec2)
+  | shoo
   | steer(Vec2)
   | toggle(Mood)
   | toggle_lullaby
@@ -89,22 +91,22 @@ pub type World {
     identical(@election.crowd, old @election.crowd) and @election.race == old @election.race
   }
 
-  // The race without you is the one that the line-up gives with the drum down. It's the real race
-  // until the crowd gets a beat, and the ghosts' after that.
-  claim if @election.drum.last is none { @election.is_undrummed(@start) }
+  // The race without you is the one that the line-up gives if it's left alone. It's the real race
+  // until the crowd gets a beat or a goose is shooed, and the ghosts' after that.
+  claim if @election.is_left_alone() { @election.is_undrummed(@start) }
   claim if @ghost_race is some(other) {
     other.election.is_undrummed(@start)
       and (other.election.ending() is none or other.election.stopwatch == other.election.crowd.now)
   } else if @election.ending() is some(real) {
     @start.ends_undrummed(real)
   } else {
-    @election.drum.last is none
+    @election.is_left_alone()
   }
 
-  // The ghosts set out only for a beat that comes before the finish, and are never forgotten.
-  claim every method except [before_beat] {
+  // The ghosts set out only for a beat or a shoo before the finish, and are never forgotten.
+  claim every method except [before_beat, send_ghosts] {
     if old @ghost_race is none and @ghost_race is not none {
-      old @election.ending() is none and @election.drum.last is not none
+      old @election.ending() is none and not @election.is_left_alone()
     }
   }
 
@@ -142,7 +144,7 @@ pub type World {
   }
 
 pub fn World.new(take vote: Election, take record: Record = Record()) -> World {
-  proved require vote.drum.last is none and vote.ending() is none
+  proved require vote.is_left_alone() and vote.ending() is none
   claim identical(result.start, vote)
 
   World {
@@ -172,11 +174,11 @@ pub fn World.recount(self, votes: Size) -> World {
 }
 
 // A drum that's down stays down, and any other is silent until it's played. The lullaby and the
-// record last too.
+// record last too. Every goose is on the ground.
 spec fn World.carries_on_from(self, last: World) -> Bool {
   (@drummer.mood == :napping) == (last.drummer.mood == :napping)
     and @drummer.mood != :keeping_time
-    and @election.drum.last is none
+    and @election.is_left_alone()
     and @ghost_race is none
     and @verdict is none
     and @drummer.volume == last.drummer.volume
@@ -228,6 +230,9 @@ pub fn World.obey(edit self, command: Command) {
 
       @drummer.walk_to(@camera.to_town(place))
     }
+    :shoo => {
+      if @election.goose_to_shoo(nearest_spot(@drummer.at)) is some(family) { @shoo(family) }
+    }
     :steer(way) => {
       @drummer.steer(way)
       if @subject != :town { @subject = :you }
@@ -249,13 +254,27 @@ fn World.strike(edit self, at: Spot, volume: Volume, ago: Size = 0) {
   @election.strike_drum(at, volume, ago)
 }
 
-// The ghosts set out just before the crowd's first beat, unless that's too late to matter.
+fn World.shoo(edit self, family: Family) {
+  if @election.is_flying(family) { return }
+  @send_ghosts()
+  @election.shoo(family)
+  @noises.push(:honk)
+}
+
 fn World.before_beat(edit self) {
   claim identical(@election, old @election)
     and (@election.ending() is not none or @ghost_race is not none)
 
   @played_at = @election.crowd.now
-  if @election.drum.last is none and @election.race.outcome() is none {
+  @send_ghosts()
+}
+
+// The ghosts set out just before the first beat or shoo, unless that's too late to matter.
+fn World.send_ghosts(edit self) {
+  claim identical(@election, old @election)
+    and (@election.ending() is not none or @ghost_race is not none)
+
+  if @election.is_left_alone() and @election.race.outcome() is none {
     (@ghost_race, @ghosts) = (GhostRace(@election), @candidates)
   }
 }
@@ -291,7 +310,7 @@ pub fn World.advance(edit self, milliseconds: F32) {
     }
 
     invariant if old @ghost_race is none and @ghost_race is not none {
-      @election.drum.last is not none
+      not @election.is_left_alone()
     }
 
     @tick()
@@ -329,7 +348,7 @@ fn World.tick(edit self) {
   if @election.race.outcome() is none and edit @ghost_race is some(other) { other.keep_up() }
   prove if @ghost_race is some(other) { other.election.is_undrummed(@start) }
   @election.step()
-  prove if @election.drum.last is none { @election.is_undrummed(@start) }
+  prove if @election.is_left_alone() { @election.is_undrummed(@start) }
   if @drummer.mood == :keeping_time and @election.drum.is_due(@election.crowd.now) {
     @before_beat()
     @election.repeat_beat(nearest_spot(@drummer.at), @drummer.volume)

@@ -1,4 +1,5 @@
 import random { Rng }
+import ./geometry
 import ./historians
 
 fn small_world() -> World { World(Election(1, votes: 200)) }
@@ -229,6 +230,7 @@ fn any_command(edit rng: Rng) -> Command {
     :beat,
     :touch,
     :tap(vec2(x, y)),
+    :shoo,
     :steer(vec2(x, y) - 0.5),
     :steer(Vec2.zero()),
     :toggle(:keeping_time),
@@ -257,7 +259,7 @@ test "whatever is played, at any frame rate, the ghosts run the race with the dr
     world.advance(frame)
     asleep.advance(frame)
     ghosts = world.figures().filter(it => it.is_ghost).map(it => Figure { ..it, is_ghost: false })
-    expect ghosts.is_empty() == (last_beat(world) is none)
+    expect ghosts.is_empty() == (last_beat(world) is none and world.election.flights.is_empty())
     if world.ghost_race is some(other) {
       expect are_alike(other.election, asleep.election)
       expect world.report().ghosts == asleep.election.race
@@ -410,4 +412,105 @@ test "at full size, the town goes on while the historians count, and then waits 
   expect world.report().bulletin == said and not world.is_over
   for _ in 0..53 { play_frame(edit world) }
   expect world.is_over
+}
+
+fn flying(world: World) -> List<Family> { flights.all.filter(it => world.election.is_flying(it)) }
+
+// Puts the drummer this many spots to the right of a goose.
+fn stand_by(edit world: World, family: Family, spots: F32 = 0) {
+  mood = world.drummer.mood
+  world.drummer = Drummer(geometry.middle_of(world.election.goose(family)) + vec2(spots, 0))
+  world.drummer.mood = mood
+}
+
+// Town 7, after a second of drumming.
+fn drummed_world(votes: Size = 3000) -> World {
+  var world = World(Election(7, votes))
+  for _ in 0..10 { play_frame(edit world, drumming_on: :custard) }
+  _ = world.take_noises()
+  world
+}
+
+test "G shoos a goose within 34 spots, lullaby or not, and otherwise does nothing" {
+  (spots, is_soft) = (each(F32(30), 34, 35, 40), each(false, true))
+  var world = drummed_world()
+  stand_by(edit world, 2, spots)
+  if is_soft { world.obey(:toggle_lullaby) }
+  before = copy world
+  world.obey(:shoo)
+  expect flying(world) == (if spots <= 34 { [2] } else { [] })
+  expect world.take_noises() == (if spots <= 34 { [:honk] } else { [] })
+  expect world.drummer == before.drummer and world.election.drum == before.election.drum
+}
+
+test "G passes over a goose that's in the air" {
+  var world = drummed_world()
+  stand_by(edit world, 1)
+  world.obey(:shoo)
+  run_for(edit world, 99)
+  stand_by(edit world, 1)
+  _ = world.take_noises()
+  world.obey(:shoo)
+  expect flying(world) == [1] and world.take_noises() == []
+  run_for(edit world, 1)
+  expect flying(world) == []
+}
+
+test "a shoo sends the ghosts out but leaves the drum down, and a G that misses does neither" {
+  var world = small_world()
+  world.obey(:toggle(:napping))
+  stand_by(edit world, 3, spots: 40)
+  world.obey(:shoo)
+  expect not has_ghosts(world)
+
+  stand_by(edit world, 3)
+  world.obey(:shoo)
+  expect has_ghosts(world) and world.ghost_race?.election.walking_geese().size == 4
+  expect world.drummer.mood == :napping and last_beat(world) is none
+}
+
+test "a shoo doesn't bring the drum's tempo back" {
+  var world = drummed_world()
+  run_for(edit world, 30)
+  stand_by(edit world, 0)
+  world.obey(:shoo)
+  expect flying(world) == [0] and world.report().tempo is none
+}
+
+test "shooing alone changes a race, and the verdict has the one that I left alone" {
+  set_time_limit(4m)
+  var world = World(Election(7, votes: 3000))
+  while world.election.ending() is none {
+    for family in flights.all {
+      stand_by(edit world, family)
+      world.obey(:shoo)
+    }
+
+    play_frame(edit world)
+  }
+
+  expect last_beat(world) is none and news.stopwatch(world.report().stopwatch) != "162.9 s"
+  said = await_verdict(edit world)
+  expect said.contains("Without you, Rhubarb would have won") and said.ends_with("in 162.9 s.")
+}
+
+test "the next town and a recount begin with every goose on the ground" {
+  set_time_limit(4m)
+  var world = drummed_world()
+  stand_by(edit world, 2)
+  world.obey(:shoo)
+  run_for(edit world, 10)
+  next = world.next_town(3000)
+  expect flying(world) == [2] and next.report().town == 8 and flying(next) == []
+
+  world = world.recount(3000)
+  expect flying(world) == []
+  race_to_finish(edit world)
+
+  // This one comes too late to matter.
+  stand_by(edit world, 2)
+  world.obey(:shoo)
+  expect flying(world) == [2]
+  expect await_verdict(edit world)
+    == "You slept through it. Rhubarb won in 162.9 s, with you or without you."
 }

@@ -34,7 +34,7 @@ pub fn Election.new(seed: u32, votes: Size = votes_each) -> Election {
   claim every side: Camp { headcount(result.crowd.voters, side) == votes }
   claim every person in result.crowd.voters { person.is_fresh() }
   claim every side: Camp { result.race.paces(side) == 0 }
-  claim result.drum.last is none and result.stopwatch == 0
+  claim result.is_left_alone() and result.stopwatch == 0
   claim never panics except [lineup.streets_are_full]
 
   place = Town(seed)
@@ -107,7 +107,7 @@ pub fn Election.step(edit self) {
 }
 
 // What this election comes to at a later time, if it's only stepped. That's all that happens to
-// one while the drum is down.
+// one while the drum is down and no goose is shooed.
 pub spec fn Election.left_until(self, time: Int) -> Election? {
   decreases max(time - @crowd.now, 0)
 
@@ -122,14 +122,17 @@ pub fn stepped(take vote: Election) -> Election? {
   vote
 }
 
-// Whether `start` would have come to just this, to the last voter, with the drum down.
+// Whether the crowd has had no beat, and no goose has been shooed.
+pub fn Election.is_left_alone(self) -> Bool { @drum.last is none and @flights.is_empty() }
+
+// Whether `start` would have come to just this, to the last voter, if it had been left alone.
 pub spec fn Election.is_undrummed(self, start: Election) -> Bool {
-  @drum.last is none
+  @is_left_alone()
     and start.crowd.now <= @crowd.now
     and identical(start.left_until(@crowd.now), some(self))
 }
 
-// Whether this election would end in just that way, and at just that time, with the drum down.
+// Whether this election would end in just that way, and at just that time, if it were left alone.
 pub spec fn Election.ends_undrummed(self, end: Ending) -> Bool {
   @left_until(end.time) is some(later) and later.ending() == end
 }
@@ -181,6 +184,11 @@ pub fn Election.walking_geese(self) -> List<Family> {
 // The spot that a goose is on, or over.
 pub fn Election.goose(self, family: Family) -> Spot {
   nearest_spot(geese.whereabouts(@town.plan, family, F32(@crowd.now) / 1000))
+}
+
+pub fn Election.goose_to_shoo(self, from: Spot) -> Family? {
+  nearest = try @walking_geese().min_by(family => @goose(family).squared_distance(from))
+  if @goose(nearest).is_within(geese.shooing_reach, from) { nearest } else { none }
 }
 
 pub fn Election.thump(self, side: Camp) -> Thump { @crowd.thump(side, @candidate(side)) }

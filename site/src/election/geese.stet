@@ -6,6 +6,9 @@ import ../town/plan { Plan }
 // Anyone who lands this near a goose that's on the ground is bowled over.
 pub const wingspan = 4
 
+// The G key reaches this many spots.
+pub const shooing_reach = 34
+
 // Where the families cross, in laps.
 const crossings: [F32; flights.families] = [0.07, 0.31, 0.68, 0.84]
 

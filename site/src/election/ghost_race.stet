@@ -1,14 +1,14 @@
-// The race without you. Until the crowd's first beat it's the real race, so it begins as a copy of
-// that, and a race with no drum costs no more to run.
+// The race without you. Until the first beat or shoo it's the real race, so it begins as a copy of
+// that, and a race that's left alone costs no more to run.
 import ../rules/race { Race }
 import ./election { Election }
 
 // `shown` is how it stood at the real race's latest moment, which is all that anyone sees of it.
 pub type GhostRace { pub readonly election: Election, pub readonly shown: Race }
-  claim @election.drum.last is none
+  claim @election.is_left_alone()
 
 pub fn GhostRace.new(take vote: Election) -> GhostRace {
-  proved require vote.drum.last is none
+  proved require vote.is_left_alone()
 
   GhostRace { shown: vote.race, election: vote }
 }

@@ -8,7 +8,7 @@ pub type Credit = slept | swung | made_no_difference
 
 pub data Verdict { credit: Credit, with_you: Ending, without_you: Ending }
 
-// `other` is none if the crowd got no beat before the finish, so that there was only one race.
+// `other` is none if there was no beat and no shoo before the finish, and so only one race.
 pub fn Verdict.new(real: Ending, other: Ending?) -> Verdict {
   claim result.with_you == real and result.without_you == (other else real)
   claim (result.credit == :slept) == (other is none)
