@@ -550,6 +550,40 @@ test "beats aren't saved up while the GPU is away" with Speakers = FakeSpeakers 
   expect beats_heard() == 1
 }
 
+fn honks_heard() -> Int { Speakers.play.calls.count(call => call.args.noise == :honk) }
+
+test "G sends a goose flapping up over its shadow, with one honk" with Speakers = FakeSpeakers {} {
+  set_time_limit(8m)
+  var page = Visit(7, votes: 3000)
+  wait(200ms)
+  page.act(:shoo, tab => tab.press("g"))
+  expect honks_heard() == 0
+
+  page.act(:steer(vec2(-1, 0)), tab => tab.key_down("left"))
+  wait(4s)
+  page.act(:steer(vec2(-1, 1)), tab => tab.key_down("down"))
+  page.act(:steer(vec2(0, 1)), tab => tab.key_up("left"))
+  wait(2900ms)
+  page.act(:steer(Vec2.zero()), tab => tab.key_up("down"))
+  page.zoom_in_on(middle_of(page.twin.election.goose(0)) - vec2(0, 6), 4)
+  heard = beats_heard()  // The drag began with one.
+  page.act(:shoo, tab => tab.key_down("g"))
+  wait(1s)
+  page.draw()
+  expect honks_heard() == 1 and beats_heard() == heard
+  bird = page.twin.figures().first_where(it => it.kind == :goose) else panic("no goose")
+  expect bird.lift >= 8 and looks_like(page.color_on(:goose, vec2(2.2, -6.5)), 0xfff6e3)
+  expect looks_like(page.color_at(bird.foot), 0x221a38, slack: 16)
+  wing = vec2(0.2, -4.2) + vec2(-5.5, 0).rotate(direction(bird.wings * 1.1))
+  expect looks_like(page.color_on(:goose, wing), 0xb4b3cf)
+
+  // A key that's held doesn't shoo it again.
+  wait(9s)
+  page.tab.key_repeat("g")
+  page.draw()
+  expect honks_heard() == 1 and looks_like(page.color_on(:goose, vec2(-0.8, -3.6)), 0xb4b3cf)
+}
+
 fn pressed(tab: BrowserTab) -> List<Bool> {
   ["Keep time", "Drum down"].map(button => tab.attribute(button, "aria-pressed") == "true")
 }

@@ -440,7 +440,7 @@ pub fn World.figures(self) -> List<Figure> {
     cast += posed(@ghosts, other.election, boost).map(it => Figure { ..it, is_ghost: true })
   }
 
-  cast + [@drummer.figure(@seconds())] + gaggle.figures(@election.town.plan, @seconds())
+  cast + [@drummer.figure(@seconds())] + gaggle.figures(@election, @seconds(), boost)
 }
 
 fn posed(pair: [Candidate], vote: Election, boost: F32) -> List<Figure> {

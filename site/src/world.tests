@@ -514,3 +514,36 @@ test "the next town and a recount begin with every goose on the ground" {
   expect await_verdict(edit world)
     == "You slept through it. Rhubarb won in 162.9 s, with you or without you."
 }
+
+// Each grown goose on the street, followed by its three goslings.
+fn birds(world: World) -> List<Figure> {
+  cast = world.figures()
+  cast[cast.size - 16..].map(it => it)
+}
+
+test "geese shooed four seconds apart come down as far apart, where they'd have been anyway" {
+  set_time_limit(120s)
+  var world = drummed_world(), left_alone = drummed_world()
+  for tenths in 0..160 {
+    if tenths is 0 | 40 {
+      stand_by(edit world, if tenths == 0 { 2 } else { 0 })
+      world.obey(:shoo)
+    }
+
+    expect flying(world)
+      == flights.all.filter(it => (it == 2 and tenths < 100) or (it == 0 and 40 <= tenths < 140))
+
+    for k, bird in birds(world) {
+      walking = birds(left_alone)[k]
+      expect bird.foot == walking.foot
+      if not flying(world).has(k / 4) {
+        expect bird.wings == 0 and bird.lift <= 0.3
+      } else if (k / 4 == 2 and 5 <= tenths <= 95) or (k / 4 == 0 and 45 <= tenths <= 135) {
+        expect bird.wings > 0 and bird.lift >= 8
+      }
+    }
+
+    play_frame(edit world, drumming_on: :custard)
+    play_frame(edit left_alone, drumming_on: :custard)
+  }
+}

@@ -4,7 +4,7 @@ import shading { Camera2d, Vec2 }
 pub type Kind = rhubarb | custard | drummer | sleeper | goose | hat
 
 // `tilt` is in radians, `facing` is 1 for right and -1 for left, and `fuss` runs from 0 for calm to
-// 1 for flailing.
+// 1 for flailing. `wings` runs from 0 for folded to 1 for the top of a flap.
 pub data Figure {
   kind: Kind,
   foot: Vec2,
@@ -13,6 +13,7 @@ pub data Figure {
   squash: F32 = 0,
   facing: F32 = 1,
   fuss: F32 = 0,
+  wings: F32 = 0,
   scale: F32 = 1,
   is_ghost: Bool = false,
 }

@@ -43,7 +43,7 @@ fn color_at(figure: Figure, on_ground: Vec2, eye: Lens) -> Rgba {
     :custard => politicians.custard(edit body, point, figure.fuss, eye.time)
     :drummer => latecomer.drumming(edit body, point, figure.fuss)
     :hat => pomp.hat(edit body, point, eye.time)
-    :goose => goose.paint(edit body, point, figure.fuss)
+    :goose => goose.paint(edit body, point, figure.fuss, figure.wings)
     :sleeper => latecomer.napping(edit body, point, eye.time)
   }
 

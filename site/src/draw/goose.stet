@@ -1,10 +1,14 @@
-import shading { Vec2, abs, vec2 }
+import shading { Vec2, abs, direction, vec2 }
 import ../geometry { disc, oval, stroke }
 import ./paint { Paint }
 import ./palette { beak, cream, ink }
 
 // A goose that faces right, and opens its beak as `honk` goes from 0 to 1.
-pub fn paint(edit canvas: Paint, point: Vec2, honk: F32) {
+pub fn paint(edit canvas: Paint, point: Vec2, honk: F32, wings: F32) {
+  if wings > 0 {
+    canvas.outlined(wing(point - vec2(0.9, 0), wings * 1.3), cream)
+  }
+
   legs = vec2(abs(point.x + 0.5), point.y)
   canvas.outlined(
     min(
@@ -25,7 +29,18 @@ pub fn paint(edit canvas: Paint, point: Vec2, honk: F32) {
     min(body, min(stroke(point, vec2(2, -4.5), head, 0.85), disc(point, head, 1.3))),
     cream,
   )
-  canvas.fill(max(oval(point, vec2(-0.8, -4.4), vec2(2.3, 1.7)), -4.4 - point.y), palette.stone)
+  if wings > 0 {
+    canvas.outlined(wing(point, wings), palette.stone)
+  } else {
+    canvas.fill(max(oval(point, vec2(-0.8, -4.4), vec2(2.3, 1.7)), -4.4 - point.y), palette.stone)
+  }
+
   canvas.fill(disc(point, head + vec2(0.3, -0.2), 0.25), ink)
   canvas.fill(stroke(point, head + vec2(-0.3, -0.9), head + vec2(0.8, -0.45), 0.12), ink)
+}
+
+// It lies along the back, and swings up about the shoulder.
+fn wing(point: Vec2, raised: F32) -> F32 {
+  from_shoulder = (point - vec2(0.2, -4.2)).rotate(direction(raised * -1.1))
+  oval(from_shoulder, vec2(-3.2, 0), vec2(3.8, 1.4))
 }
