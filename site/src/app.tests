@@ -231,7 +231,7 @@ test "a tap beats the drum and walks the drummer there, and the keys do as much"
   var page = Visit(1)
   page.zoom_in_on(page.twin.drummer.at, 4)
   page.tab.point_at(css("canvas"), 360.0, 200.0)
-  page.act(:touch, tab => tab.pointer_down())
+  page.act(:touch(vec2(0.75, 0.5)), tab => tab.pointer_down())
   page.act(:tap(vec2(0.75, 0.5)), tab => tab.pointer_up())
   wait(1s)
   page.act(:steer(vec2(0, 1)), tab => tab.key_down("down"))
@@ -582,6 +582,56 @@ test "G sends a goose flapping up over its shadow, with one honk" with Speakers 
   page.tab.key_repeat("g")
   page.draw()
   expect honks_heard() == 1 and looks_like(page.color_on(:goose, vec2(-0.8, -3.6)), 0xb4b3cf)
+}
+
+test "a tap on a goose's body shoos it from near or far, and a pinch doesn't"
+    with Speakers = FakeSpeakers {} {
+  set_time_limit(8m)
+  ((width, height), is_close) = (each((960, 600), (390, 760)), each(false, true))
+  var page = Visit(7, votes: 3000, width, height)
+  (canvas, belly) = (css("canvas"), vec2(-0.4, -3.8))
+  page.act(:watch(:town), tab => tab.click("Town"))
+  wait(4s)
+  if is_close {
+    page.catch_up()
+    page.zoom_in_on(middle_of(page.twin.election.goose(0)) - vec2(0, 3), 12)
+    expect min(page.twin.camera.view().size.x, page.twin.camera.view().size.y) == 22
+  }
+
+  page.catch_up()
+  heard = beats_heard()
+  var at = page.pixel_on(:goose, belly)
+  for finger in [1, 2] {
+    page.tab.finger_down(canvas, F64(at.x), F64(at.y), finger: finger)
+  }
+
+  for finger in [2, 1] { page.tab.finger_up(finger: finger) }
+  wait(100ms)
+  expect honks_heard() == 0
+
+  page.catch_up()
+  at = page.pixel_on(:goose, belly)
+  page.act(:touch(at / page.window), tab => tab.finger_down(canvas, F64(at.x), F64(at.y)))
+  page.act(:tap(at / page.window), tab => tab.finger_up())
+  expect honks_heard() == 1 and beats_heard() == heard and page.tab.count(css(".tempo")) == 0
+  expect page.tab.attribute("Town", "aria-pressed") == "{not is_close}"
+}
+
+test "a drag that begins on a goose moves the view, and leaves it on the ground"
+    with Speakers = FakeSpeakers {} {
+  set_time_limit(8m)
+  var page = Visit(7, votes: 3000, width: 960, height: 600)
+  page.act(:watch(:town), tab => tab.click("Town"))
+  wait(4s)
+  page.catch_up()
+  at = page.pixel_on(:goose, vec2(-0.4, -3.8))
+  page.tab.point_at(css("canvas"), F64(at.x), F64(at.y))
+  page.tab.pointer_down()
+  page.tab.point_at(css("canvas"), F64(at.x) + 60, F64(at.y))
+  page.tab.pointer_up()
+  wait(200ms)
+  expect page.tab.attribute("Town", "aria-pressed") == "false"
+  expect honks_heard() == 0 and beats_heard() == 0 and ghost_marks(page.tab) == []
 }
 
 fn pressed(tab: BrowserTab) -> List<Bool> {

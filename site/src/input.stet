@@ -15,7 +15,7 @@ pub fn take_commands() -> List<Command> { replace(edit @waiting, []) }
 pub fn press(event: PointerEvent) {
   if event.button != 0 { return }
   @pointers.press(event)
-  if @pointers.count() == 1 { send(:touch) }
+  if @pointers.count() == 1 { send(:touch(in_window(event.x, event.y, event))) }
 }
 
 pub fn move(event: PointerEvent) {

@@ -61,7 +61,7 @@ pub fn Visit.zoom_in_on(edit self, point: Vec2, turns: Int) {
   (x, y) = (F64(@window.x) / 2, F64(@window.y) / 2)
   @catch_up()
   drag = ((middle - @twin.camera.to_window(point)) * @window).map(F32.round)
-  @twin.obey(:touch)  // A drag begins with one.
+  @twin.obey(:touch(middle))  // A drag begins with one.
   @act(:look(middle + drag / @window, drag / @window, 1), tab => {
     tab.point_at(canvas, x, y)
     tab.pointer_down()
@@ -90,6 +90,11 @@ fn Visit.place_on(self, kind: figure.Kind, point: Vec2, is_ghost: Bool = false) 
 
 pub fn Visit.color_on(self, kind: figure.Kind, point: Vec2, is_ghost: Bool = false) -> TestColor {
   @color_at(@place_on(kind, point, is_ghost))
+}
+
+// That point in the window, to the nearest pixel.
+pub fn Visit.pixel_on(self, kind: figure.Kind, point: Vec2) -> Vec2 {
+  (@twin.camera.to_window(@place_on(kind, point)) * @window).map(F32.round)
 }
 
 // Whether one of the page's panels covers that point.

@@ -6,6 +6,7 @@ import ./cast/ceremony
 import ./cast/drummer { Drummer, Mood }
 import ./cast/figure { Figure }
 import ./cast/gaggle
+import ./draw/goose
 import ./election/election { Election }
 import ./election/ghost_race { GhostRace }
 import ./geometry { nearest_spot }
@@ -46,7 +47,7 @@ pub table Subject | label: Str {
 // Every gesture begins with a `touch`, and one that goes nowhere ends with a `tap`.
 pub type Command =
   | beat
-  | touch
+  | touch(Vec2)
   | tap(Vec2)
   | shoo
   | steer(Vec2)
@@ -59,10 +60,13 @@ pub type Command =
 
 pub type Noise = drum | soft_drum | bounce(Camp) | honk | fanfare
 
+// What a touch will do if it turns out to be a tap. A beat keeps the place, time and volume that
+// it had at the touch.
+type Touch = beat(Spot, Int, Volume) | shoo(Family)
+
 // There's no subject once the camera has been moved by hand. `unspent` is the milliseconds that
-// have passed since the last tick. `touched` is the place, time and volume of a beat that the crowd
-// will get if its touch turns out to be a tap. `played_at` is the time of the latest beat, even if
-// that was a flourish. `start` is the line-up, which only the proofs remember.
+// have passed since the last tick. `played_at` is the time of the latest beat, even if that was a
+// flourish. `start` is the line-up, which only the proofs remember.
 pub type World {
   pub readonly election: Election,
   pub readonly ghost_race: GhostRace? = none,
@@ -80,7 +84,7 @@ pub type World {
   ghosts: List<Candidate> = [],
   noises: List<Noise> = [],
   unspent: F32 = 0,
-  touched: (Spot, Int, Volume)? = none,
+  touched: Touch? = none,
   played_at: Int = 0,
   since_verdict: F32 = 0,
   start: ProofOnly<Election>,
@@ -218,13 +222,18 @@ pub fn World.obey(edit self, command: Command) {
       @strike(nearest_spot(@drummer.at), @drummer.volume)
       @boom()
     }
-    :touch if @drummer.mood == :ready => {
-      @touched = (nearest_spot(@drummer.at), @election.crowd.now, @drummer.volume)
+    :touch(place) if @goose_under(place) is some(family) => @touched = some(:shoo(family))
+    :touch(_) if @drummer.mood == :ready => {
+      @touched = some(:beat(nearest_spot(@drummer.at), @election.crowd.now, @drummer.volume))
       @boom()  // You hear it at once, since a drum that lags is hard to play.
     }
-    :touch => @touched = none
+    :touch(_) => @touched = none
+    :tap(_) if @touched is some(:shoo(family)) => {
+      @touched = none
+      @shoo(family)
+    }
     :tap(place) => {
-      if @touched.take() is some((at, time, volume)) and @drummer.mood == :ready {
+      if @touched.take() is some(:beat(at, time, volume)) and @drummer.mood == :ready {
         @strike(at, volume, ago: @election.crowd.now - time)
       }
 
@@ -252,6 +261,14 @@ pub fn World.obey(edit self, command: Command) {
 fn World.strike(edit self, at: Spot, volume: Volume, ago: Size = 0) {
   @before_beat()
   @election.strike_drum(at, volume, ago)
+}
+
+// The grown goose on the street that's drawn at this place in the window.
+fn World.goose_under(self, place: Vec2) -> Family? {
+  (boost, point) = (figure.boost(@camera.view()), @camera.to_town(place))
+  @election.walking_geese().first_where(
+    family => goose.covers(gaggle.grown_goose(@election, family, @seconds(), boost), boost, point)
+  )
 }
 
 fn World.shoo(edit self, family: Family) {

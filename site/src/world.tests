@@ -8,10 +8,10 @@ fn run_for(edit world: World, tenths: Int) {
   for _ in 0..tenths { world.advance(100) }
 }
 
-fn tap(edit world: World, tenths: Int = 0) {
-  world.obey(:touch)
+fn tap(edit world: World, tenths: Int = 0, place: Vec2 = vec2(0.5, 0.5)) {
+  world.obey(:touch(place))
   run_for(edit world, tenths)
-  world.obey(:tap(vec2(0.5, 0.5)))
+  world.obey(:tap(place))
 }
 
 fn last_beat(world: World) -> (Int, Int)? {
@@ -39,7 +39,7 @@ test "a tap's beat is timed from when it began, however long it's held" {
 
 test "dragging the town about gives the crowd no beat" {
   var world = small_world()
-  world.obey(:touch)
+  world.obey(:touch(vec2(0.5, 0.5)))
   run_for(edit world, 1)
   world.obey(:look(vec2(0.5, 0.5), vec2(0.1, 0), 1))
   run_for(edit world, 1)
@@ -92,7 +92,7 @@ test "a drum that's been put down is silent, even if the town is dragged about" 
   var world = small_world()
   world.obey(:toggle(:keeping_time))
   world.obey(:toggle(:napping))
-  world.obey(:touch)
+  world.obey(:touch(vec2(0.5, 0.5)))
   run_for(edit world, 20)
   expect last_beat(world) is none
 
@@ -117,7 +117,7 @@ test "a beat keeps the reach that it was struck with, however it's played" {
   (is_soft, is_tapped) = (each(true, false), each(true, false))
   var world = small_world()
   if is_soft { world.obey(:toggle_lullaby) }
-  world.obey(if is_tapped { :touch } else { :beat })
+  world.obey(if is_tapped { :touch(vec2(0.5, 0.5)) } else { :beat })
   world.obey(:toggle_lullaby)
   if is_tapped { world.obey(:tap(vec2(0.5, 0.5))) }
   world.advance(20)
@@ -228,7 +228,7 @@ fn any_command(edit rng: Rng) -> Command {
   (x, y) = rng.float32_pair()
   commands: List<Command> = [
     :beat,
-    :touch,
+    :touch(vec2(x, y)),
     :tap(vec2(x, y)),
     :shoo,
     :steer(vec2(x, y) - 0.5),
@@ -317,7 +317,7 @@ test "with no beat before the finish there are no ghosts, and I slept through it
   set_time_limit(10m)
   (votes, time) = each((3000, "162.9 s"), (20_000, "250.4 s"))
   var world = World(Election(7, votes))
-  world.obey(:touch)  // It only becomes a beat once the race is over.
+  world.obey(:touch(vec2(0.5, 0.5)))  // It only becomes a beat once the race is over.
   race_to_finish(edit world)
   world.obey(:tap(vec2(0.5, 0.5)))
   run_for(edit world, 10)
@@ -432,6 +432,7 @@ fn drummed_world(votes: Size = 3000) -> World {
 }
 
 test "G shoos a goose within 34 spots, lullaby or not, and otherwise does nothing" {
+  set_time_limit(120s)
   (spots, is_soft) = (each(F32(30), 34, 35, 40), each(false, true))
   var world = drummed_world()
   stand_by(edit world, 2, spots)
@@ -444,6 +445,7 @@ test "G shoos a goose within 34 spots, lullaby or not, and otherwise does nothin
 }
 
 test "G passes over a goose that's in the air" {
+  set_time_limit(120s)
   var world = drummed_world()
   stand_by(edit world, 1)
   world.obey(:shoo)
@@ -457,6 +459,7 @@ test "G passes over a goose that's in the air" {
 }
 
 test "a shoo sends the ghosts out but leaves the drum down, and a G that misses does neither" {
+  set_time_limit(120s)
   var world = small_world()
   world.obey(:toggle(:napping))
   stand_by(edit world, 3, spots: 40)
@@ -470,6 +473,7 @@ test "a shoo sends the ghosts out but leaves the drum down, and a G that misses 
 }
 
 test "a shoo doesn't bring the drum's tempo back" {
+  set_time_limit(120s)
   var world = drummed_world()
   run_for(edit world, 30)
   stand_by(edit world, 0)
@@ -546,4 +550,139 @@ test "geese shooed four seconds apart come down as far apart, where they'd have 
     play_frame(edit world, drumming_on: :custard)
     play_frame(edit left_alone, drumming_on: :custard)
   }
+}
+
+const belly = vec2(-0.4, -3.8)
+
+// Where a point of a bird's drawing is in the window, if it isn't tilted.
+fn place_on(world: World, bird: Figure, point: Vec2 = belly) -> Vec2 {
+  offset = point * vec2(bird.facing, 1) * bird.scale * figure.boost(world.camera.view())
+  world.camera.to_window(bird.foot + offset - vec2(0, bird.lift))
+}
+
+fn on_goose(world: World, family: Family) -> Vec2 { place_on(world, birds(world)[family * 4]) }
+
+// Taps, and says whether that was heard as a beat, gave the crowd one and set the drummer off.
+fn is_ordinary_tap(edit world: World, place: Vec2) -> Bool {
+  _ = world.take_noises()
+  (now, from) = (world.election.crowd.now, world.drummer.at)
+  tap(edit world, place: place)
+  noises = world.take_noises()
+  world.advance(100)
+  noises == [:drum] and world.election.drum.last?.time == now and world.drummer.at != from
+}
+
+test "a tap on a goose is only a shoo, and its ten seconds begin when the tap ends" {
+  set_time_limit(120s)
+  mood = each(Mood.all)
+  var world = drummed_world()
+  world.drummer.mood = mood
+  var untapped = copy world
+  world.obey(:touch(on_goose(world, 2)))
+  expect world.take_noises() == []
+
+  // By now the goose has walked out from under the finger.
+  place = on_goose(world, 2)
+  run_for(edit world, 60)
+  expect flying(world) == [] and world.goose_under(place) is none
+  _ = world.take_noises()
+  world.obey(:tap(place))
+  expect world.take_noises() == [:honk]
+  run_for(edit world, 99)
+  expect flying(world) == [2]
+  run_for(edit world, 1)
+  run_for(edit untapped, 160)
+  expect flying(world) == [] and world.drummer == untapped.drummer
+  expect world.election.drum == untapped.election.drum
+}
+
+test "a tap on a goose in the air is an ordinary one, and once it's down it can be shooed again" {
+  set_time_limit(120s)
+  var world = drummed_world()
+  tap(edit world, place: on_goose(world, 2))
+  run_for(edit world, 50)
+  expect is_ordinary_tap(edit world, on_goose(world, 2))
+  run_for(edit world, 48)
+  expect flying(world) == [2]
+  run_for(edit world, 1)
+  expect flying(world) == []
+
+  tap(edit world, place: on_goose(world, 2))
+  run_for(edit world, 99)
+  expect flying(world) == [2]
+  run_for(edit world, 1)
+  expect flying(world) == []
+}
+
+test "a tap shoos nothing if its goose lands during it, or is shooed by G during it" {
+  set_time_limit(120s)
+  var world = drummed_world()
+  stand_by(edit world, 2, spots: 10)
+  world.obey(:touch(on_goose(world, 2)))
+  world.obey(:shoo)
+  run_for(edit world, 10)
+  _ = world.take_noises()
+  world.obey(:tap(on_goose(world, 2)))
+  expect world.take_noises() == []
+
+  run_for(edit world, 89)
+  tap(edit world, tenths: 1, place: on_goose(world, 2))
+  expect flying(world) == [] and last_beat(world)?.0 == 10_900
+}
+
+test "at any zoom, a tap has to begin on the grown goose as it's drawn" {
+  set_time_limit(120s)
+  (window, scale) = (each(vec2(960, 600), vec2(390, 760)), each(F32(0.1), 1, 3, 100))
+  var world = drummed_world(votes: 200)
+  world.resize(window.x / window.y)
+  world.obey(:look(on_goose(world, 1), Vec2.zero(), scale))
+  for _ in 0..2 {
+    run_for(edit world, 200)  // It has turned round by the second time.
+    bird = birds(world)[4]
+    for point in [belly, vec2(2.9, -9.4), vec2(-4.4, -5.2), vec2(0.5, -1)] {
+      expect world.goose_under(place_on(world, bird, point)) == 1
+    }
+
+    for point in [vec2(-3, -9), vec2(2.5, -13), vec2(6, -4), vec2(-7, -4), vec2(0, 1.5)] {
+      expect world.goose_under(place_on(world, bird, point)) is none
+    }
+  }
+}
+
+test "a tap on a gosling is an ordinary one, even if it ends on the goose" {
+  set_time_limit(120s)
+  var world = drummed_world()
+  run_for(edit world, 150)  // Before that, the family is bunched up at the curb.
+  world.obey(:look(on_goose(world, 2), Vec2.zero(), 4))
+  expect is_ordinary_tap(edit world, place_on(world, birds(world)[11]))
+
+  world.obey(:touch(place_on(world, birds(world)[11])))
+  world.obey(:tap(on_goose(world, 2)))
+  expect flying(world) == []
+}
+
+test "a drag that begins on a goose shoos nothing, and nor does the next tap" {
+  set_time_limit(120s)
+  var world = drummed_world()
+  world.obey(:touch(on_goose(world, 2)))
+  world.obey(:look(on_goose(world, 2), vec2(0.1, 0), 1))
+  run_for(edit world, 10)
+  expect is_ordinary_tap(edit world, vec2(0.5, 0.5)) and flying(world) == []
+}
+
+test "the goose that reads the oath can't be shooed" {
+  set_time_limit(4m)
+  var world = World(Election(7, votes: 3000))
+  race_to_finish(edit world, drumming_on: :custard)
+  expect world.election.ending()?.outcome == some(:won(:rhubarb))
+  expect news.stopwatch(world.report().stopwatch) == "94.8 s"
+
+  run_for(edit world, 60)
+  clerk = world.figures().first_where(it => it.kind == :goose) else panic("no goose")
+  expect clerk.foot == world.steps() - vec2(17, 0)
+  expect is_ordinary_tap(edit world, place_on(world, clerk))
+  run_for(edit world, 20)
+  world.obey(:shoo)
+  expect (world.drummer.at - clerk.foot).length() < 5 and world.election.flights.is_empty()
+  expect world.figures().any(it => it.foot == clerk.foot and it.lift == 0 and it.wings == 0)
 }

@@ -1,5 +1,9 @@
 // How one of the leading characters stands at this moment.
-import shading { Camera2d, Vec2 }
+import shading { Camera2d, Vec2, direction, vec2 }
+
+// A figure turns about this point, and has a white border this wide.
+pub const waist = vec2(0, -5)
+pub const border = 0.7
 
 pub type Kind = rhubarb | custard | drummer | sleeper | goose | hat
 
@@ -16,6 +20,13 @@ pub data Figure {
   wings: F32 = 0,
   scale: F32 = 1,
   is_ghost: Bool = false,
+}
+
+// The point of the upright drawing that shows at `on_ground`, which is measured from the foot in
+// the drawing's own units.
+pub fn Figure.on_body(self, on_ground: Vec2) -> Vec2 {
+  raised = vec2(on_ground.x * @facing, on_ground.y + @lift / @scale)
+  ((raised - waist).rotate(direction(-@tilt)) + waist) / vec2(1 + @squash, 1 - @squash)
 }
 
 // From far off, figures are drawn this many times larger than life.

@@ -32,6 +32,10 @@ pub fn figures(vote: Election, seconds: F32, boost: F32) -> List<Figure> {
   })
 }
 
+pub fn grown_goose(vote: Election, family: Family, seconds: F32, boost: F32) -> Figure {
+  figures(vote, seconds, boost)[family * family_size]
+}
+
 // It runs from 0 on the ground to 1 at the ceiling.
 fn altitude(vote: Election, family: Family, seconds: F32) -> F32 {
   shooed_at = vote.flights.shooed_at[family] else return 0

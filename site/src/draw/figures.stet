@@ -1,8 +1,8 @@
 // The leading characters, who are drawn over everything else so that they can't be lost.
 import gpu
 import graphics { RenderPass }
-import shading { Quad, Rgba, Vec2, direction, srgb, vec2 }
-import ../cast/figure { Figure, boost }
+import shading { Quad, Rgba, Vec2, srgb, vec2 }
+import ../cast/figure { Figure, boost, border, waist }
 import ../geometry { oval }
 import ./goose
 import ./latecomer
@@ -11,9 +11,6 @@ import ./paint { Paint }
 import ./palette
 import ./politicians
 import ./pomp
-
-// A figure turns about this point.
-const waist = vec2(0, -5)
 
 const pallor = srgb(0xe4f0ff)
 
@@ -34,9 +31,7 @@ pub fn draw(edit pass: RenderPass, all: [Figure], eye: Lens) {
 }
 
 fn color_at(figure: Figure, on_ground: Vec2, eye: Lens) -> Rgba {
-  raised = vec2(on_ground.x * figure.facing, on_ground.y + figure.lift / figure.scale)
-  point = ((raised - waist).rotate(direction(-figure.tilt)) + waist)
-    / vec2(1 + figure.squash, 1 - figure.squash)
+  point = figure.on_body(on_ground)
   var body = Paint { blur: eye.pixel / figure.scale, line: 0.28 }
   match figure.kind {
     :rhubarb => politicians.rhubarb(edit body, point, figure.fuss, eye.time)
@@ -53,7 +48,7 @@ fn color_at(figure: Figure, on_ground: Vec2, eye: Lens) -> Rgba {
     backing.fill(oval(on_ground, Vec2.zero(), vec2(4.4, 1.7)), palette.ink, 0.75)
   }
 
-  backing.fill(body.silhouette - 0.7, palette.cream)
+  backing.fill(body.silhouette - border, palette.cream)
   color = body.color + backing.color * (1 - body.color.a)
   if figure.is_ghost { color.mix(pallor.opaque() * color.a, 0.27) * 0.82 } else { color }
 }

@@ -1,7 +1,16 @@
 import shading { Vec2, abs, direction, vec2 }
+import ../cast/figure { Figure }
 import ../geometry { disc, oval, stroke }
 import ./paint { Paint }
 import ./palette { beak, cream, ink }
+
+// Whether a goose is drawn over this point of the town. Its border counts, and its shadow doesn't.
+pub fn covers(bird: Figure, boost: F32, in_town: Vec2) -> Bool {
+  sized = Figure { ..bird, scale: bird.scale * boost }
+  var canvas = Paint { blur: 1, line: 0 }
+  paint(edit canvas, sized.on_body((in_town - sized.foot) / sized.scale), bird.fuss, bird.wings)
+  canvas.silhouette <= figure.border
+}
 
 // A goose that faces right, and opens its beak as `honk` goes from 0 to 1.
 pub fn paint(edit canvas: Paint, point: Vec2, honk: F32, wings: F32) {
