@@ -85,7 +85,7 @@ view Page() {
   >
     <canvas
       role="img"
-      aria-label="A town full of voters in sacks. Tap to drum and to walk, or use Space and the arrow keys."
+      aria-label="A town full of voters in sacks. Tap to drum and to walk, or use Space and the arrow keys. Tap a goose, or press G, to shoo it."
       on.mount={@screen = element}
       on.pointerdown={input.press(event)}
       on.pointermove={input.move(event)}

@@ -816,6 +816,19 @@ fn everything_fits(tab: BrowserTab, width: Int, height: Int) -> Bool {
   })
 }
 
+test "the hint says that I can shoo a goose, and everything still fits" {
+  set_time_limit(4m)
+  (width, height) = each((960, 600), (390, 760))
+  tab = visit.open_town(7, width, height, votes: 3000)
+  wait(200ms)
+  tab.press("space")
+  wait(200ms)
+  expect tab.is_visible(
+    "Tap a beat on the town, or use Space and the arrows. Tap a goose, or press G, to shoo it."
+  )
+  expect everything_fits(tab, width, height) and not tab.overflows_horizontally(css(".controls"))
+}
+
 test "the page answers while the historians count, and then has room for the verdict and my record" {
   set_time_limit(15m)
   tab = visit.open_town(4, 390, 760, votes: 3000)

@@ -9,7 +9,7 @@ import ./world { Subject }
 
 table hint(mood: Mood, volume: Volume) -> Str {
   _             | :soft => "Tap slowly in a candidate's ring to hold them back."
-  :ready        | _     => "Tap a beat on the town, or use Space and the arrows."
+  :ready        | _     => "Tap a beat on the town, or use Space and the arrows. Tap a goose, or press G, to shoo it."
   :keeping_time | _     => "You're holding your last tempo. Tap anywhere to march there."
   :napping      | _     => "You've gone back to bed. Tap the town to pick the drum up."
 }
