@@ -123,6 +123,17 @@ pub type World {
       and (other.election.crowd.now == @election.crowd.now or other.election.ending() is not none)
   }
 
+  // A goose's ten seconds begin just as it's shooed from the ground, and nothing else changes them.
+  claim every method {
+    every family: Family {
+      @election.flights.shooed_at[family] == (old @election).flights.shooed_at[family]
+        or (not (old @election).is_flying(family)
+          and @election.flights.shooed_at[family] == old @election.crowd.now)
+    }
+  }
+
+  claim every method except [obey, shoo] { @election.flights == old @election.flights }
+
   // A verdict has the true endings of both races, and gives credit just if their results differ.
   claim if @verdict is some(judged) {
     @election.ending() == judged.with_you
@@ -215,6 +226,14 @@ pub fn World.obey(edit self, command: Command) {
 
   // Only its own button switches the lullaby.
   claim (@drummer.volume != old @drummer.volume) == (command is :toggle_lullaby)
+
+  // Only G or a finished tap shoos a goose, and then it does nothing else but make it honk.
+  claim if @election.flights != old @election.flights {
+    command is :shoo | :tap(_)
+      and @election.drum == old @election.drum
+      and identical(@drummer, old @drummer)
+      and @noises == old @noises + [Noise.honk]
+  }
 
   match command {
     :beat => {

@@ -6,9 +6,11 @@ import ../rules/camp { Camp }
 import ../rules/crowd { Crowd, has_just_landed, headcount, is_beside }
 import ../rules/drum { Drum, Volume }
 import ../rules/flights { Family, Flights }
+import ../rules/floor { Floor, Neighbors }
 import ../rules/race { Race, Thump }
 import ../rules/spot { Spot }
 import ../rules/verdict { Ending }
+import ../rules/voter { Voter }
 import ../town/plan
 import ../town/town { Town }
 import ./geese
@@ -28,6 +30,9 @@ pub type Election {
 }
   // So `step` is the only way for a voter to change, or for a candidate to move.
   claim every method except [step] { identical(@crowd, old @crowd) and @race == old @race }
+
+  // Only a shoo sends a goose up, so nothing else can shorten its flight or prolong it.
+  claim every method except [shoo] { @flights == old @flights }
 
 pub fn Election.new(seed: u32, votes: Size = votes_each) -> Election {
   proved require votes <= votes_each
@@ -160,6 +165,27 @@ pub proof fn both_camps_are_shown_one_race(vote: Election, swapped: Election) {
   claim identical(vote.outlook().birds, swapped.outlook().birds)
 }
 
+// Someone who lands within 4 spots of a goose on the ground is tripped. Anyone else moves just as
+// they would in a town with no geese, whatever is overhead.
+pub proof fn only_geese_on_the_ground_trip(
+  vote: Election,
+  person: Voter,
+  neighbors: Neighbors,
+  floor: Floor,
+) {
+  spec seen = vote.outlook()
+  spec is_in_the_way = any family: Family {
+    not vote.is_flying(family) and vote.goose(family).is_within(4, person.at)
+  }
+
+  claim steering.choose(person, neighbors, floor, vote.town, seen)
+    == if is_in_the_way {
+      :trip(2500)
+    } else {
+      steering.choose(person, neighbors, floor, vote.town, Outlook { ..seen, birds: [] })
+    }
+}
+
 // Once the race is over, both camps make for the finish, to see the swearing-in.
 fn Election.rallying_point(self, side: Camp) -> Spot {
   if @race.outcome() is none { @candidate(side) } else { nearest_spot(@course(race.finish)) }
@@ -173,11 +199,24 @@ pub fn Election.repeat_beat(edit self, at: Spot, volume: Volume) {
   @drum.repeat(at, @crowd.now, volume)
 }
 
-pub fn Election.shoo(edit self, family: Family) { @flights.shoo(family, @crowd.now) }
+pub fn Election.shoo(edit self, family: Family) {
+  claim every bird: Family {
+    @flights.shooed_at[bird]
+      == if bird == family and not (old self).is_flying(bird) {
+        some(@crowd.now)
+      } else {
+        (old @flights).shooed_at[bird]
+      }
+  }
+
+  @flights.shoo(family, @crowd.now)
+}
 
 pub fn Election.is_flying(self, family: Family) -> Bool { @flights.is_up(family, @crowd.now) }
 
 pub fn Election.walking_geese(self) -> List<Family> {
+  claim every family: Family { result.has(family) == not @is_flying(family) }
+
   flights.all.filter(family => not @is_flying(family))
 }
 
@@ -187,6 +226,17 @@ pub fn Election.goose(self, family: Family) -> Spot {
 }
 
 pub fn Election.goose_to_shoo(self, from: Spot) -> Family? {
+  claim if result is some(chosen) {
+    not @is_flying(chosen) and @goose(chosen).is_within(34, from)
+  }
+
+  claim every family: Family {
+    if not @is_flying(family) and @goose(family).is_within(34, from) {
+      result is some(chosen)
+        and @goose(chosen).squared_distance(from) <= @goose(family).squared_distance(from)
+    }
+  }
+
   nearest = try @walking_geese().min_by(family => @goose(family).squared_distance(from))
   if @goose(nearest).is_within(geese.shooing_reach, from) { nearest } else { none }
 }

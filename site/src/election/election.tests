@@ -1,4 +1,3 @@
-import ../rules/voter { Voter }
 import ../town/signposts
 
 // They're spread over the towns that the page picks from, and end with the last that has an

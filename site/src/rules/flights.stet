@@ -11,9 +11,15 @@ pub type Flights { pub readonly shooed_at: [Int?; families] = [none; families] }
 
 pub fn Flights.new() -> Flights { Flights {} }
 
-pub fn Flights.is_empty(self) -> Bool { @shooed_at.all(time => time is none) }
+pub fn Flights.is_empty(self) -> Bool {
+  claim result == every family: Family { @shooed_at[family] is none }
+
+  @shooed_at.all(time => time is none)
+}
 
 pub fn Flights.is_up(self, family: Family, now: Int) -> Bool {
+  claim result == (@shooed_at[family] is some(shooed) and now - shooed < 10_000)
+
   @shooed_at[family] is some(time) and now < time + flight_time
 }
 
