@@ -24,7 +24,7 @@ A goose bowls over anyone who lands within 4 spots of it. Shoo it, and it honks 
 
 - A tap has to begin on the grown goose as it's drawn, white border and all, even if someone stands in front of it. The ten seconds begin when the tap ends, and go by the race's clock, so they pause when the race does.
 - A shoo is only a shoo. It plays no beat, doesn't walk you, and leaves the drum down if it's down. A drag or a pinch that begins on a goose shoos nothing, and is silent.
-- A tap on a gosling, a shadow, a goose in the air or the goose that reads the oath is an ordinary tap. If G shoos a goose while your finger is on it, that tap does nothing more.
+- A tap that's only on a gosling, a shadow, a goose in the air or the goose that reads the oath is an ordinary tap. If G shoos a goose while your finger is on it, that tap does nothing more.
 - G reaches 34 spots even with **Lullaby** on, and holding it down shoos only once.
 - A shoo can change who wins, so it counts as taking part: the ghosts set out, and the crier won't say that you slept through it. Their geese stay on the ground.
 
@@ -58,7 +58,7 @@ From the crowd's first beat or your first shoo, pale ghosts run *the race withou
 - Tested: each voter's first landing is drawn from the town's seed, and owes nothing to their place, their camp or anyone else's. The town opens as a jiggle, with no beat that all of it shares, and has rolling bands by 40 seconds.
 - Tested: what a voter makes of what they hear. Neighbors fall into step, and both camps follow the drum. A beat comes from where you stand, in the tempo that you tap.
 - Proved: a drum that's down gives the crowd no beat, and is still down in the next town or a recount. Only a beat, a tap, a key that walks you, Keep time or Drum down picks it up. The next town or a recount always begins with no beat and no ghosts, and without Keep time.
-- You hear the drum as soon as you touch the town. If that turns into a drag or a pinch, the crowd gets no beat.
+- You hear the drum as soon as you touch the town, unless it's on a goose that can be shooed. If that turns into a drag or a pinch, the crowd gets no beat.
 
 **Candidates advance only on their own supporters' landings.**
 - Proved: a thump counts exactly the candidate's own supporters within 12 spots, and those of them who landed in the last 120 milliseconds. A voter in the air counts as being where they'll come down, so the landing itself may have been a hop farther off. Those two numbers alone set the push. Until the race is over, a candidate moves just when the landings come to over a fifth of those supporters, plus four. They never lose ground, and the first one home stays the winner.
@@ -79,13 +79,22 @@ From the crowd's first beat or your first shoo, pale ghosts run *the race withou
 - Tested: that each beat is handed the reach that the button had when it was struck, how it fades, the tempo that's shown, the softer sound and the rings.
 - Only surveyed: that a slow lullaby usually loses a candidate the race. The tests try one town.
 
-**The race without you is exactly the one that you'd see with the drum down, and never affects the real one.**
-- Proved: whatever the commands and however long the frames, the ghosts' race is, to the last voter, what the line-up comes to if it's only stepped. So is the real race until the crowd gets a beat. Until the finish, the ghosts' progress is that of the same moment, or of their own finish.
+**A goose trips nobody while it's in the air, and always comes down ten seconds after it was shooed.**
+- Proved: a voter who lands within 4 spots of a goose on the ground is tripped, unless they're still getting up. Anyone else makes just the move that they would with no geese, whatever is overhead.
+- Proved: a goose that's shooed from the ground is up for exactly ten seconds of the race's clock. No command changes that, and shooing one leaves the others alone. Every town and recount begins with all four on the ground.
+- Proved: only G's command or a finished tap sends a goose up. That honks once, gives the crowd no beat, and leaves the drummer as they were. The goose that's picked for G is the nearest on the ground within 34 spots, if there is one.
+- Tested: which goose a touch is on, at both window sizes and from near and far, that the touch is silent, and that G is measured from you. So are drags, pinches, the goose that reads the oath, how a flight is drawn, and that it keeps to the goose's round.
+
+**A race in which you shoo no goose goes as it did before they could be shooed.**
+- Tested, in town 7: where the voters are after 90 seconds, with the drum and without, and the finishing times.
+
+**The race without you is exactly the one that you'd see with the drum down and no shooing, and never affects the real one.**
+- Proved: whatever the commands and however long the frames, the ghosts' race is, to the last voter, what the line-up comes to if it's only stepped. So is the real race until the crowd gets a beat or a goose is shooed. Until the finish, the ghosts' progress is that of the same moment, or of their own finish.
 - Proved: each tick of the real race is its own step, in which the ghosts have no part, and the historians' counting leaves it alone. A recount is the line-up that the town's number and the crowd's size give.
 - Tested: where the ghosts are drawn and marked, that they're pale and behind the candidates, and that they leave at the finish. So are the counting's share of each frame, and that it gets to the end.
 
 **The verdict and your record credit you with just the results that you changed.**
-- Proved: a verdict has the real race's result and time, and those that the line-up gives with the drum down. It says that you swung it just if the two results differ, and that you slept just if no ghosts set out. They set out for any beat that the crowd gets before the finish, and for nothing else.
+- Proved: a verdict has the real race's result and time, and those that the line-up gives if it's left alone. It says that you swung it just if the two results differ, and that you slept just if no ghosts set out. They set out for any beat that the crowd gets or goose that's shooed before the finish, and for nothing else.
 - Proved: the record changes only with a verdict, and then only for that town, which has its latest. No verdict comes once you've left, and the record lasts into the next town or a recount. The score counts the towns in it, and those that you swung.
 - Tested: the crier's words, that the verdict comes and stays for eight seconds, and that the scoreboard shows the score. All of the panels and buttons fit at 960x600 and at 390x760.
 
@@ -97,7 +106,7 @@ From the crowd's first beat or your first shoo, pale ghosts run *the race withou
 - The claims take the 1.1 seconds, 12 spots and 120 milliseconds from the code, so only tests hold those numbers.
 - None is about what's drawn, or about which command a tap or a key gives.
 
-The rest is only tested: the town's layout, that voters keep to the streets, the controls, when the drum is heard, and the crier. The page's tests run a twin of the world, and look where it says for voters, flour, the fallen and their floating "HA"s, the candidates, the drummer, a goose, the buildings, the monuments, the hat and the confetti. Nobody has listened to the sound, and it has only been drawn on a software GPU.
+The rest is only tested: the town's layout, that voters keep to the streets, the controls, when the drum is heard, and the crier. The page's tests run a twin of the world, and look where it says for voters, flour, the fallen and their floating "HA"s, the candidates, the drummer, a goose on foot and in the air, the buildings, the monuments, the hat and the confetti. Nobody has listened to the sound, and it has only been drawn on a software GPU.
 
 ### A survey of races
 
