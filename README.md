@@ -41,7 +41,9 @@ From the crowd's first beat or your first shoo, pale ghosts run *the race withou
 
 ## The rules it keeps
 
-`stet prove` checks the proofs, and `stet test` runs the tests. The first four rules are claimed together on `Election.step`, which is one tick of the race, and those about the ghosts and the verdict on `World`. It's proved that no command of yours changes a voter or a candidate directly. **Next town** and **Recount** start a new election.
+`stet prove` checks the proofs, and `stet test` runs the tests. The first four rules are claimed together on `Election.step`, which is one tick of the race, and those about the ghosts and the verdict on `World`. It's proved that nothing you do changes a voter or a candidate directly. **Next town** and **Recount** start a new election.
+
+All times here go by the race's clock. That pauses with the race, and runs slow if the page draws fewer than ten frames a second.
 
 **The camps are exactly equal in number and ability.**
 - Proved: an election begins with the number of voters that's asked for in each camp. They come in pairs, one from each camp, with the same natural tempo, stride and clumsiness. Everyone begins on their feet, in their own tempo. Nobody ever joins, leaves, changes sides or changes ability. Both candidates are moved by the same rule, at the same moment.
@@ -54,11 +56,13 @@ From the crowd's first beat or your first shoo, pale ghosts run *the race withou
 
 **Rhythm passes only between neighbors, or from your drum.**
 - Proved: a voter's rhythm changes only when they come down. If they trip, it goes back to their natural tempo. If they land, it's worked out from their own, from exactly those who are on their feet within four spots at that moment, and from the drum, and nothing else comes into it.
-- Proved: a beat is heard just within its reach, for 1.1 seconds, and a beat that's farther off or older does nothing. A voter who hears no neighbor and no drum keeps their tempo, or drifts back toward their natural one. The crowd only gets a beat when you play one, finish a tap, or have the drum keep time. After its first beat, a stroke either keeps the drum's tempo, or sets it to the gap since the last, or else to half of that if it's loud and to the slowest if it's soft.
+- Proved: voters hear only the latest beat, and just while it's within reach and no more than 1.1 seconds old. A voter who hears no neighbor and no drum keeps their tempo, or drifts back toward their natural one.
+- Proved: the crowd only gets a beat when you play one, finish a tap, or have the drum keep time.
+- Proved: after the first beat, one that you play can change the tempo only to the gap since the last, to half of that gap if it's loud, or to the slowest if it's soft.
 - Tested: each voter's first landing is drawn from the town's seed, and owes nothing to their place, their camp or anyone else's. The town opens as a jiggle, with no beat that all of it shares, and has rolling bands by 40 seconds.
-- Tested: what a voter makes of what they hear. Neighbors fall into step, and both camps follow the drum. A beat comes from where you stand, in the tempo that you tap.
+- Tested: what a voter makes of what they hear. Neighbors fall into step, and both camps follow the drum. A beat comes from where you stand, in the tempo that you tap, and **Keep time** holds that tempo.
 - Proved: a drum that's down gives the crowd no beat, and is still down in the next town or a recount. Only a beat, a tap, a key that walks you, Keep time or Drum down picks it up. The next town or a recount always begins with no beat and no ghosts, and without Keep time.
-- You hear the drum as soon as you touch the town, unless it's on a goose that can be shooed. If that turns into a drag or a pinch, the crowd gets no beat.
+- You hear the drum as soon as you touch the town, unless it's on a goose that can be shooed. If that turns into a drag or a pinch, the crowd gets no beat. A tap's beat dates from the touch, so if you hold it for over 1.1 seconds, no voter hears it.
 
 **Candidates advance only on their own supporters' landings.**
 - Proved: a thump counts exactly the candidate's own supporters within 12 spots, and those of them who landed in the last 120 milliseconds. A voter in the air counts as being where they'll come down, so the landing itself may have been a hop farther off. Those two numbers alone set the push. Until the race is over, a candidate moves just when the landings come to over a fifth of those supporters, plus four. They never lose ground, and the first one home stays the winner.
@@ -74,28 +78,29 @@ From the crowd's first beat or your first shoo, pale ghosts run *the race withou
 - Tested, on generated seeds: every street spot has a way on, and a lone voter can follow it away from any curb. Where the flow parts at a curb, they may dither first, in rare cases for a minute.
 
 **Every beat, soft or loud, is heard alike by both camps, and only within its own reach.**
-- Proved: a voter of either camp hears a soft beat just within 8 spots, and a loud one just within 34. Both are as loud at the center. A beat that the drum takes has the place and reach that it's handed. A soft one that comes one to two seconds after the last has the slowest tempo.
-- Proved: only its own command switches the lullaby. That plays no beat and leaves the drum down, and it lasts into the next town or a recount.
-- Tested: that each beat is handed the reach that the button had when it was struck, how it fades, the tempo that's shown, the softer sound and the rings.
+- Proved: a voter of either camp hears a soft beat just within 8 spots, and a loud one just within 34. Both are as loud at the center. A soft beat that you play one to two seconds after the last has the slowest tempo.
+- Proved: no other control switches **Lullaby**. Switching it plays no beat and leaves the drum down, and it's the same at the start of the next town or a recount.
+- Tested: that each beat, including those of **Keep time**, is as soft or loud as the button was when it was struck. So are how it fades, the tempo that's shown, the softer sound and the rings.
 - Only surveyed: that a slow lullaby usually loses a candidate the race. The tests try one town.
 
 **A goose trips nobody while it's in the air, and always comes down ten seconds after it was shooed.**
 - Proved: a voter who lands within 4 spots of a goose on the ground is tripped, unless they're still getting up. Anyone else makes just the move that they would with no geese, whatever is overhead.
-- Proved: a goose that's shooed from the ground is up for exactly ten seconds of the race's clock. No command changes that, and shooing one leaves the others alone. Every town and recount begins with all four on the ground.
-- Proved: only G's command or a finished tap sends a goose up. That honks once, gives the crowd no beat, and leaves the drummer as they were. The goose that's picked for G is the nearest on the ground within 34 spots, if there is one.
-- Tested: which goose a touch is on, at both window sizes and from near and far, that the touch is silent, and that G is measured from you. So are drags, pinches, the goose that reads the oath, how a flight is drawn, and that it keeps to the goose's round.
+- Proved: a goose that's shooed from the ground is up for exactly ten seconds. Nothing you do in that race changes that, and shooing one leaves the others alone. Every town and recount begins with all four on the ground.
+- Proved: only G or a finished tap can send a goose up. A shoo makes one honk, gives the crowd no beat, and leaves the drummer as they were. G's search finds the nearest goose on the ground within 34 spots, if there is one.
+- Tested: that G searches from where you stand, and shoos the goose that it finds. A tap shoos the goose that it began on, at both window sizes and from near and far, and plays no drum. Drags, pinches and taps on the goose that reads the oath shoo nothing.
+- Tested: that a goose trips people where it's drawn, how a flight looks, and that it keeps to the goose's round.
 
 **A race in which you shoo no goose goes as it did before they could be shooed.**
 - Tested, in town 7: where the voters are after 90 seconds, with the drum and without, and the finishing times.
 
 **The race without you is exactly the one that you'd see with the drum down and no shooing, and never affects the real one.**
-- Proved: whatever the commands and however long the frames, the ghosts' race is, to the last voter, what the line-up comes to if it's only stepped. So is the real race until the crowd gets a beat or a goose is shooed. Until the finish, the ghosts' progress is that of the same moment, or of their own finish.
-- Proved: each tick of the real race is its own step, in which the ghosts have no part, and the historians' counting leaves it alone. A recount is the line-up that the town's number and the crowd's size give.
+- Proved: whatever you do and however fast the frames come, the ghosts run the race that the same line-up would run if it were left alone, to the last voter. So does the real race, until the crowd gets a beat or a goose is shooed. During the race the ghosts keep to its clock, and wait if they finish first.
+- Proved: neither the ghosts nor the historians' counting changes the real race. A recount begins from the same line-up as any other race with that town and crowd size.
 - Tested: where the ghosts are drawn and marked, that they're pale and behind the candidates, and that they leave at the finish. So are the counting's share of each frame, and that it gets to the end.
 
 **The verdict and your record credit you with just the results that you changed.**
-- Proved: a verdict has the real race's result and time, and those that the line-up gives if it's left alone. It says that you swung it just if the two results differ, and that you slept just if no ghosts set out. They set out for any beat that the crowd gets or goose that's shooed before the finish, and for nothing else.
-- Proved: the record changes only with a verdict, and then only for that town, which has its latest. No verdict comes once you've left, and the record lasts into the next town or a recount. The score counts the towns in it, and those that you swung.
+- Proved: a verdict has the real race's result and time, and those that the line-up gives if it's left alone. It says that you swung it exactly when the two results differ. It says that you slept exactly when the crowd got no beat and no goose was shooed before the finish.
+- Proved: the record changes only with a verdict, and then only for that town, which counts by its latest verdict. No verdict comes once you've left, and the record lasts into the next town or a recount. The score counts the towns in it, and those that you swung.
 - Tested: the crier's words, that the verdict comes and stays for eight seconds, and that the scoreboard shows the score. All of the panels and buttons fit at 960x600 and at 390x760.
 
 ### Where the proofs stop
@@ -104,7 +109,8 @@ From the crowd's first beat or your first shoo, pale ghosts run *the race withou
 - They rely on Stet's own libraries, such as its random numbers, working as described.
 - The claims about rhythm and steering use the code's own formulas. So they say what those may depend on, and not that they're well tuned.
 - The claims take the 1.1 seconds, 12 spots and 120 milliseconds from the code, so only tests hold those numbers.
-- None is about what's drawn, or about which command a tap or a key gives.
+- They limit what your controls can do, and most would hold if the controls did nothing. That a tap, Space or G really plays a beat or shoos a goose is only tested.
+- None is about the page itself: what it draws, how it reads taps and keys, or when it moves on to the next town.
 
 The rest is only tested: the town's layout, that voters keep to the streets, the controls, when the drum is heard, and the crier. The page's tests run a twin of the world, and look where it says for voters, flour, the fallen and their floating "HA"s, the candidates, the drummer, a goose on foot and in the air, the buildings, the monuments, the hat and the confetti. Nobody has listened to the sound, and it has only been drawn on a software GPU.
 
