@@ -448,6 +448,30 @@ test "the camera follows the race until it's told otherwise" {
   expect page.tab.attribute("Town", "aria-pressed") == "true"
 }
 
+// Both candidates are drawn where the twin has them, and nothing hides their heads or their feet.
+fn shows_both_candidates(edit page: Visit) -> Bool {
+  page.draw()
+  [(Kind.rhubarb, 0xff3d7f), (Kind.custard, 0xffcf33)].all(
+    ((kind, sack)) => looks_like(page.color_on(kind, vec2(-1.5, -3.5)), sack)
+      and not [vec2(0, -13), vec2(0, 0)].any(point => page.hides(kind, point))
+  )
+}
+
+test "on a phone, a leader who's far ahead is still in sight" {
+  set_time_limit(10m)
+  var page = Visit(18, votes: 3000, width: 390, height: 760, has_touch: true)
+  wait(84800ms)
+  expect shows_both_candidates(edit page)
+}
+
+test "on a phone that's on its side, both candidates are in sight" {
+  set_time_limit(10m)
+  var page = Visit(7, votes: 3000, width: 760, height: 390, has_touch: true)
+  wait(70s)
+  expect shows_both_candidates(edit page)
+  expect page.tab.texts(css("output")) == ["38%", "31%"]
+}
+
 test "the keyboard zooms in and out, as the wheel does" {
   set_time_limit(4m)
   var page = Visit(1, votes: 3000)

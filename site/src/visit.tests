@@ -9,9 +9,10 @@ import ./world { Command, World }
 // `began` is when the page's stopwatch would have shown 0.
 pub data Visit { tab: BrowserTab, twin: World, window: Vec2, began: Moment }
 
-pub fn open_town(seed: u32, width: Int, height: Int, votes: Size = 20_000) -> BrowserTab {
+pub fn open_town(seed: u32, width: Int, height: Int, votes: Size = 20_000, has_touch: Bool = false) -> BrowserTab {
   tab = open_blank_tab()
   tab.add_gpu()
+  if has_touch { tab.add_touch_screen() }
   tab.resize(width, height)
   tab.set_frame_rate(10)
   tab.set_gpu_drawing(false)
@@ -26,11 +27,11 @@ pub fn draw_frames(tab: BrowserTab) {
   tab.set_gpu_drawing(false)
 }
 
-pub fn Visit.new(seed: u32, votes: Size = 20_000, width: Int = 480, height: Int = 400) -> Visit {
+pub fn Visit.new(seed: u32, votes: Size = 20_000, width: Int = 480, height: Int = 400, has_touch: Bool = false) -> Visit {
   window = vec2(F32(width), F32(height))
   var twin = World(Election(seed, votes))
   twin.resize(window.x / window.y)
-  Visit { tab: open_town(seed, width, height, votes), twin, window, began: Clock.now() }
+  Visit { tab: open_town(seed, width, height, votes, has_touch), twin, window, began: Clock.now() }
 }
 
 // Runs the twin until it agrees with the page's stopwatch. That stops at the finish, so after that
@@ -97,11 +98,12 @@ pub fn Visit.pixel_on(self, kind: figure.Kind, point: Vec2) -> Vec2 {
   (@twin.camera.to_window(@place_on(kind, point)) * @window).map(F32.round)
 }
 
-// Whether one of the page's panels covers that point.
+// Whether that point is outside the window, or one of the page's panels covers it.
 pub fn Visit.hides(self, kind: figure.Kind, point: Vec2) -> Bool {
   seen = @twin.camera.to_window(@place_on(kind, point)) * @window
   pixel = BoundingBox { x: F64(seen.x), y: F64(seen.y), width: 1, height: 1 }
-  @tab.bounding_boxes(css(".panel")).any(panel => panel.overlaps(pixel))
+  not pixel.overlaps(@tab.bounding_box(css("canvas")))
+    or @tab.bounding_boxes(css(".panel")).any(panel => panel.overlaps(pixel))
 }
 
 // Whether a color is close to one that's written as in CSS. There's slack for shading.
