@@ -9,7 +9,13 @@ import ./world { Command, World }
 // `began` is when the page's stopwatch would have shown 0.
 pub data Visit { tab: BrowserTab, twin: World, window: Vec2, began: Moment }
 
-pub fn open_town(seed: u32, width: Int, height: Int, votes: Size = 20_000, has_touch: Bool = false) -> BrowserTab {
+pub fn open_town(
+  seed: u32,
+  width: Int,
+  height: Int,
+  votes: Size = 20_000,
+  has_touch: Bool = false,
+) -> BrowserTab {
   tab = open_blank_tab()
   tab.add_gpu()
   if has_touch { tab.add_touch_screen() }
@@ -27,7 +33,13 @@ pub fn draw_frames(tab: BrowserTab) {
   tab.set_gpu_drawing(false)
 }
 
-pub fn Visit.new(seed: u32, votes: Size = 20_000, width: Int = 480, height: Int = 400, has_touch: Bool = false) -> Visit {
+pub fn Visit.new(
+  seed: u32,
+  votes: Size = 20_000,
+  width: Int = 480,
+  height: Int = 400,
+  has_touch: Bool = false,
+) -> Visit {
   window = vec2(F32(width), F32(height))
   var twin = World(Election(seed, votes))
   twin.resize(window.x / window.y)

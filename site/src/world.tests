@@ -1,4 +1,5 @@
 import random { Rng }
+import shading { direction }
 import ./geometry
 import ./historians
 
@@ -222,6 +223,104 @@ test "in any town, the opening view has both candidates whole, below the panels"
       world.advance(100)
     }
   }
+}
+
+// A window, whose panels leave the town clear from `top` to `bottom`. All are in pixels.
+pub data Screen { window: Vec2, has_touch: Bool, top: F32, bottom: F32 }
+
+pub const screens = [
+  Screen { window: vec2(390, 760), has_touch: true, top: 204, bottom: 507 },
+  Screen { window: vec2(390, 760), has_touch: false, top: 196, bottom: 586 },
+  Screen { window: vec2(760, 390), has_touch: true, top: 130, bottom: 231 },
+  Screen { window: vec2(760, 390), has_touch: false, top: 126, bottom: 258 },
+  Screen { window: vec2(960, 600), has_touch: true, top: 140, bottom: 465 },
+  Screen { window: vec2(960, 600), has_touch: false, top: 131, bottom: 481 },
+]
+
+fn show_on(edit world: World, screen: Screen) { world.resize(screen.window.x / screen.window.y) }
+
+fn Screen.shows(self, world: World, point: Vec2) -> Bool {
+  pixel = world.camera.to_window(point) * @window
+  0 < pixel.x < @window.x and @top < pixel.y < @bottom
+}
+
+// Each candidate as they're drawn, however they're tilted, with their shadow and their ring's
+// middle.
+fn Screen.shows_candidates(self, world: World) -> Bool {
+  boost = figure.boost(world.camera.view())
+  Camp.all.all(side => {
+    hopeful = world.figures()[Int(side)]
+    waist = hopeful.foot + figure.waist * boost - vec2(0, hopeful.lift)
+    body = [vec2(0, -9), vec2(-4, 5), vec2(4, 5)].map(
+      point => waist + point.rotate(direction(hopeful.tilt)) * vec2(hopeful.facing, 1) * boost
+    )
+    ground = [hopeful.foot + vec2(0, 2) * boost, world.election.whereabouts(side)]
+    (body + ground).all(point => @shows(world, point))
+  })
+}
+
+// One race is watched on every screen at once. Now and then the windows change, or the view is
+// thrown somewhere else before Race is chosen again.
+test "the Race view has both candidates in sight on any screen, and closes in when they're near" {
+  set_time_limit(10m)
+  seed = u32(each(0..6))
+  lulled = [none, some(Camp.rhubarb), some(Camp.custard)][seed % 3]
+  var rng = random.new(seed), world = World(Election(seed, votes: 3000))
+  var cameras = screens.map(_ => world.camera), due: F32 = 10, last_apart: F32 = 5, close_ups = 0
+  world.obey(:toggle_lullaby)
+  while world.election.ending() is none {
+    if world.seconds() > 20 and rng.chance(0.01) {
+      (x, y) = rng.float32_pair()
+      rng.shuffle(edit cameras)
+      cameras[0].pan_and_zoom(vec2(x, y), vec2(y, x) - 0.5, F32(rng.float() * 20 + 0.1))
+      (due, last_apart) = (world.seconds() + 2, world.seconds())
+    }
+
+    gap = world.election.whereabouts(:rhubarb) - world.election.whereabouts(:custard)
+    if gap.length() > 20 { last_apart = world.seconds() }
+    for k, screen in screens {
+      world.camera = cameras[k]
+      show_on(edit world, screen)
+      world.aim_camera(0.1)
+      cameras[k] = world.camera
+      if world.seconds() + 0.1 >= due { expect screen.shows_candidates(world) }
+      if world.seconds() > last_apart + 3 {
+        size = world.camera.view().size
+        expect min(size.x, size.y) < 260
+        close_ups += 1
+      }
+    }
+
+    play_frame(edit world, drumming_on: if world.seconds() > 12 { lulled } else { none }, gap: 1000)
+  }
+
+  expect close_ups > 0
+}
+
+test "town 19's leader is in sight on a phone, however long the lead" {
+  set_time_limit(10m)
+  var world = World(Election(19))
+  show_on(edit world, screens[0])
+  run_for(edit world, 1300)
+  expect world.bulletin.starts_with("Uncle Monty Dollop leads")
+    and screens[0].shows_candidates(world)
+}
+
+test "on a phone, I can tap a lullaby at a candidate's feet for the whole race" {
+  set_time_limit(10m)
+  var world = World(Election(6, votes: 3000))
+  show_on(edit world, screens[0])
+  world.obey(:toggle_lullaby)
+  while world.election.ending() is none {
+    if world.seconds() >= 10 { expect screens[0].shows_candidates(world) }
+    if world.election.crowd.now % 1000 == 0 {
+      tap(edit world, place: world.camera.to_window(world.figures()[0].foot))
+    }
+
+    world.advance(100)
+  }
+
+  expect world.election.race.outcome() == some(:won(:custard))
 }
 
 fn any_command(edit rng: Rng) -> Command {
