@@ -18,6 +18,12 @@ You didn't vote, so you have the drum.
 | Look about | Drag, pinch or turn the wheel, press + or -, or choose **Town**, **Race** or **You**. |
 | Visit a particular town | Open `/?town=7`. On a slow machine, add `&votes=5000` for a smaller crowd. |
 
+## Watching the race
+
+From ten seconds into a race until its finish, the **Race** view keeps both candidates and the ground at their feet clear of the scoreboard, the crier, the buttons and the place where the tempo shows. So it does for you, while you keep time. It stands back as far as that takes, and closes in when they're near each other. If you turn the phone, or choose **Race** after looking elsewhere, it catches up within two seconds.
+
+If the panels leave less than a quarter of the window's height, as in one that's much lower than 390 pixels, the view runs on behind the tempo's label and then the buttons.
+
 ## Shooing the geese
 
 A goose bowls over anyone who lands within 4 spots of it. Shoo it, and it honks and flaps up with its goslings for ten seconds, in which it trips nobody. It keeps to its round overhead, and comes down where it would have walked to. Every town and recount begins with all four on the ground.
@@ -102,6 +108,9 @@ All times here go by the race's clock. That pauses with the race, and runs slow 
 - Proved: a verdict has the real race's result and time, and those that the line-up gives if it's left alone. It says that you swung it exactly when the two results differ. It says that you slept exactly when the crowd got no beat and no goose was shooed before the finish.
 - Proved: the record changes only with a verdict, and then only for that town, which counts by its latest verdict. No verdict comes once you've left, and the record lasts into the next town or a recount. The score counts the towns in it, and those that you swung.
 - Tested: the crier's words, that the verdict comes and stays for eight seconds, and that the scoreboard shows the score. All of the panels and buttons fit at 960x600 and at 390x760.
+
+**In the Race view you can see both candidates, and tap at their feet.**
+- Tested: every frame of six races, with lullabies and without, at 390x760, 760x390 and 960x600, against the panels as they are with a touch screen and with a mouse. The page itself is looked at in two races, on a phone that's upright and one that's on its side.
 
 ### Where the proofs stop
 

@@ -2,7 +2,9 @@
 import browser
 import gpu
 import graphics
+import page
 import ./address
+import ./camera { Strip }
 import ./controls { Controls }
 import ./draw/scene { Scene }
 import ./election/election { Election }
@@ -43,7 +45,7 @@ task play {
     now = await Window.next_frame()
     passed = F32(now - replace(edit last_frame, now))
     graphics.resize_to_display(canvas)
-    world.resize(F32(max(canvas.width, 1)) / F32(max(canvas.height, 1)))
+    world.resize(F32(max(canvas.width, 1)) / F32(max(canvas.height, 1)), clear: clear_strip())
     for command in input.take_commands() {
       world.obey(command)
       if command is :leave_town | :recount { move_on(edit world, edit picture, votes) }
@@ -64,6 +66,16 @@ task play {
     @report = world.report()
     if picture is none { picture = Scene(world.election) }
     if edit picture is some(shown) { shown.draw(canvas, world) }
+  }
+}
+
+// The panels are measured, since their heights depend on the window, the device and their words.
+fn clear_strip() -> Strip {
+  (some(top), some(buttons)) = (page.rect(".top"), page.rect(".controls")) else return Strip {}
+  height = F64(max(Window.size().1, 1))
+  Strip {
+    top: F32((top.y + top.height) / height),
+    bottom: F32((buttons.y - controls.tempo_room) / height),
   }
 }
 

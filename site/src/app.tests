@@ -472,6 +472,16 @@ test "on a phone that's on its side, both candidates are in sight" {
   expect page.tab.texts(css("output")) == ["38%", "31%"]
 }
 
+test "the tempo's label fits in the room that the Race view leaves for it" {
+  set_time_limit(4m)
+  tab = visit.open_town(7, 760, 390, votes: 3000, has_touch: each(true, false))
+  wait(200ms)
+  tab.press("space")
+  wait(200ms)
+  expect tab.bounding_box(css(".controls")).y - tab.bounding_box(css(".tempo")).y
+    <= controls.tempo_room
+}
+
 test "the keyboard zooms in and out, as the wheel does" {
   set_time_limit(4m)
   var page = Visit(1, votes: 3000)

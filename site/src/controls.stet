@@ -7,6 +7,9 @@ import ./rules/drum { Volume }
 import ./sound
 import ./world { Subject }
 
+// The tempo's label comes and goes in this many pixels above the buttons.
+pub const tempo_room = 37.0
+
 table hint(mood: Mood, volume: Volume) -> Str {
   _             | :soft => "Tap slowly in a candidate's ring to hold them back."
   :ready        | _     => "Tap a beat on the town, or use Space and the arrows. Tap a goose, or press G, to shoo it."

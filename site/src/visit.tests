@@ -2,7 +2,9 @@
 // a twin of the one in the tab, and asks the twin where to look in the picture.
 import shading { Vec2, direction, exp, vec2 }
 import test_tabs { BoundingBox, BrowserTab, TestColor, css, open_blank_tab, wait }
+import ./camera { Strip }
 import ./cast/figure
+import ./controls
 import ./election/election { Election }
 import ./world { Command, World }
 
@@ -47,11 +49,19 @@ pub fn Visit.new(
 }
 
 // Runs the twin until it agrees with the page's stopwatch. That stops at the finish, so after that
-// it goes by the time since it last caught up with the race.
+// it goes by the time since it last caught up with the race. The twin takes the panels to have been
+// where they are now.
 pub fn Visit.catch_up(edit self) {
   tenths = @tab.texts(css("time"))[0].cut(' ').0.replace(".", "").to_int()
     else panic("there's no stopwatch")
   if not @tab.texts(css("output")).has("100%") { @began = Clock.now() - 100ms * tenths }
+  (top, buttons) = (@tab.bounding_box(css(".top")), @tab.bounding_box(css(".controls")))
+  clear = Strip {
+    top: F32(top.y + top.height) / @window.y,
+    bottom: F32(buttons.y - controls.tempo_room) / @window.y,
+  }
+
+  @twin.resize(@window.x / @window.y, clear)
   while @twin.election.crowd.now < (Clock.now() - @began).ms() { @twin.advance(100) }
 }
 

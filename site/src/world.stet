@@ -1,6 +1,6 @@
 // Everything that moves, and the clock that moves it.
 import shading { Vec2, vec2 }
-import ./camera { Camera }
+import ./camera { Camera, Strip }
 import ./cast/candidate { Candidate }
 import ./cast/ceremony
 import ./cast/drummer { Drummer, Mood }
@@ -212,7 +212,9 @@ fn World.line_up(self, seed: u32, votes: Size) -> World {
 
 pub fn World.seconds(self) -> F32 { (F32(@election.crowd.now) + @unspent) / 1000 }
 
-pub fn World.resize(edit self, aspect: F32) { @camera.resize(aspect) }
+pub fn World.resize(edit self, aspect: F32, clear: Strip = Strip {}) {
+  @camera.resize(aspect, clear)
+}
 
 pub fn World.obey(edit self, command: Command) {
   // A touch may yet turn into a drag, so the crowd only gets a beat from a tap that's finished.
@@ -492,8 +494,22 @@ fn World.aim_camera(edit self, seconds: F32) {
     :race => {
       // It hangs back a little, since the crowd is behind the candidates.
       var points = Camp.all.map(side => @election.whereabouts(side, lag: 3200))
-      if @drummer.mood == :keeping_time { points.push(@drummer.at) }
-      @camera.frame(points, vec2(130, 150), seconds)
+
+      // A candidate may be drawn to one side of their ring, or still on the way to it.
+      boost = figure.boost(@camera.view())
+      var feet = posed(@candidates, @election, boost).map(it => it.foot)
+        + Camp.all.map(side => @election.whereabouts(side))
+      if @drummer.mood == :keeping_time {
+        points.push(@drummer.at)
+        feet.push(@drummer.at)
+      }
+
+      @camera.frame(points, vec2(130, 150), feet.flat_map(foot => room_at(foot, boost)), seconds)
     }
   }
+}
+
+// Two corners of the room that someone needs to stand here, to keel over and to be bounced.
+fn room_at(foot: Vec2, boost: F32) -> List<Vec2> {
+  [foot - vec2(10, 15) * boost - vec2(4, 12), foot + vec2(10, 4) * boost + vec2(4, 3)]
 }

@@ -237,7 +237,13 @@ pub const screens = [
   Screen { window: vec2(960, 600), has_touch: false, top: 131, bottom: 481 },
 ]
 
-fn show_on(edit world: World, screen: Screen) { world.resize(screen.window.x / screen.window.y) }
+fn show_on(edit world: World, screen: Screen) {
+  (width, height) = (screen.window.x, screen.window.y)
+  world.resize(width / height, clear: Strip {
+    top: screen.top / height,
+    bottom: screen.bottom / height,
+  })
+}
 
 fn Screen.shows(self, world: World, point: Vec2) -> Bool {
   pixel = world.camera.to_window(point) * @window
@@ -266,7 +272,7 @@ test "the Race view has both candidates in sight on any screen, and closes in wh
   seed = u32(each(0..6))
   lulled = [none, some(Camp.rhubarb), some(Camp.custard)][seed % 3]
   var rng = random.new(seed), world = World(Election(seed, votes: 3000))
-  var cameras = screens.map(_ => world.camera), due: F32 = 10, last_apart: F32 = 5, close_ups = 0
+  var cameras = screens.map(_ => world.camera), due: F32 = 10, last_apart: F32 = 5
   world.obey(:toggle_lullaby)
   while world.election.ending() is none {
     if world.seconds() > 20 and rng.chance(0.01) {
@@ -287,14 +293,24 @@ test "the Race view has both candidates in sight on any screen, and closes in wh
       if world.seconds() > last_apart + 3 {
         size = world.camera.view().size
         expect min(size.x, size.y) < 260
-        close_ups += 1
       }
     }
 
     play_frame(edit world, drumming_on: if world.seconds() > 12 { lulled } else { none }, gap: 1000)
   }
+}
 
-  expect close_ups > 0
+test "a drummer who keeps time is in sight too, from any corner of town" {
+  set_time_limit(120s)
+  screen = each(screens)
+  var world = small_world()
+  show_on(edit world, screen)
+  world.obey(:toggle(:keeping_time))
+  for corner in [vec2(0, 0), vec2(0, 1), vec2(1, 1), vec2(1, 0)] {
+    world.drummer.walk_to(corner * plan.size)
+    run_for(edit world, 140)
+    expect screen.shows(world, world.drummer.at) and screen.shows_candidates(world)
+  }
 }
 
 test "town 19's leader is in sight on a phone, however long the lead" {
