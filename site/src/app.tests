@@ -584,6 +584,80 @@ test "beats aren't saved up while the GPU is away" with Speakers = FakeSpeakers 
   expect beats_heard() == 1
 }
 
+// Clicks or taps whatever is at this pixel of the window.
+fn tap_at(tab: BrowserTab, x: F64, y: F64, by_finger: Bool = false) {
+  if by_finger {
+    tab.finger_down(css("body"), x, y)
+    tab.finger_up()
+  } else {
+    tab.point_at(css("body"), x, y)
+    tab.pointer_down()
+    tab.pointer_up()
+  }
+}
+
+fn click_on(tab: BrowserTab, selector: Str) {
+  panel = tab.bounding_box(css(selector))
+  tap_at(tab, panel.x + panel.width / 2, panel.y + panel.height / 2)
+}
+
+fn shows_drummer(edit page: Visit) -> Bool {
+  page.draw()
+  looks_like(page.color_on(:drummer, vec2(-3.4, -9.8)), 0x4df3ff)
+}
+
+test "I can click the scoreboard and the crier, and still have slept through it"
+    with Speakers = FakeSpeakers {} {
+  set_time_limit(15m)
+  var page = Visit(7, votes: 3000, width: 960, height: 600)
+  wait(10s)
+  for panel in [".scoreboard", ".crier"] {
+    click_on(page.tab, panel)
+    wait(2s)
+    expect beats_heard() == 0 and page.tab.count(css(".tempo")) == 0
+  }
+
+  expect ghost_marks(page.tab) == [] and shows_drummer(edit page)
+  wait(175s)
+  expect page.tab.texts(css(".crier"))
+    == ["You slept through it. Rhubarb won in 162.9 s, with you or without you."]
+}
+
+test "a click on the scoreboard or the crier leaves the drum down" {
+  set_time_limit(4m)
+  tab = visit.open_town(7, 960, 600, votes: 3000)
+  wait(200ms)
+  tab.click("Drum down")
+  for panel in [".scoreboard", ".crier"] {
+    click_on(tab, panel)
+    wait(200ms)
+    expect pressed(tab) == [false, true]
+  }
+}
+
+test "a click between the scoreboard and the crier is a beat and a walk, and so is one on the tempo"
+    with Speakers = FakeSpeakers {} {
+  set_time_limit(8m)
+  var page = Visit(7, votes: 3000, width: 960, height: 600)
+  wait(10s)
+  for k, pixel in [vec2(450, 50), vec2(480, 495)] {
+    if k == 1 {
+      label = page.tab.bounding_box(css(".tempo"))
+      expect label.x < 480 < label.x + label.width and label.y < 495 < label.y + label.height
+    }
+
+    page.catch_up()
+    from = page.twin.drummer.at
+    page.twin.obey(:touch(pixel / page.window))
+    page.act(:tap(pixel / page.window), tab => tap_at(tab, F64(pixel.x), F64(pixel.y)))
+    wait(700ms)
+    expect shows_drummer(edit page) and (page.twin.drummer.at - from).length() > 20
+    expect beats_heard() == k + 1
+  }
+
+  expect page.tab.texts(css(".tempo")) == ["60 beats a minute"]
+}
+
 fn honks_heard() -> Int { Speakers.play.calls.count(call => call.args.noise == :honk) }
 
 test "G sends a goose flapping up over its shadow, with one honk" with Speakers = FakeSpeakers {} {
