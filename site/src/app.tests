@@ -658,6 +658,42 @@ test "a click between the scoreboard and the crier is a beat and a walk, and so 
   expect page.tab.texts(css(".tempo")) == ["60 beats a minute"]
 }
 
+// Any panel that's added later is tried too.
+test "a tap counts just where the town or the tempo's label shows, on either side of every edge"
+    with Speakers = FakeSpeakers {} {
+  set_time_limit(10m)
+  device = each(world.screens)
+  (width, height) = (device.window.x.to_int_clamped(), device.window.y.to_int_clamped())
+  tab = visit.open_town(7, width, height, votes: 200, has_touch: device.has_touch)
+  wait(200ms)
+  tab.press("space")  // The tempo's label shows from now on.
+  wait(100ms)
+  solid = css(".panel:not(.tempo)")
+  for k in 0..tab.count(solid) {
+    for (across, down) in [(-1.0, 0.0), (1.0, 0.0), (0.0, -1.0), (0.0, 1.0)] {
+      for outside in [3.0, -1.0] {
+        panel = tab.bounding_boxes(solid)[k]
+        x = panel.x + panel.width / 2 + across * (panel.width / 2 + outside)
+        y = panel.y + panel.height / 2 + down * (panel.height / 2 + outside)
+
+        // A finger that close to a button may be taken to mean it.
+        if device.has_touch and outside < 0 and k == tab.count(solid) - 1 { continue }
+        heard = beats_heard()
+        tap_at(tab, x, y, by_finger: device.has_touch)
+        wait(100ms)
+        expect beats_heard() == heard + (if outside > 0 { 1 } else { 0 })
+
+        tab.press_in("Drum down", "enter")
+        tap_at(tab, x, y, by_finger: device.has_touch)
+        wait(100ms)
+        expect pressed(tab) == [false, outside < 0]
+        if outside < 0 { tab.press_in("Drum down", "enter") }
+        wait(100ms)
+      }
+    }
+  }
+}
+
 fn honks_heard() -> Int { Speakers.play.calls.count(call => call.args.noise == :honk) }
 
 test "G sends a goose flapping up over its shadow, with one honk" with Speakers = FakeSpeakers {} {
