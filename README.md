@@ -18,6 +18,8 @@ You didn't vote, so you have the drum.
 | Look about | Drag, pinch or turn the wheel, press + or -, or choose **Town**, **Race** or **You**. |
 | Visit a particular town | Open `/?town=7`. On a slow machine, add `&votes=5000` for a smaller crowd. |
 
+A tap that begins on the scoreboard or the crier does nothing, though you can drag, pinch and turn the wheel there. A tap on the tempo's label goes through to the town.
+
 ## Watching the race
 
 From ten seconds into a race until its finish, the **Race** view keeps both candidates and the ground at their feet clear of the scoreboard, the crier, the buttons and the place where the tempo shows. So it does for you, while you keep time. It stands back as far as that takes, and closes in when they're near each other. If you turn the phone, or choose **Race** after looking elsewhere, it catches up within two seconds.

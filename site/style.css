@@ -8,7 +8,8 @@
 }
 
 html, body { height: 100%; overflow: hidden; background: #37806a; }
-canvas { position: fixed; inset: 0; width: 100%; height: 100%; touch-action: none; cursor: pointer; }
+.scene { position: fixed; inset: 0; touch-action: none; }
+canvas { display: block; width: 100%; height: 100%; cursor: pointer; }
 
 .panel {
   margin: 0;
@@ -51,6 +52,8 @@ canvas { position: fixed; inset: 0; width: 100%; height: 100%; touch-action: non
   gap: 0.5rem;
   pointer-events: none;
 }
+
+.top .panel { pointer-events: auto; }
 
 .scoreboard { width: 21rem; display: grid; grid-template-columns: 1fr auto; align-items: baseline; gap: 0.2rem; }
 .scoreboard h1 { margin: 0; font-size: 1rem; font-weight: 700; }

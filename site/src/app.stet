@@ -95,29 +95,36 @@ view Page() {
     on.keydown={input.key_down(event)}
     on.keyup={input.key_up(event)}
   >
-    <canvas
-      role="img"
-      aria-label="A town full of voters in sacks. Tap to drum and to walk, or use Space and the arrow keys. Tap a goose, or press G, to shoo it."
-      on.mount={@screen = element}
+    // A drag, a pinch or the wheel moves the view from over these panels too.
+    <div
+      class="scene"
       on.pointerdown={input.press(event)}
       on.pointermove={input.move(event)}
       on.pointerup={input.lift(event)}
       on.pointercancel={input.cancel(event)}
       on.wheel.prevent={input.turn_wheel(event)}
-    ></canvas>
-    if @has_gpu == false { <p class="panel notice">"This page needs WebGPU."</p> }
+    >
+      <canvas
+        role="img"
+        aria-label="A town full of voters in sacks. Tap to drum and to walk, or use Space and the arrow keys. Tap a goose, or press G, to shoo it."
+        on.mount={@screen = element}
+      ></canvas>
+      if @has_gpu == false { <p class="panel notice">"This page needs WebGPU."</p> }
+      if @report is some(report) {
+        <div class="top">
+          <Scoreboard
+            town={report.town}
+            score={report.score}
+            names={report.names}
+            standings={report.race}
+            ghosts={report.ghosts}
+            stopwatch={report.stopwatch}
+          />
+          <p class="panel crier" role="status">{report.bulletin}</p>
+        </div>
+      }
+    </div>
     if @report is some(report) {
-      <div class="top">
-        <Scoreboard
-          town={report.town}
-          score={report.score}
-          names={report.names}
-          standings={report.race}
-          ghosts={report.ghosts}
-          stopwatch={report.stopwatch}
-        />
-        <p class="panel crier" role="status">{report.bulletin}</p>
-      </div>
       <Controls
         mood={report.mood}
         volume={report.volume}

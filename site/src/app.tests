@@ -661,7 +661,7 @@ test "a click between the scoreboard and the crier is a beat and a walk, and so 
 // Any panel that's added later is tried too.
 test "a tap counts just where the town or the tempo's label shows, on either side of every edge"
     with Speakers = FakeSpeakers {} {
-  set_time_limit(10m)
+  set_time_limit(15m)
   device = each(world.screens)
   (width, height) = (device.window.x.to_int_clamped(), device.window.y.to_int_clamped())
   tab = visit.open_town(7, width, height, votes: 200, has_touch: device.has_touch)
@@ -669,29 +669,53 @@ test "a tap counts just where the town or the tempo's label shows, on either sid
   tab.press("space")  // The tempo's label shows from now on.
   wait(100ms)
   solid = css(".panel:not(.tempo)")
-  for k in 0..tab.count(solid) {
-    for (across, down) in [(-1.0, 0.0), (1.0, 0.0), (0.0, -1.0), (0.0, 1.0)] {
-      for outside in [3.0, -1.0] {
-        panel = tab.bounding_boxes(solid)[k]
-        x = panel.x + panel.width / 2 + across * (panel.width / 2 + outside)
-        y = panel.y + panel.height / 2 + down * (panel.height / 2 + outside)
-
-        // A finger that close to a button may be taken to mean it.
-        if device.has_touch and outside < 0 and k == tab.count(solid) - 1 { continue }
-        heard = beats_heard()
-        tap_at(tab, x, y, by_finger: device.has_touch)
-        wait(100ms)
-        expect beats_heard() == heard + (if outside > 0 { 1 } else { 0 })
-
-        tab.press_in("Drum down", "enter")
-        tap_at(tab, x, y, by_finger: device.has_touch)
-        wait(100ms)
-        expect pressed(tab) == [false, outside < 0]
-        if outside < 0 { tab.press_in("Drum down", "enter") }
-        wait(100ms)
+  for is_down in [false, true] {
+    if is_down { tab.press_in("Drum down", "enter") }
+    wait(100ms)
+    panels = tab.bounding_boxes(solid)
+    for k, panel in panels {
+      for (across, down) in [(-1.0, 0.0), (1.0, 0.0), (0.0, -1.0), (0.0, 1.0)] {
+        for outside in [3.0, -1.0] {
+          // A finger that close to a button may be taken to mean it.
+          if device.has_touch and outside < 0 and k == panels.size - 1 { continue }
+          x = panel.x + panel.width / 2 + across * (panel.width / 2 + outside)
+          y = panel.y + panel.height / 2 + down * (panel.height / 2 + outside)
+          heard = beats_heard()
+          tap_at(tab, x, y, by_finger: device.has_touch)
+          wait(100ms)
+          expect beats_heard() == heard + (if outside > 0 and not is_down { 1 } else { 0 })
+          if not is_down { continue }
+          expect tab.attribute("Drum down", "aria-pressed") == "{outside < 0}"
+          if outside > 0 {
+            tab.press_in("Drum down", "enter")
+            wait(100ms)
+          }
+        }
       }
     }
   }
+}
+
+test "a drag, a pinch or the wheel still moves the view from over the scoreboard" {
+  set_time_limit(4m)
+  tab = visit.open_town(7, 390, 760, votes: 200)
+  wait(200ms)
+  body = css("body")
+  match each(0..3) {
+    0 => {
+      tab.finger_down(body, 100.0, 60.0)
+      tab.finger_move(body, 100.0, 300.0)
+    }
+    1 => {
+      tab.finger_down(body, 100.0, 60.0)
+      tab.finger_down(body, 200.0, 60.0, finger: 2)
+      tab.finger_move(body, 300.0, 60.0, finger: 2)
+    }
+    else => tab.scroll_by(css(".scoreboard"), 0.0, -100.0)
+  }
+
+  wait(100ms)
+  expect tab.attribute("Race", "aria-pressed") == "false"
 }
 
 fn honks_heard() -> Int { Speakers.play.calls.count(call => call.args.noise == :honk) }

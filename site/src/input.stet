@@ -1,4 +1,5 @@
 // Turns the pointer and the keys into commands, which wait here for the next frame.
+import browser
 import shading { Vec2, vec2 }
 import extra/gestures { Motion, Pointers }
 import ./sound
@@ -7,6 +8,7 @@ import ./world { Command }
 var waiting: List<Command> = []
 var held_keys: List<Text> = []
 var pointers = Pointers.new()
+var began_on_town = false
 
 pub fn send(command: Command) { @waiting.push(command) }
 
@@ -15,7 +17,9 @@ pub fn take_commands() -> List<Command> { replace(edit @waiting, []) }
 pub fn press(event: PointerEvent) {
   if event.button != 0 { return }
   @pointers.press(event)
-  if @pointers.count() == 1 { send(:touch(in_window(event.x, event.y, event))) }
+  if @pointers.count() > 1 { return }
+  @began_on_town = browser.event_of(event.handle)?.target?.as<HTMLCanvasElement>() is not none
+  if @began_on_town { send(:touch(in_window(event.x, event.y, event))) }
 }
 
 pub fn move(event: PointerEvent) {
@@ -23,7 +27,7 @@ pub fn move(event: PointerEvent) {
 }
 
 pub fn lift(event: PointerEvent) {
-  if @pointers.lift(event) { send(:tap(in_window(event.x, event.y, event))) }
+  if @pointers.lift(event) and @began_on_town { send(:tap(in_window(event.x, event.y, event))) }
 }
 
 pub fn cancel(event: PointerEvent) { @pointers.cancel(event) }
