@@ -420,7 +420,11 @@ test "a race ends with confetti and the winner under the hat, and the next town 
     == ["You slept through it. Rhubarb won in 162.9 s, with you or without you."]
   expect page.tab.texts(css(".record")) == ["Swung 0 of 1"]
 
+  // A tap that spans the end of the swearing-in leaves the drum down.
+  page.tab.finger_down(css("canvas"), 20.0, 200.0)
   wait(12s)
+  page.tab.finger_up()
+  wait(100ms)
   expect page.tab.texts(css("h1")) == ["The {Names(8).town} Sack Race"]
   expect pressed(page.tab) == [false, true]
   page.tab.click("Next town")
@@ -953,6 +957,37 @@ test "a recount is the same town, and treats the drum's buttons as the next town
   tab.click("Recount")
   wait(2s)
   expect pressed(tab) == [false, false] and beats_heard() == heard > 1 and ghost_marks(tab) == []
+}
+
+test "a tap that began in an earlier race does nothing, and the next is as usual" {
+  set_time_limit(8m)
+  is_down = each(true, false)
+  var page = Visit(7, votes: 3000, width: 960, height: 600)
+  wait(200ms)
+  if is_down { page.act(:toggle(:napping), tab => tab.click("Drum down")) }
+  page.tab.finger_down(css("canvas"), 300.0, 400.0)
+  wait(100ms)
+  page.tab.click(role(:button, if is_down { "Recount" } else { "Next town" }))
+  page.twin = if is_down { page.twin.recount(3000) } else { page.twin.next_town(3000) }
+  wait(500ms)
+  page.tab.finger_up()
+  wait(1s)
+  expect pressed(page.tab) == [false, is_down] and ghost_marks(page.tab) == []
+  page.draw()
+  (kind, point) = if is_down {
+    (Kind.sleeper, vec2(-5.5, -0.8))
+  } else {
+    (Kind.drummer, vec2(-3.4, -9.8))
+  }
+
+  expect looks_like(page.color_on(kind, point), 0x4df3ff)
+
+  place = vec2(300, 400) / page.window
+  page.twin.obey(:touch(place))
+  page.act(:tap(place), tab => tap_at(tab, 300.0, 400.0, by_finger: true))
+  wait(1s)
+  expect pressed(page.tab) == [false, false] and ghost_marks(page.tab).is_empty() == is_down
+  expect shows_drummer(edit page)
 }
 
 test "Recount and Next town both count when they come in one frame, or with the GPU away" {
