@@ -134,6 +134,9 @@ pub type World {
 
   claim every method except [obey, shoo] { @election.flights == old @election.flights }
 
+  // Only a command begins or ends a tap.
+  claim every method except [obey] { @touched == old @touched }
+
   // A verdict has the true endings of both races, and gives credit just if their results differ.
   claim if @verdict is some(judged) {
     @election.ending() == judged.with_you
@@ -189,13 +192,14 @@ pub fn World.recount(self, votes: Size) -> World {
 }
 
 // A drum that's down stays down, and any other is silent until it's played. The lullaby and the
-// record last too. Every goose is on the ground.
+// record last too. Every goose is on the ground, and no tap has begun.
 spec fn World.carries_on_from(self, last: World) -> Bool {
   (@drummer.mood == :napping) == (last.drummer.mood == :napping)
     and @drummer.mood != :keeping_time
     and @election.is_left_alone()
     and @ghost_race is none
     and @verdict is none
+    and @touched is none
     and @drummer.volume == last.drummer.volume
     and identical(@record, last.record)
 }
@@ -225,6 +229,11 @@ pub fn World.obey(edit self, command: Command) {
 
   // Only a beat, a tap or one of the drum's buttons picks it up.
   claim if command is not :beat | :tap(_) | :toggle(_) { @drummer.mood == old @drummer.mood }
+
+  // A tap does nothing at all unless it began with a touch in this race, and it only ends once.
+  claim (@touched is not none)
+    == (command is :touch(_) or (old @touched is not none and command is not :tap(_)))
+  claim if command is :tap(_) and old @touched is none { identical(self, old self) }
 
   // Only its own button switches the lullaby.
   claim (@drummer.volume != old @drummer.volume) == (command is :toggle_lullaby)
