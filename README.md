@@ -18,7 +18,7 @@ You didn't vote, so you have the drum.
 | Look about | Drag, pinch or turn the wheel, press + or -, or choose **Town**, **Race** or **You**. |
 | Visit a particular town | Open `/?town=7`. On a slow machine, add `&votes=5000` for a smaller crowd. |
 
-A tap that begins on the scoreboard or the crier does nothing, though you can drag, pinch and turn the wheel there. A tap on the tempo's label goes through to the town.
+A tap that begins on the scoreboard or the crier does nothing, though you can drag, pinch and turn the wheel there. A tap on the tempo's label goes through to the town. One that began in an earlier race does nothing when it ends, but keys that are held go on walking you.
 
 ## Watching the race
 
@@ -70,6 +70,7 @@ All times here go by the race's clock. That pauses with the race, and runs slow 
 - Tested: each voter's first landing is drawn from the town's seed, and owes nothing to their place, their camp or anyone else's. The town opens as a jiggle, with no beat that all of it shares, and has rolling bands by 40 seconds.
 - Tested: what a voter makes of what they hear. Neighbors fall into step, and both camps follow the drum. A beat comes from where you stand, in the tempo that you tap, and **Keep time** holds that tempo.
 - Proved: a drum that's down gives the crowd no beat, and is still down in the next town or a recount. Only a beat, a tap, a key that walks you, Keep time or Drum down picks it up. The next town or a recount always begins with no beat and no ghosts, and without Keep time.
+- Proved: a race begins with no tap under way, and a tap that ends without having begun in that race changes nothing in it.
 - You hear the drum as soon as you touch the town, unless it's on a goose that can be shooed. If that turns into a drag or a pinch, the crowd gets no beat. A tap's beat dates from the touch, so if you hold it for over 1.1 seconds, no voter hears it.
 
 **Candidates advance only on their own supporters' landings.**

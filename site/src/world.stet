@@ -61,8 +61,8 @@ pub type Command =
 pub type Noise = drum | soft_drum | bounce(Camp) | honk | fanfare
 
 // What a touch will do if it turns out to be a tap. A beat keeps the place, time and volume that
-// it had at the touch.
-type Touch = beat(Spot, Int, Volume) | shoo(Family)
+// it had at the touch, and walks the drummer too.
+type Touch = beat(Spot, Int, Volume) | walk | shoo(Family)
 
 // There's no subject once the camera has been moved by hand. `unspent` is the milliseconds that
 // have passed since the last tick. `played_at` is the time of the latest beat, even if that was a
@@ -257,7 +257,8 @@ pub fn World.obey(edit self, command: Command) {
       @touched = some(:beat(nearest_spot(@drummer.at), @election.crowd.now, @drummer.volume))
       @boom()  // You hear it at once, since a drum that lags is hard to play.
     }
-    :touch(_) => @touched = none
+    :touch(_) => @touched = some(:walk)
+    :tap(_) if @touched is none => {}
     :tap(_) if @touched is some(:shoo(family)) => {
       @touched = none
       @shoo(family)

@@ -22,7 +22,8 @@ fn last_beat(world: World) -> (Int, Int)? {
 
 test "the drummer walks to a tap, and the drum is heard from where they are" {
   var world = small_world()
-  world.obey(:tap(world.camera.to_window(vec2(300.5, 120.5))))
+  world.obey(:toggle(:napping))  // So this tap only picks the drum up.
+  tap(edit world, place: world.camera.to_window(vec2(300.5, 120.5)))
   run_for(edit world, 30)
   expect last_beat(world) is none
   tap(edit world)
