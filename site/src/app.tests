@@ -526,10 +526,11 @@ test "the race carries on where it was once a lost GPU is back" {
   expect looks_like(page.color_at(page.twin.election.town.plan.route(0.54, aside: 12)), 0x352f55)
 }
 
-data FakeSpeakers { is_on: Bool = false }
+// They only come on if they're asked to while the browser allows it.
+data FakeSpeakers { is_allowed: Bool = true, is_on: Bool = false }
 
 FakeSpeakers is Speakers {
-  fn switch_on(edit self) { @is_on = true }
+  fn switch_on(edit self) { @is_on = @is_on or @is_allowed }
 
   fn play(self, noise: Noise) {
     if noise == :drum and not @is_on { panic("a beat came before the speakers were on") }
@@ -570,6 +571,24 @@ test "the first beat is heard, however it's played" with Speakers = FakeSpeakers
 
   wait(200ms)
   expect beats_heard() == 1
+}
+
+fn noises_heard() -> List<Noise> { Speakers.play.calls.map(call => call.args.noise) }
+
+test "sounds that the browser holds back are never heard, and new ones are"
+    with Speakers = FakeSpeakers { is_allowed: false } {
+  set_time_limit(8m)
+  var page = Visit(7, votes: 3000)
+  page.tab.fire_event(css("main"), "pointerup")  // The button was pressed before the page loaded.
+  wait(30s)
+  page.catch_up()
+  expect page.twin.take_noises().size > 90
+
+  Speakers.is_allowed = true
+  page.act(:beat, tab => tab.click(css("canvas")))
+  wait(3s)
+  page.catch_up()
+  expect noises_heard().size > 5 and noises_heard() == page.twin.take_noises()
 }
 
 test "beats aren't saved up while the GPU is away" with Speakers = FakeSpeakers {} {
