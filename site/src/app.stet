@@ -16,6 +16,9 @@ import ./world { Report, World }
 
 with Speakers = BrowserSpeakers {}
 
+// Every sound goes through the one function that's proved never to leave it for later.
+claim never uses Speakers.play except [sound.play]
+
 var screen: HTMLCanvasElement? = none
 var report: Report? = none
 var has_gpu: Bool? = none

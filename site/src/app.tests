@@ -532,6 +532,8 @@ data FakeSpeakers { is_allowed: Bool = true, is_on: Bool = false }
 FakeSpeakers is Speakers {
   fn switch_on(edit self) { @is_on = @is_on or @is_allowed }
 
+  fn are_on(self) -> Bool { @is_on }
+
   fn play(self, noise: Noise) {
     if noise == :drum and not @is_on { panic("a beat came before the speakers were on") }
   }

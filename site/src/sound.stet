@@ -4,9 +4,11 @@ import ./world { Noise }
 
 pub var is_on = true
 
-// They play nothing until they've been switched on.
+// The browser may refuse to switch them on, or take a moment over it. Whatever is played meanwhile
+// is saved up, and all comes out at once.
 pub port Speakers {
   switch_on()
+  are_on() -> Bool
   play(noise: Noise)
 }
 
@@ -14,6 +16,9 @@ pub port Speakers {
 pub fn wake() { Speakers.switch_on() }
 
 pub fn play(noise: Noise) {
+  // No sound is ever left with the browser to come out later.
+  claim before Speakers.play(_) { last Speakers.are_on returned true }
+
   if @is_on { Speakers.play(noise) }
 }
 
@@ -55,6 +60,8 @@ pub BrowserSpeakers is Speakers {
   fn switch_on(self) {
     if sound.audio is none and window.supports("AudioContext") { sound.audio = AudioContext() }
   }
+
+  fn are_on(self) -> Bool { sound.audio?.state == some(:running) }
 
   fn play(self, noise: Noise) {
     context = sound.audio else return
