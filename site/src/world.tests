@@ -205,6 +205,13 @@ test "a beat makes one noise, and so does each bounce" {
   }
 }
 
+test "a bounce isn't heard again in a frame that takes no time" {
+  var world = World(Election(7, votes: 3000))
+  while world.take_noises() == [] { world.advance(20) }
+  world.advance(0)
+  expect world.take_noises() == []
+}
+
 // The panels at the top of the page reach this far down these two windows, in pixels.
 pub const windows = [(vec2(960, 600), F32(135)), (vec2(390, 760), F32(200))]
 
