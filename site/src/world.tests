@@ -212,6 +212,21 @@ test "a bounce isn't heard again in a frame that takes no time" {
   expect world.take_noises() == []
 }
 
+test "frames that take no time add no noise, from the starting line to the next town" {
+  set_time_limit(4m)
+  var rng = random.new(1), world = World(Election(7, votes: 3000)), heard = Set<Noise>()
+  while not world.is_over {
+    if rng.chance(0.2) { world.obey(any_command(edit rng)) }
+    world.count_on()
+    world.advance(F32(1 + rng.float() * 130))
+    for noise in world.take_noises() { heard.add(noise) }
+    world.advance(0)
+    expect world.take_noises() == []
+  }
+
+  expect heard.size == 6  // That's every noise there is.
+}
+
 // The panels at the top of the page reach this far down these two windows, in pixels.
 pub const windows = [(vec2(960, 600), F32(135)), (vec2(390, 760), F32(200))]
 
