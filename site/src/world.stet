@@ -366,8 +366,8 @@ pub fn World.advance(edit self, milliseconds: F32) {
   }
 
   for side in Camp.all {
-    @candidates[Int(side)].advance(@election.race.paces(side), passed / 1000)
-    if @candidates[Int(side)].is_taking_off() { @noises.push(:bounce(side)) }
+    takes_off = @candidates[Int(side)].advance(@election.race.paces(side), passed / 1000)
+    if takes_off { @noises.push(:bounce(side)) }
   }
 
   if @ghost_race is some(other) {

@@ -19,14 +19,15 @@ pub type Candidate { side: Camp, from: F32 = 0, to: F32 = 0, age: F32 = 1 }
 
 pub fn Candidate.new(side: Camp) -> Candidate { Candidate { side } }
 
-// A thump builds over a few ticks, so it can still lengthen the bounce that it began.
-pub fn Candidate.advance(edit self, paces: Int, seconds: F32) {
+// A thump builds over a few ticks, so it can still lengthen the bounce that it began. Returns
+// whether they've just taken off.
+pub fn Candidate.advance(edit self, paces: Int, seconds: F32) -> ignorable Bool {
   @age += seconds
-  if @age >= flight_seconds and F32(paces) > @to { (@from, @age) = (@to, 0) }
+  takes_off = @age >= flight_seconds and F32(paces) > @to
+  if takes_off { (@from, @age) = (@to, 0) }
   if @age < flight_seconds * 0.6 { @to = F32(paces) }
+  takes_off
 }
-
-pub fn Candidate.is_taking_off(self) -> Bool { @age == 0 }
 
 fn Candidate.flight(self) -> F32 { saturate(@age / flight_seconds) }
 
