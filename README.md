@@ -26,6 +26,10 @@ From ten seconds into a race until its finish, the **Race** view keeps both cand
 
 If the panels leave less than a quarter of the window's height, as in one that's much lower than 390 pixels, the view runs on behind the tempo's label and then the buttons.
 
+## Sound
+
+A browser allows no sound until you've clicked, tapped or pressed a key. Whatever was due before that is never played. The speakers may then take a moment to come on, so the beat or honk of that press waits for them, for up to a second after you press or let go.
+
 ## Shooing the geese
 
 A goose bowls over anyone who lands within 4 spots of it. Shoo it, and it honks and flaps up with its goslings for ten seconds, in which it trips nobody. It keeps to its round overhead, and comes down where it would have walked to. Every town and recount begins with all four on the ground.

@@ -60,12 +60,14 @@ task play {
       if @report is not none { @report = world.report() }
       picture = none
       _ = world.take_noises()  // Or they'd all sound at once when it's back.
+      sound.forget()
       continue
     }
 
     historians.count(edit world, passed)
+    before = world.election.crowd.now
     world.advance(passed)
-    for noise in world.take_noises() { sound.play(noise) }
+    sound.play(world.take_noises(), world.election.crowd.now - before)
     @report = world.report()
     if picture is none { picture = Scene(world.election) }
     if edit picture is some(shown) { shown.draw(canvas, world) }
@@ -87,14 +89,16 @@ fn move_on(edit world: World, edit picture: Scene?, votes: Size) {
 
   world = if world.wants_recount { world.recount(votes) } else { world.next_town(votes) }
   picture = none
+  sound.forget()
   input.resend_held_keys()
 }
 
 view Page() {
   <main
     class="light"
+    on.pointerdown={sound.press()}
     on.mousedown={sound.wake()}
-    on.pointerup={sound.wake()}
+    on.pointerup={sound.release()}
     on.keydown={input.key_down(event)}
     on.keyup={input.key_up(event)}
   >

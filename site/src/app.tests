@@ -526,16 +526,16 @@ test "the race carries on where it was once a lost GPU is back" {
   expect looks_like(page.color_at(page.twin.election.town.plan.route(0.54, aside: 12)), 0x352f55)
 }
 
-// They only come on if they're asked to while the browser allows it.
-data FakeSpeakers { is_allowed: Bool = true, is_on: Bool = false }
+// They only come on if they're asked to while the browser allows it, and then not while `is_slow`.
+data FakeSpeakers { is_allowed: Bool = true, is_slow: Bool = false, is_asked: Bool = false }
 
 FakeSpeakers is Speakers {
-  fn switch_on(edit self) { @is_on = @is_on or @is_allowed }
+  fn switch_on(edit self) { @is_asked = @is_asked or @is_allowed }
 
-  fn are_on(self) -> Bool { @is_on }
+  fn are_on(self) -> Bool { @is_asked and not @is_slow }
 
   fn play(self, noise: Noise) {
-    if noise == :drum and not @is_on { panic("a beat came before the speakers were on") }
+    if not @are_on() { panic("{noise} came before the speakers were on") }
   }
 }
 
@@ -558,6 +558,7 @@ type Way = space | click_town | click_beat | click_keep_time | enter_beat | ente
 test "the first beat is heard, however it's played" with Speakers = FakeSpeakers {} {
   set_time_limit(4m)
   way = each(Way.all)
+  Speakers.is_slow = each(false, true)
   tab = visit.open_town(1, 480, 400, votes: 3000)
   wait(200ms)
   match way {
@@ -572,6 +573,9 @@ test "the first beat is heard, however it's played" with Speakers = FakeSpeakers
   }
 
   wait(200ms)
+  expect beats_heard() == (if Speakers.is_slow { 0 } else { 1 })
+  Speakers.is_slow = false
+  wait(100ms)
   expect beats_heard() == 1
 }
 

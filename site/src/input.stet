@@ -51,7 +51,7 @@ table zoom_of(name: Str) -> F32? {
 // Space is always the drum, even when a button has the focus. Enter presses that.
 pub fn key_down(event: KeyEvent) {
   if event.ctrl or event.meta or event.alt { return }
-  if event.key is " " | "Enter" | "g" | "G" { sound.wake() }
+  if event.key is " " | "Enter" | "g" | "G" and not event.repeat { sound.press() }
   if event.key == " " {
     event.prevent_default()
     if not event.repeat { send(:beat) }

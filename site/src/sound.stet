@@ -1,8 +1,10 @@
 // The band: one drum, two springs and a goose.
 import browser
+import ./cues { Cues }
 import ./world { Noise }
 
 pub var is_on = true
+var cued = Cues()
 
 // The browser may refuse to switch them on, or take a moment over it. Whatever is played meanwhile
 // is saved up, and all comes out at once.
@@ -12,14 +14,31 @@ pub port Speakers {
   play(noise: Noise)
 }
 
-// A browser allows sound only after a click or a key press, so call this at one of those.
+// A browser allows sound only after a click or a key press. Browsers differ over which moment of a
+// click counts, so they're asked at each.
 pub fn wake() { Speakers.switch_on() }
 
-pub fn play(noise: Noise) {
+pub fn press() {
+  @cued.press()
+  wake()
+}
+
+pub fn release() {
+  @cued.release()
+  wake()
+}
+
+// Drops any noise that's waiting for the speakers.
+pub fn forget() { @cued.forget() }
+
+// Call this once a frame, with the milliseconds that the race's clock has moved on by.
+pub fn play(noises: [Noise], passed: Size) {
   // No sound is ever left with the browser to come out later.
   claim before Speakers.play(_) { last Speakers.are_on returned true }
 
-  if @is_on { Speakers.play(noise) }
+  for noise in @cued.due(noises, passed, are_on: Speakers.are_on()) {
+    if @is_on { Speakers.play(noise) }
+  }
 }
 
 pub fn toggle() { @is_on = not @is_on }
@@ -54,11 +73,19 @@ expect notes(:soft_drum).all(soft => notes(:drum).all(loud => soft.volume < loud
 
 var audio: AudioContext? = none
 
+// A browser that refuses doesn't answer, so this may wait until the next call.
+action resume(context: AudioContext) {
+  restart if running
+
+  await context.resume() catch _ {}  // They stay off, and the next press asks again.
+}
+
 pub data BrowserSpeakers {}
 
 pub BrowserSpeakers is Speakers {
   fn switch_on(self) {
     if sound.audio is none and window.supports("AudioContext") { sound.audio = AudioContext() }
+    if sound.audio is some(context) and context.state != :running { resume(context) }
   }
 
   fn are_on(self) -> Bool { sound.audio?.state == some(:running) }
