@@ -579,6 +579,23 @@ test "the first beat is heard, however it's played" with Speakers = FakeSpeakers
   expect beats_heard() == 1
 }
 
+test "a finger's first tap is heard as it's lifted, and the next at the touch"
+    with Speakers = FakeSpeakers { is_allowed: false } {
+  set_time_limit(4m)
+  (target, held) = (each(css("canvas"), "Beat"), each(200ms, 1500ms))
+  tab = visit.open_town(7, 390, 760, votes: 3000, has_touch: true)
+  wait(200ms)
+  for earlier in [0, 1] {
+    tab.finger_down(target, 30.0, if target == "Beat" { 20.0 } else { 400.0 })
+    wait(held)
+    expect beats_heard() == earlier * 2
+    Speakers.is_allowed = true
+    tab.finger_up()
+    wait(100ms)
+    expect beats_heard() == earlier + 1
+  }
+}
+
 fn noises_heard() -> List<Noise> { Speakers.play.calls.map(call => call.args.noise) }
 
 test "sounds that the browser holds back are never heard, and new ones are"
