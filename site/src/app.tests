@@ -598,6 +598,54 @@ test "a finger's first tap is heard as it's lifted, and the next at the touch"
 
 fn noises_heard() -> List<Noise> { Speakers.play.calls.map(call => call.args.noise) }
 
+// What else happens before a finger is lifted.
+type Meanwhile = nothing | lullaby_key | lullaby_button | mute | drag | pinch | phone_call | recount
+
+test "a touch that the browser won't let sound is heard once if it's a tap, and otherwise never"
+    with Speakers = FakeSpeakers {} {
+  set_time_limit(10m)
+  (target, held) = (each(css("canvas"), "Beat"), each(100ms, 2s))
+  y = if target == "Beat" { 20.0 } else { 400.0 }
+  tab = visit.open_town(7, 390, 760, votes: 200, has_touch: true)
+  wait(200ms)
+  for meanwhile in Meanwhile.all {
+    if target == "Beat" and meanwhile is :drag | :pinch { continue }
+    is_soft = tab.attribute("Lullaby", "aria-pressed") == "true"
+    before = noises_heard().size
+    (Speakers.is_allowed, Speakers.is_asked) = (false, false)
+    tab.finger_down(target, 30.0, y)
+    wait(held)
+    match meanwhile {
+      :nothing => {}
+      :lullaby_key => tab.press("l")
+      :lullaby_button => tab.click("Lullaby")
+      :mute => tab.click(role(:button, "Mute"))
+      :drag => tab.finger_move(target, 200.0, y)
+      :pinch => tab.finger_down(target, 200.0, y, finger: 2)
+      :phone_call => tab.cancel_touch()
+      :recount => tab.click("Recount")
+    }
+
+    wait(held)
+    Speakers.is_allowed = true
+    if meanwhile == :pinch { tab.finger_up(finger: 2) }
+    if meanwhile != :phone_call { tab.finger_up() }
+    wait(100ms)
+    owed: List<Noise> = if meanwhile is :nothing | :lullaby_key | :lullaby_button {
+      [if is_soft { :soft_drum } else { :drum }]
+    } else {
+      []
+    }
+
+    expect noises_heard()[before..].filter(noise => noise is not :bounce(_)) == owed
+
+    // Nor does it come out at the next press.
+    tab.click(role(:button, if meanwhile == :mute { "Mute" } else { "Race" }))
+    wait(200ms)
+    expect noises_heard()[before..].filter(noise => noise is not :bounce(_)) == owed
+  }
+}
+
 test "sounds that the browser holds back are never heard, and new ones are"
     with Speakers = FakeSpeakers { is_allowed: false } {
   set_time_limit(8m)
