@@ -28,7 +28,11 @@ If the panels leave less than a quarter of the window's height, as in one that's
 
 ## Sound
 
-A browser allows no sound until you've clicked, tapped or pressed a key. Whatever was due before that is never played. The speakers may then take a moment to come on, so the beat or honk of that press waits for them, for up to a second after you press or let go.
+A browser allows no sound until you've clicked, tapped or pressed a key. Whatever was due before that is never played.
+
+- If it allows none until a finger is lifted, your first tap on the town or on **Beat** sounds at the lift, as soft or loud as it was struck. Later taps sound at the touch.
+- That waiting beat is dropped if the touch turns into a drag or a pinch, is interrupted, or outlasts its race.
+- Speakers take a moment to come on, so the beat or honk of your first press waits for them, for up to a second after you press or let go.
 
 ## Shooing the geese
 
@@ -75,7 +79,7 @@ All times here go by the race's clock. That pauses with the race, and runs slow 
 - Tested: what a voter makes of what they hear. Neighbors fall into step, and both camps follow the drum. A beat comes from where you stand, in the tempo that you tap, and **Keep time** holds that tempo.
 - Proved: a drum that's down gives the crowd no beat, and is still down in the next town or a recount. Only a beat, a tap, a key that walks you, Keep time or Drum down picks it up. The next town or a recount always begins with no beat and no ghosts, and without Keep time.
 - Proved: a race begins with no tap under way, and a tap that ends without having begun in that race changes nothing in it.
-- You hear the drum as soon as you touch the town, unless it's on a goose that can be shooed. If that turns into a drag or a pinch, the crowd gets no beat. A tap's beat dates from the touch, so if you hold it for over 1.1 seconds, no voter hears it.
+- You hear the drum as soon as you touch the town, unless it's on a goose that can be shooed, or the browser allows no sound yet. If that turns into a drag or a pinch, the crowd gets no beat. A tap's beat dates from the touch, so if you hold it for over 1.1 seconds, no voter hears it.
 
 **Candidates advance only on their own supporters' landings.**
 - Proved: a thump counts exactly the candidate's own supporters within 12 spots, and those of them who landed in the last 120 milliseconds. A voter in the air counts as being where they'll come down, so the landing itself may have been a hop farther off. Those two numbers alone set the push. Until the race is over, a candidate moves just when the landings come to over a fifth of those supporters, plus four. They never lose ground, and the first one home stays the winner.
@@ -119,6 +123,10 @@ All times here go by the race's clock. That pauses with the race, and runs slow 
 **In the Race view you can see both candidates, and tap at their feet.**
 - Tested: every frame of six races, with lullabies and without, at 390x760, 760x390 and 960x600, against the panels as they are with a touch screen and with a mouse. The page itself is looked at in two races, on a phone that's upright and one that's on its side.
 
+**A sound is heard once, when it happens, or not at all, and your first beat is heard unless you've muted the page.**
+- Proved: the page plays a sound only when the speakers have just said that they're on, so it leaves none with the browser for later. At most one sound is ever waiting for them, and it's never a bounce or the fanfare.
+- Tested, with fake speakers: which sound waits and for how long, that a first beat is heard however it's played, and that no noise is repeated when the clock stands still. How the real speakers are switched on was only tried by hand, in Chromium.
+
 ### Where the proofs stop
 
 - They're about calls that return. Only the line-up is proved not to panic, and nothing proves that a race ends.
@@ -126,7 +134,7 @@ All times here go by the race's clock. That pauses with the race, and runs slow 
 - The claims about rhythm and steering use the code's own formulas. So they say what those may depend on, and not that they're well tuned.
 - The claims take the 1.1 seconds, 12 spots and 120 milliseconds from the code, so only tests hold those numbers.
 - They limit what your controls can do, and most would hold if the controls did nothing. That a tap, Space or G really plays a beat or shoos a goose is only tested.
-- None is about the page itself: what it draws, how it reads taps and keys, or when it moves on to the next town.
+- Apart from the one about the speakers, none is about the page itself: what it draws, how it reads taps and keys, or when it moves on to the next town.
 
 The rest is only tested: the town's layout, that voters keep to the streets, the controls, when the drum is heard, and the crier. The page's tests run a twin of the world, and look where it says for voters, flour, the fallen and their floating "HA"s, the candidates, the drummer, a goose on foot and in the air, the buildings, the monuments, the hat and the confetti. Nobody has listened to the sound, and it has only been drawn on a software GPU.
 
@@ -160,7 +168,7 @@ It's all in site/src.
 - rules/ has the rules, in whole numbers. Start with crowd.stet. Their lemmas are in rules/proofs/.
 - town/ makes a town from a seed, and election/ runs a race in it.
 - cast/ poses the leading characters, and draw/ has the shaders. There are no images.
-- world.stet puts those on a clock, historians.stet finds time for the counting, and app.stet is the page.
+- world.stet puts those on a clock, historians.stet finds time for the counting, cues.stet decides which noises are heard, and app.stet is the page.
 
 A voter decides things only on landing, so the CPU handles about one in forty of them in a frame, and the GPU plays out each hop.
 

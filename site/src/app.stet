@@ -93,12 +93,19 @@ fn move_on(edit world: World, edit picture: Scene?, votes: Size) {
   input.resend_held_keys()
 }
 
+// To a browser, a pen is like a finger, and gives no leave for sound until it's lifted.
+fn is_finger(event: PointerEvent) -> Bool { event.touch or event.pen }
+
 view Page() {
   <main
     class="light"
-    on.pointerdown={sound.press()}
+    on.pointerdown={sound.press(by_finger: is_finger(event))}
     on.mousedown={sound.wake()}
-    on.pointerup={sound.release()}
+    on.pointerup={sound.release(by_finger: is_finger(event))}
+    on.pointercancel={
+      sound.forget()
+      sound.release(by_finger: is_finger(event))
+    }
     on.keydown={input.key_down(event)}
     on.keyup={input.key_up(event)}
   >

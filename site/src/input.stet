@@ -27,7 +27,9 @@ pub fn move(event: PointerEvent) {
 }
 
 pub fn lift(event: PointerEvent) {
-  if @pointers.lift(event) and @began_on_town { send(:tap(in_window(event.x, event.y, event))) }
+  is_tap = @pointers.lift(event)
+  if not is_tap { sound.forget() }
+  if is_tap and @began_on_town { send(:tap(in_window(event.x, event.y, event))) }
 }
 
 pub fn cancel(event: PointerEvent) { @pointers.cancel(event) }

@@ -18,13 +18,13 @@ pub port Speakers {
 // click counts, so they're asked at each.
 pub fn wake() { Speakers.switch_on() }
 
-pub fn press() {
-  @cued.press()
+pub fn press(by_finger: Bool = false) {
+  @cued.press(by_finger)
   wake()
 }
 
-pub fn release() {
-  @cued.release()
+pub fn release(by_finger: Bool) {
+  @cued.release(by_finger)
   wake()
 }
 
