@@ -22,7 +22,7 @@ A tap that begins on the scoreboard or the crier does nothing, though you can dr
 
 ## Watching the race
 
-From ten seconds into a race until its finish, the **Race** view keeps both candidates and the ground at their feet clear of the scoreboard, the crier, the buttons and the place where the tempo shows. So it does for you, while you keep time. It stands back as far as that takes, and closes in when they're near each other. If you turn the phone, or choose **Race** after looking elsewhere, it catches up within two seconds.
+From ten seconds into a race until its finish, the **Race** view keeps both candidates and the ground at their feet clear of the scoreboard, the crier, the buttons and the place where the tempo shows. While you keep time, it keeps you in sight too. It stands back as far as that takes, and closes in when they're near each other. If you turn the phone, or choose **Race** after looking elsewhere, it catches up within two seconds.
 
 If the panels leave less than a quarter of the window's height, as in one that's much lower than 390 pixels, the view runs on behind the tempo's label and then the buttons.
 
@@ -121,7 +121,7 @@ All times here go by the race's clock. That pauses with the race, and runs slow 
 - Tested: the crier's words, that the verdict comes and stays for eight seconds, and that the scoreboard shows the score. All of the panels and buttons fit at 960x600 and at 390x760.
 
 **In the Race view you can see both candidates, and tap at their feet.**
-- Tested: every frame of six races, with lullabies and without, at 390x760, 760x390 and 960x600, against the panels as they are with a touch screen and with a mouse. The page itself is looked at in two races, on a phone that's upright and one that's on its side.
+- Tested: six whole races, with lullabies and without, at 390x760, 760x390 and 960x600, and with the windows changing as they go. That's against the panels as they were once measured, with a touch screen and with a mouse. The page itself is looked at in two races, on a phone that's upright and one that's on its side.
 
 **A sound is heard once, when it happens, or not at all, and your first beat is heard unless you've muted the page.**
 - Proved: the page plays a sound only when the speakers have just said that they're on, so it leaves none with the browser for later. At most one sound is ever waiting for them, and it's never a bounce or the fanfare.
