@@ -18,7 +18,7 @@ You didn't vote, so you have the drum.
 | Look about | Drag, pinch or turn the wheel, press + or -, or choose **Town**, **Race** or **You**. |
 | Visit a particular town | Open `/?town=7`. On a slow machine, add `&votes=5000` for a smaller crowd. |
 
-A tap that begins on the scoreboard or the crier does nothing, though you can drag, pinch and turn the wheel there. A tap on the tempo's label goes through to the town. One that began in an earlier race does nothing when it ends, but keys that are held go on walking you.
+A tap that begins on the scoreboard or the crier does nothing, though you can drag, pinch and turn the wheel there. A tap on the tempo's label goes through to the town. A tap that began in an earlier race does nothing when it ends, but keys that are held go on walking you.
 
 ## Watching the race
 
@@ -28,7 +28,7 @@ If the panels leave less than a quarter of the window's height, as in one that's
 
 ## Sound
 
-A browser allows no sound until you've clicked, tapped or pressed a key. Whatever was due before that is never played.
+A browser allows no sound until you've clicked, tapped or pressed a key. Whatever was due before that is never played, apart from your own first beat.
 
 - If it allows none until a finger is lifted, your first tap on the town or on **Beat** sounds at the lift, as soft or loud as it was struck. Later taps sound at the touch.
 - That waiting beat is dropped if the touch turns into a drag or a pinch, is interrupted, or outlasts its race.

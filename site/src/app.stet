@@ -48,7 +48,7 @@ task play {
     now = await Window.next_frame()
     passed = F32(now - replace(edit last_frame, now))
     graphics.resize_to_display(canvas)
-    world.resize(F32(max(canvas.width, 1)) / F32(max(canvas.height, 1)), clear: clear_strip())
+    world.resize(F32(max(canvas.width, 1)) / F32(max(canvas.height, 1)), clear: clear_strip(canvas))
     for command in input.take_commands() {
       world.obey(command)
       if command is :leave_town | :recount { move_on(edit world, edit picture, votes) }
@@ -75,9 +75,9 @@ task play {
 }
 
 // The panels are measured, since their heights depend on the window, the device and their words.
-fn clear_strip() -> Strip {
+fn clear_strip(canvas: HTMLCanvasElement) -> Strip {
   (some(top), some(buttons)) = (page.rect(".top"), page.rect(".controls")) else return Strip {}
-  height = F64(max(Window.size().1, 1))
+  height = F64(max(canvas.client_height, 1))
   Strip {
     top: F32((top.y + top.height) / height),
     bottom: F32((buttons.y - controls.tempo_room) / height),
@@ -93,7 +93,7 @@ fn move_on(edit world: World, edit picture: Scene?, votes: Size) {
   input.resend_held_keys()
 }
 
-// To a browser, a pen is like a finger, and gives no leave for sound until it's lifted.
+// A browser treats a pen like a finger, and may allow no sound until it's lifted.
 fn is_finger(event: PointerEvent) -> Bool { event.touch or event.pen }
 
 view Page() {

@@ -6,8 +6,8 @@ import ./world { Noise }
 pub var is_on = true
 var cued = Cues()
 
-// The browser may refuse to switch them on, or take a moment over it. Whatever is played meanwhile
-// is saved up, and all comes out at once.
+// The browser may refuse to switch them on, or take a moment over it. Whatever was played meanwhile
+// would be saved up, and all come out at once.
 pub port Speakers {
   switch_on()
   are_on() -> Bool
