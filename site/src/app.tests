@@ -271,6 +271,27 @@ test "the drum's buttons keep time and put it down" {
   expect looks_like(page.color_on(:sleeper, vec2(-5.5, -0.8)), 0x4df3ff)
 }
 
+test "Keep time picks up a drum that's never been played, and the hint follows both buttons" {
+  set_time_limit(4m)
+  tab = visit.open_town(7, 960, 600, votes: 3000)
+  wait(200ms)
+  tab.click("Drum down")
+  wait(200ms)
+  expect tab.texts(css(".hint")) == ["You've gone back to bed. Tap the town to pick the drum up."]
+
+  tab.click("Keep time")
+  wait(200ms)
+  expect pressed(tab) == [true, false] and ghost_marks(tab).size == 2
+  expect tab.texts(css(".tempo")) == ["83 beats a minute"]
+  expect tab.texts(css(".hint")) == ["You're holding your last tempo. Tap anywhere to march there."]
+
+  tab.click("Keep time")
+  wait(3200ms)
+  expect tab.count(css(".tempo")) == 0
+  expect tab.texts(css(".hint"))
+    == ["Tap a beat on the town, or use Space and the arrows. Tap a goose, or press G, to shoo it."]
+}
+
 test "only the main button picks the drum up" {
   set_time_limit(4m)
   tab = visit.open_town(1, 480, 400, votes: 3000)
@@ -372,6 +393,28 @@ test "the scoreboard and the crier follow the race" {
   page.catch_up()
   expect page.tab.texts(css("output"))
     == Camp.all.map(side => "{page.twin.election.race.paces(side) / 560}%")
+}
+
+test "left alone, the crier sees town 7 through its race and swearing-in, and town 8 follows" {
+  set_time_limit(15m)
+  tab = visit.open_town(7, 960, 600, votes: 3000)
+  began = Clock.now()
+  for (time, words) in [
+    (25s, "The latest poll finds 214 on the floor, giggling."),
+    (57s, "Rev. Percy Flan bounces past the Memorial Jelly, and promises a bigger one."),
+    (145s, "Dr. Tabitha Crumble is crossing that bridge, having come to it."),
+    (161s, "Dr. Tabitha Crumble can see the town hall, on the way up."),
+    (180s, "It's a big job. They'll grow into it."),
+    (185s, "Good heavens. The mayor can hop."),
+  ] {
+    wait(began + time - Clock.now())
+    expect tab.texts(css(".crier")) == [words]
+  }
+
+  for (time, town) in [(200s, "Town 7"), (202s, "Town 8")] {
+    wait(began + time - Clock.now())
+    expect tab.texts(css(".town")) == [town]
+  }
 }
 
 // Looks for eight scraps of confetti that are face on, of which half should be cream and half this
@@ -497,6 +540,42 @@ test "the keyboard zooms in and out, as the wheel does" {
 
   page.draw()
   expect looks_like(page.color_on(:drummer, vec2(-3.4, -9.8)), 0x4df3ff)
+}
+
+test "a key that's pressed with Ctrl or Alt is left to the browser" {
+  set_time_limit(4m)
+  tab = visit.open_town(7, 960, 600, votes: 3000)
+  wait(200ms)
+  for keys in ["ctrl+space", "alt+l", "ctrl+l", "ctrl+-"] {
+    tab.press(keys)
+    wait(200ms)
+    expect tab.count(css(".tempo")) == 0 and ghost_marks(tab) == []
+    expect tab.attribute("Lullaby", "aria-pressed") == "false"
+    expect tab.attribute("Race", "aria-pressed") == "true"
+  }
+}
+
+fn hold_key(tab: BrowserTab, name: Str) {
+  tab.key_down(name)
+  wait(500ms)
+  tab.key_up(name)
+  wait(100ms)
+}
+
+test "walking by key picks the drum up and takes the view from Race, but isn't taking part" {
+  set_time_limit(15m)
+  tab = visit.open_town(7, 960, 600, votes: 3000)
+  wait(200ms)
+  for button in ["Drum down", "Town"] { tab.click(button) }
+  hold_key(tab, "d")
+  expect pressed(tab) == [false, false] and tab.attribute("Town", "aria-pressed") == "true"
+
+  tab.click("Race")
+  hold_key(tab, "w")
+  expect tab.attribute("You", "aria-pressed") == "true" and ghost_marks(tab) == []
+  wait(188s)
+  expect tab.texts(css(".crier"))
+    == ["You slept through it. Rhubarb won in 162.9 s, with you or without you."]
 }
 
 test "a key that's still held walks the drummer in the next town too" {
@@ -1093,6 +1172,19 @@ test "Recount and Next town both count when they come in one frame, or with the 
   for button in ["Recount", "Next town"] { tab.click(role(:button, button)) }
   wait(100ms)
   expect tab.texts(css(".town")) == ["Town 9"]
+}
+
+test "town 0 comes after the last town, and the page stays muted" {
+  set_time_limit(4m)
+  tab = visit.open_town(4_294_967_295, 960, 600, votes: 100)
+  wait(200ms)
+  expect tab.texts(css("h1")) == ["The Chipping Muddling Sack Race"]
+  expect tab.texts(css(".crier"))
+    == ["3,000 votes each, and you slept through it. Here, take the drum!"]
+
+  for button in ["Mute", "Next town"] { tab.click(role(:button, button)) }
+  wait(200ms)
+  expect tab.texts(css(".town")) == ["Town 0"] and tab.attribute("Mute", "aria-pressed") == "true"
 }
 
 // Every panel and button is inside the window, and clear of the others of its kind.

@@ -205,6 +205,15 @@ test "a beat makes one noise, and so does each bounce" {
   }
 }
 
+test "town 7 left alone makes 271 and 269 bounces, one fanfare and seven honks" {
+  set_time_limit(4m)
+  var world = World(Election(7, votes: 3000))
+  while not world.is_over { play_frame(edit world) }
+  noises = world.take_noises()
+  kinds = [Noise.bounce(:rhubarb), :bounce(:custard), :fanfare, :honk, :drum, :soft_drum]
+  expect kinds.map(kind => noises.count(noise => noise == kind)) == [271, 269, 1, 7, 0, 0]
+}
+
 test "a bounce isn't heard again in a frame that takes no time" {
   var world = World(Election(7, votes: 3000))
   while world.take_noises() == [] { world.advance(20) }
@@ -273,6 +282,12 @@ fn Screen.shows(self, world: World, point: Vec2) -> Bool {
   0 < pixel.x < @window.x and @top < pixel.y < @bottom
 }
 
+// The nearest pixel to the ground at someone's feet.
+fn Screen.pixel_under(self, world: World, kind: figure.Kind) -> Vec2 {
+  shown = world.figures().first_where(it => it.kind == kind) else panic("there's no such figure")
+  (world.camera.to_window(shown.foot) * @window).map(F32.round)
+}
+
 // Each candidate as they're drawn, however they're tilted, with their shadow and their ring's
 // middle.
 fn Screen.shows_candidates(self, world: World) -> Bool {
@@ -321,6 +336,21 @@ test "the Race view has both candidates in sight on any screen, and closes in wh
 
     play_frame(edit world, drumming_on: if world.seconds() > 12 { lulled } else { none }, gap: 1000)
   }
+}
+
+test "the Race view frames town 7 to the pixel, in the race and at the swearing-in" {
+  set_time_limit(4m)
+  var world = World(Election(7, votes: 3000))
+  screen = screens[5]
+  show_on(edit world, screen)
+  run_for(edit world, 600)
+  expect world.camera.view().size.x.round() == 304
+  expect screen.pixel_under(world, :rhubarb) == vec2(508, 459)
+  expect screen.pixel_under(world, :custard) == vec2(500, 288)
+
+  run_for(edit world, 1150)
+  expect world.camera.view().size.x.round() == 192
+  expect screen.pixel_under(world, :rhubarb) == vec2(480, 270)
 }
 
 test "a drummer who keeps time is in sight too, from any corner of town" {
