@@ -16,9 +16,9 @@ BusyClock is Clock {
 }
 
 fn ticks_counted(edit page: World, last_frame: F32, micros_a_tick: Int) -> Int {
-  before = page.ghost_race?.election.crowd.now else panic("there are no ghosts")
+  before = page.ghosts?.election.crowd.now else panic("there are no ghosts")
   with Clock = BusyClock { step: micros_a_tick } { count(edit page, last_frame) }
-  ((page.ghost_race?.election.crowd.now else panic("the ghosts have gone")) - before) / 20
+  ((page.ghosts?.election.crowd.now else panic("the ghosts have gone")) - before) / 20
 }
 
 test "the historians wait for the finish, and then take half of each frame until they're done" {

@@ -1,14 +1,14 @@
 // Everything that moves, and the clock that moves it.
 import shading { Vec2, vec2 }
 import ./camera { Camera, Strip }
-import ./cast/candidate { Candidate }
+import ./cast/candidate { Candidates }
 import ./cast/ceremony
 import ./cast/drummer { Drummer, Mood }
 import ./cast/figure { Figure }
 import ./cast/gaggle
+import ./cast/ghosts { Ghosts }
 import ./draw/goose
 import ./election/election { Election }
-import ./election/ghost_race { GhostRace }
 import ./geometry { nearest_spot }
 import ./news { Names }
 import ./rules/camp { Camp }
@@ -69,7 +69,7 @@ type Touch = beat(Spot, Int, Volume) | walk | shoo(Family)
 // flourish. `start` is the line-up, which only the proofs remember.
 pub type World {
   pub readonly election: Election,
-  pub readonly ghost_race: GhostRace? = none,
+  pub readonly ghosts: Ghosts? = none,
   pub readonly drummer: Drummer,
   pub readonly camera: Camera,
   pub readonly subject: Subject? = :race,
@@ -80,8 +80,7 @@ pub type World {
   pub readonly wants_recount: Bool = false,
   names: Names,
   bulletin: Text = "",
-  candidates: List<Candidate>,
-  ghosts: List<Candidate> = [],
+  candidates: Candidates = Candidates(),
   noises: List<Noise> = [],
   unspent: F32 = 0,
   touched: Touch? = none,
@@ -98,7 +97,7 @@ pub type World {
   // The race without you is the one that the line-up gives if it's left alone. It's the real race
   // until the crowd gets a beat or a goose is shooed, and the ghosts' after that.
   claim if @election.is_left_alone() { @election.is_undrummed(@start) }
-  claim if @ghost_race is some(other) {
+  claim if @ghosts is some(other) {
     other.election.is_undrummed(@start)
       and (other.election.ending() is none or other.election.stopwatch == other.election.crowd.now)
   } else if @election.ending() is some(real) {
@@ -109,15 +108,15 @@ pub type World {
 
   // The ghosts set out only for a beat or a shoo before the finish, and are never forgotten.
   claim every method except [before_beat, send_ghosts] {
-    if old @ghost_race is none and @ghost_race is not none {
+    if old @ghosts is none and @ghosts is not none {
       old @election.ending() is none and not @election.is_left_alone()
     }
   }
 
-  claim every method { old @ghost_race is none or @ghost_race is not none }
+  claim every method { old @ghosts is none or @ghosts is not none }
 
   // During the race they're shown as of this moment, or as they finished.
-  claim if @election.ending() is none and @ghost_race is some(other) {
+  claim if @election.ending() is none and @ghosts is some(other) {
     other.shown == other.election.race
       and other.election.crowd.now <= @election.crowd.now
       and (other.election.crowd.now == @election.crowd.now or other.election.ending() is not none)
@@ -142,7 +141,7 @@ pub type World {
     @election.ending() == judged.with_you
       and @start.ends_undrummed(judged.without_you)
       and (judged.credit == :swung) == (judged.with_you.outcome != judged.without_you.outcome)
-      and (judged.credit == :slept) == (@ghost_race is none)
+      and (judged.credit == :slept) == (@ghosts is none)
       and @record.credits.get(@election.town.seed) == judged.credit
   }
 
@@ -172,7 +171,6 @@ pub fn World.new(take vote: Election, take record: Record = Record()) -> World {
     election: vote,
     record,
     camera: Camera(opening_center, plan.size.y),
-    candidates: Camp.all.map(side => Candidate(side)),
   }
 }
 
@@ -197,7 +195,7 @@ spec fn World.carries_on_from(self, last: World) -> Bool {
   (@drummer.mood == :napping) == (last.drummer.mood == :napping)
     and @drummer.mood != :keeping_time
     and @election.is_left_alone()
-    and @ghost_race is none
+    and @ghosts is none
     and @verdict is none
     and @touched is none
     and @drummer.volume == last.drummer.volume
@@ -311,7 +309,7 @@ fn World.shoo(edit self, family: Family) {
 
 fn World.before_beat(edit self) {
   claim identical(@election, old @election)
-    and (@election.ending() is not none or @ghost_race is not none)
+    and (@election.ending() is not none or @ghosts is not none)
 
   @played_at = @election.crowd.now
   @send_ghosts()
@@ -320,10 +318,10 @@ fn World.before_beat(edit self) {
 // The ghosts set out just before the first beat or shoo, unless that's too late to matter.
 fn World.send_ghosts(edit self) {
   claim identical(@election, old @election)
-    and (@election.ending() is not none or @ghost_race is not none)
+    and (@election.ending() is not none or @ghosts is not none)
 
   if @election.is_left_alone() and @election.race.outcome() is none {
-    (@ghost_race, @ghosts) = (GhostRace(@election), @candidates)
+    @ghosts = Ghosts(@election, @candidates)
   }
 }
 
@@ -357,25 +355,18 @@ pub fn World.advance(edit self, milliseconds: F32) {
       identical((old @election).left_until(@election.crowd.now), some(@election))
     }
 
-    invariant if old @ghost_race is none and @ghost_race is not none {
-      not @election.is_left_alone()
-    }
+    invariant if old @ghosts is none and @ghosts is not none { not @election.is_left_alone() }
 
     @tick()
     @unspent -= crowd.tick
   }
 
   for side in Camp.all {
-    takes_off = @candidates[Int(side)].advance(@election.race.paces(side), passed / 1000)
+    takes_off = @candidates.advance(side, @election.race, passed / 1000)
     if takes_off { @noises.push(:bounce(side)) }
   }
 
-  if @ghost_race is some(other) {
-    for side in Camp.all {
-      @ghosts[Int(side)].advance(other.shown.paces(side), passed / 1000)
-    }
-  }
-
+  if edit @ghosts is some(other) { other.bounce_along(passed / 1000) }
   @drummer.advance(passed / 1000)
   @hold_ceremony(passed / 1000)
   @aim_camera(passed / 1000)
@@ -393,8 +384,8 @@ fn World.tick(edit self) {
     @bulletin = news.bulletin(now / bulletin_time, @election, @names)
   }
 
-  if @election.race.outcome() is none and edit @ghost_race is some(other) { other.keep_up() }
-  prove if @ghost_race is some(other) { other.election.is_undrummed(@start) }
+  if @election.race.outcome() is none and edit @ghosts is some(other) { other.keep_up() }
+  prove if @ghosts is some(other) { other.election.is_undrummed(@start) }
   @election.step()
   prove if @election.is_left_alone() { @election.is_undrummed(@start) }
   if @drummer.mood == :keeping_time and @election.drum.is_due(@election.crowd.now) {
@@ -419,20 +410,20 @@ fn World.hold_ceremony(edit self, seconds: F32) {
 
 // Whether the real race is over, and the race without you isn't.
 pub fn World.is_counting(self) -> Bool {
-  @election.ending() is not none and @ghost_race is some(other) and other.election.ending() is none
+  @election.ending() is not none and @ghosts is some(other) and other.election.ending() is none
 }
 
 // Runs the race without you on by a tick, if the verdict is waiting for it.
 pub fn World.count_on(edit self) {
   claim identical(@election, old @election)
 
-  if @is_counting() and edit @ghost_race is some(other) { other.run_on() }
+  if @is_counting() and edit @ghosts is some(other) { other.run_on() }
 }
 
 fn World.give_verdict(edit self) {
   real = @election.ending() else return
   if @is_counting() { return }
-  judged = Verdict(real, @ghost_race?.election.ending())
+  judged = Verdict(real, @ghosts?.election.ending())
   @record.enter(@election.town.seed, judged.credit)
   @verdict = judged
 }
@@ -463,7 +454,7 @@ pub fn World.report(self) -> Report {
     score: @record.score(),
     names: @names,
     race: @election.race,
-    ghosts: @ghost_race?.shown,
+    ghosts: @ghosts?.shown,
     stopwatch: @election.stopwatch,
     bulletin: @bulletin,
     mood: @drummer.mood,
@@ -480,19 +471,15 @@ fn World.tempo(self) -> Int? {
 
 pub fn World.figures(self) -> List<Figure> {
   boost = figure.boost(@camera.view())
-  var cast = posed(@candidates, @election, boost)
+  var cast = @candidates.figures(@election, boost)
   if @election.race.outcome() is some(outcome) {
     winner: Figure? = if outcome is :won(side) { cast.remove(Int(side)) } else { none }
     cast += ceremony.figures(winner, @steps(), @ceremony_seconds)
-  } else if @ghost_race is some(other) {
-    cast += posed(@ghosts, other.election, boost).map(it => Figure { ..it, is_ghost: true })
+  } else if @ghosts is some(other) {
+    cast += other.figures(boost)
   }
 
   cast + [@drummer.figure(@seconds())] + gaggle.figures(@election, @seconds(), boost)
-}
-
-fn posed(pair: [Candidate], vote: Election, boost: F32) -> List<Figure> {
-  Camp.all.map(side => pair[Int(side)].figure(pair[Int(side.rival())], vote, boost))
 }
 
 fn World.aim_camera(edit self, seconds: F32) {
@@ -507,7 +494,7 @@ fn World.aim_camera(edit self, seconds: F32) {
 
       // A candidate may be drawn to one side of their ring, or still on the way to it.
       boost = figure.boost(@camera.view())
-      var feet = posed(@candidates, @election, boost).map(it => it.foot)
+      var feet = @candidates.figures(@election, boost).map(it => it.foot)
         + Camp.all.map(side => @election.whereabouts(side))
       if @drummer.mood == :keeping_time {
         points.push(@drummer.at)

@@ -428,14 +428,14 @@ test "whatever is played, at any frame rate, the ghosts run the race with the dr
     asleep.advance(frame)
     ghosts = world.figures().filter(it => it.is_ghost).map(it => Figure { ..it, is_ghost: false })
     expect ghosts.is_empty() == (last_beat(world) is none and world.election.flights.is_empty())
-    if world.ghost_race is some(other) {
+    if world.ghosts is some(other) {
       expect are_alike(other.election, asleep.election)
       expect world.report().ghosts == asleep.election.race
-      expect ghosts == posed(asleep.candidates, asleep.election, figure.boost(world.camera.view()))
+      expect ghosts == asleep.candidates.figures(asleep.election, figure.boost(world.camera.view()))
     }
   }
 
-  expect world.ghost_race is not none and not are_alike(world.election, asleep.election)
+  expect world.ghosts is not none and not are_alike(world.election, asleep.election)
 }
 
 test "the ghosts leave the real race just as it would be without them" {
@@ -636,7 +636,7 @@ test "a shoo sends the ghosts out but leaves the drum down, and a G that misses 
 
   stand_by(edit world, 3)
   world.obey(:shoo)
-  expect has_ghosts(world) and world.ghost_race?.election.walking_geese().size == 4
+  expect has_ghosts(world) and world.ghosts?.election.walking_geese().size == 4
   expect world.drummer.mood == :napping and last_beat(world) is none
 }
 

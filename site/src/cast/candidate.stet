@@ -4,6 +4,7 @@ import shading { Vec2, exp, mix, random, saturate, sin, smoothstep, sqrt }
 import ../election/election { Election }
 import ../geometry { nearest_spot }
 import ../rules/camp { Camp }
+import ../rules/race { Race }
 import ./figure { Figure }
 
 const flight_seconds = 0.42
@@ -15,13 +16,13 @@ const somersault_paces = 420.0
 const elbow_room = 14.0
 
 // The latest bounce began `age` seconds ago. `from` and `to` are in paces.
-pub type Candidate { side: Camp, from: F32 = 0, to: F32 = 0, age: F32 = 1 }
+type Candidate { side: Camp, from: F32 = 0, to: F32 = 0, age: F32 = 1 }
 
-pub fn Candidate.new(side: Camp) -> Candidate { Candidate { side } }
+fn Candidate.new(side: Camp) -> Candidate { Candidate { side } }
 
 // A thump builds over a few ticks, so it can still lengthen the bounce that it began. Returns
 // whether they've just taken off.
-pub fn Candidate.advance(edit self, paces: Int, seconds: F32) -> ignorable Bool {
+fn Candidate.advance(edit self, paces: Int, seconds: F32) -> ignorable Bool {
   @age += seconds
   takes_off = @age >= flight_seconds and F32(paces) > @to
   if takes_off { (@from, @age) = (@to, 0) }
@@ -47,7 +48,7 @@ fn Candidate.foot(self, rival: Candidate, vote: Election, boost: F32) -> Vec2 {
   middle + outward * aside
 }
 
-pub fn Candidate.figure(self, rival: Candidate, vote: Election, boost: F32) -> Figure {
+fn Candidate.figure(self, rival: Candidate, vote: Election, boost: F32) -> Figure {
   (flight, rest) = (@flight(), max(@age - flight_seconds, 0))
   (paces, length) = (@paces(), @to - @from)
   lurch = random(@from.to_int_clamped()) - 0.5
@@ -67,4 +68,18 @@ pub fn Candidate.figure(self, rival: Candidate, vote: Election, boost: F32) -> F
     facing: if vote.course(paces + 6000).x < vote.course(paces).x { -1 } else { 1 },
     fuss: sin(flight * pi),
   }
+}
+
+// Both of them, in the order of `Camp.all`.
+pub type Candidates { pair: List<Candidate> }
+
+pub fn Candidates.new() -> Candidates { Candidates { pair: Camp.all.map(side => Candidate(side)) } }
+
+// Moves one of them toward their place in the race, and returns whether they've just taken off.
+pub fn Candidates.advance(edit self, side: Camp, standings: Race, seconds: F32) -> ignorable Bool {
+  @pair[Int(side)].advance(standings.paces(side), seconds)
+}
+
+pub fn Candidates.figures(self, vote: Election, boost: F32) -> List<Figure> {
+  Camp.all.map(side => @pair[Int(side)].figure(@pair[Int(side.rival())], vote, boost))
 }
