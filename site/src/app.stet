@@ -51,11 +51,11 @@ task play {
     world.resize(F32(max(canvas.width, 1)) / F32(max(canvas.height, 1)), clear: clear_strip(canvas))
     for command in input.take_commands() {
       world.obey(command)
-      if command is :leave_town | :recount { move_on(edit world, edit picture, votes) }
+      if command is :leave(_) { move_on(edit world, edit picture, votes) }
     }
 
     // This comes after the commands, since those were meant for the town that was on show.
-    if world.is_over { move_on(edit world, edit picture, votes) }
+    if world.leaving_for is not none { move_on(edit world, edit picture, votes) }
     if @has_gpu != true {
       if @report is not none { @report = world.report() }
       picture = none
@@ -87,7 +87,7 @@ fn clear_strip(canvas: HTMLCanvasElement) -> Strip {
 fn move_on(edit world: World, edit picture: Scene?, votes: Size) {
   proved require votes <= election.votes_each
 
-  world = if world.wants_recount { world.recount(votes) } else { world.next_town(votes) }
+  world = if world.leaving_for == :recount { world.recount(votes) } else { world.next_town(votes) }
   picture = none
   sound.forget()
   input.resend_held_keys()

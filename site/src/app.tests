@@ -441,7 +441,7 @@ test "a race ends with confetti and the winner under the hat, and the next town 
   wait(200ms)
   page.act(:toggle(:napping), tab => tab.click("Drum down"))
   for _ in 0..6000 {
-    if page.twin.ceremony_seconds < 7 { page.twin.advance(100) }
+    if page.twin.ceremony.seconds < 7 { page.twin.advance(100) }
   }
 
   some(:won(side)) = page.twin.election.race.outcome() else panic("nobody won")

@@ -48,14 +48,14 @@ pub view Controls(mood: Mood, volume: Volume, tempo: Int?, subject: Subject?) {
         </button>
       }
     </div>
-    <button class="ghost" on.click={input.send(:recount)}>
+    <button class="ghost" on.click={input.send(:leave(:recount))}>
       <Icon name={icons.rotate_ccw}/>"Recount"
     </button>
     <button
       class="ghost icon"
       aria-label="Next town"
       data-tip="Next town"
-      on.click={input.send(:leave_town)}
+      on.click={input.send(:leave(:next_town))}
     >
       <Icon name={icons.signpost}/>
     </button>

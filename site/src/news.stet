@@ -40,8 +40,26 @@ pub fn Names.candidate(self, side: Camp) -> Str {
   if side == :rhubarb { @rhubarb } else { @custard }
 }
 
+// During the race, the crier speaks this often, in milliseconds.
+const bulletin_time = 8000
+
+// `words` are the last that the crier said, which stay on the page until the next.
+pub type Crier { pub readonly names: Names, pub readonly words: Text = "" }
+
+pub fn Crier.new(seed: u32) -> Crier { Crier { names: Names(seed) } }
+
+// Call this at every tick.
+pub fn Crier.follow_race(edit self, vote: Election) {
+  now = vote.crowd.now
+  if now % bulletin_time == 0 { @words = bulletin(now / bulletin_time, vote, @names) }
+}
+
+pub fn Crier.proclaim(edit self, line: Int, outcome: Outcome, judged: Verdict?) {
+  @words = proclamation(line, outcome, @names, judged)
+}
+
 // The crier's bulletins are numbered from 0, and take the candidates in turn.
-pub fn bulletin(number: Size, vote: Election, names: Names) -> Text {
+fn bulletin(number: Size, vote: Election, names: Names) -> Text {
   if number == 0 {
     return "{(vote.crowd.voters.size / 2).with_commas()} votes each, and you slept through it. Here, take the drum!"
   }
@@ -93,7 +111,7 @@ fn standings(vote: Election, names: Names) -> Text {
 }
 
 // What the crier says at each line of the swearing-in.
-pub fn proclamation(line: Int, outcome: Outcome, names: Names, judged: Verdict?) -> Text {
+fn proclamation(line: Int, outcome: Outcome, names: Names, judged: Verdict?) -> Text {
   match (line, outcome) {
     (0, :won(side)) => "{names.candidate(side)} wins for {side.label}, without a single hop!"
     (0, :dead_heat) => "A dead heat! Under the town's charter, the goose is mayor."

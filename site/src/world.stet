@@ -2,7 +2,7 @@
 import shading { Vec2, vec2 }
 import ./camera { Camera, Strip }
 import ./cast/candidate { Candidates }
-import ./cast/ceremony
+import ./cast/ceremony { Ceremony }
 import ./cast/drummer { Drummer, Mood }
 import ./cast/figure { Figure }
 import ./cast/gaggle
@@ -10,7 +10,7 @@ import ./cast/ghosts { Ghosts }
 import ./draw/goose
 import ./election/election { Election }
 import ./geometry { nearest_spot }
-import ./news { Names }
+import ./news { Crier, Names }
 import ./rules/camp { Camp }
 import ./rules/crowd
 import ./rules/drum { Volume }
@@ -30,9 +30,6 @@ const opening_seconds = 5.0
 // Meanwhile it looks above the middle of town, to keep the starting line clear of the scoreboard.
 const opening_center = plan.size / 2 - vec2(0, 50)
 
-// The crier speaks this often, in milliseconds.
-const bulletin_time = 8000
-
 // The drum's tempo is shown for this many milliseconds after each beat.
 const tempo_time = 3000
 
@@ -42,6 +39,9 @@ pub table Subject | label: Str {
   race            | "Race"
   you             | "You"
 }
+
+// Which race comes after this one.
+pub type Destination = next_town | recount
 
 // What a person can ask for. Places are in the window, as the camera has them.
 // Every gesture begins with a `touch`, and one that goes nowhere ends with a `tap`.
@@ -53,8 +53,7 @@ pub type Command =
   | steer(Vec2)
   | toggle(Mood)
   | toggle_lullaby
-  | leave_town
-  | recount
+  | leave(Destination)
   | watch(Subject)
   | look(at: Vec2, drag: Vec2, scale: F32)
 
@@ -73,19 +72,16 @@ pub type World {
   pub readonly drummer: Drummer,
   pub readonly camera: Camera,
   pub readonly subject: Subject? = :race,
-  pub readonly ceremony_seconds: F32 = 0,
+  pub readonly ceremony: Ceremony = Ceremony(),
   pub readonly verdict: Verdict? = none,
   pub readonly record: Record,
-  pub readonly is_over: Bool = false,
-  pub readonly wants_recount: Bool = false,
-  names: Names,
-  bulletin: Text = "",
+  pub readonly leaving_for: Destination? = none,
+  crier: Crier,
   candidates: Candidates = Candidates(),
   noises: List<Noise> = [],
   unspent: F32 = 0,
   touched: Touch? = none,
   played_at: Int = 0,
-  since_verdict: F32 = 0,
   start: ProofOnly<Election>,
 }
   // No command touches a voter or a candidate. Only time does that, a step of the election at a
@@ -154,7 +150,7 @@ pub type World {
   }
 
   claim every pub method {
-    if old @is_over or old @verdict is not none { @verdict == old @verdict }
+    if old @leaving_for is not none or old @verdict is not none { @verdict == old @verdict }
   }
   claim every method {
     identical(@start, old @start) and @election.town.seed == old @election.town.seed
@@ -167,7 +163,7 @@ pub fn World.new(take vote: Election, take record: Record = Record()) -> World {
   World {
     start: proof_only(vote),
     drummer: Drummer(vote.town.plan.route(plan.starting_line - 0.04)),
-    names: Names(vote.town.seed),
+    crier: Crier(vote.town.seed),
     election: vote,
     record,
     camera: Camera(opening_center, plan.size.y),
@@ -277,8 +273,7 @@ pub fn World.obey(edit self, command: Command) {
     }
     :toggle(mood) => @drummer.mood = if @drummer.mood == mood { :ready } else { mood }
     :toggle_lullaby => @drummer.volume = if @drummer.volume == :loud { :soft } else { :loud }
-    :leave_town => (@is_over, @wants_recount) = (true, false)
-    :recount => (@is_over, @wants_recount) = (true, true)
+    :leave(destination) => @leaving_for = destination
     :watch(subject) => @subject = subject
     :look(at, drag, scale) => {
       @subject = none
@@ -379,11 +374,7 @@ fn World.tick(edit self) {
     and @election.race == alone.race
     and (old @drummer.mood == :keeping_time or identical(@election, alone))
 
-  now = @election.crowd.now
-  if now % bulletin_time == 0 {
-    @bulletin = news.bulletin(now / bulletin_time, @election, @names)
-  }
-
+  @crier.follow_race(@election)
   if @election.race.outcome() is none and edit @ghosts is some(other) { other.keep_up() }
   prove if @ghosts is some(other) { other.election.is_undrummed(@start) }
   @election.step()
@@ -397,15 +388,14 @@ fn World.tick(edit self) {
 
 fn World.hold_ceremony(edit self, seconds: F32) {
   outcome = @election.race.outcome() else return
-  if @ceremony_seconds == 0 { @noises.push(:fanfare) }
-  previous = ceremony.line_at(@ceremony_seconds, @since_verdict)
-  @ceremony_seconds += seconds
-  if @verdict is not none { @since_verdict += seconds }
-  line = ceremony.line_at(@ceremony_seconds, @since_verdict)
-  if line == ceremony.verdict_line and @verdict is none and not @is_over { @give_verdict() }
+  if not @ceremony.has_begun() { @noises.push(:fanfare) }
+  previous = @ceremony.line()
+  @ceremony.advance(seconds, has_verdict: @verdict is not none)
+  line = @ceremony.line()
+  if line == ceremony.verdict_line and @verdict is none and @leaving_for is none { @give_verdict() }
   if line > previous { @noises.push(:honk) }
-  @bulletin = news.proclamation(line, outcome, @names, @verdict)
-  if line >= ceremony.line_count { @is_over = true }
+  @crier.proclaim(line, outcome, @verdict)
+  if @ceremony.is_over() and @leaving_for is none { @leaving_for = :next_town }
 }
 
 // Whether the real race is over, and the race without you isn't.
@@ -452,11 +442,11 @@ pub fn World.report(self) -> Report {
   Report {
     town: @election.town.seed,
     score: @record.score(),
-    names: @names,
+    names: @crier.names,
     race: @election.race,
     ghosts: @ghosts?.shown,
     stopwatch: @election.stopwatch,
-    bulletin: @bulletin,
+    bulletin: @crier.words,
     mood: @drummer.mood,
     volume: @drummer.volume,
     tempo: @tempo(),
@@ -474,7 +464,7 @@ pub fn World.figures(self) -> List<Figure> {
   var cast = @candidates.figures(@election, boost)
   if @election.race.outcome() is some(outcome) {
     winner: Figure? = if outcome is :won(side) { cast.remove(Int(side)) } else { none }
-    cast += ceremony.figures(winner, @steps(), @ceremony_seconds)
+    cast += ceremony.figures(winner, @steps(), @ceremony.seconds)
   } else if @ghosts is some(other) {
     cast += other.figures(boost)
   }
@@ -486,7 +476,7 @@ fn World.aim_camera(edit self, seconds: F32) {
   match @subject else return {
     :town => @camera.glide(plan.size / 2, plan.size + vec2(20, 60), seconds)
     :you => @camera.glide(@drummer.at, vec2(100, 110), seconds * 2)
-    :race if @ceremony_seconds > 0 => @camera.glide(@steps() + vec2(0, 6), vec2(80, 120), seconds)
+    :race if @ceremony.has_begun() => @camera.glide(@steps() + vec2(0, 6), vec2(80, 120), seconds)
     :race if @seconds() < opening_seconds => @camera.glide(opening_center, vec2(300, 380), seconds)
     :race => {
       // It hangs back a little, since the crowd is behind the candidates.

@@ -178,14 +178,16 @@ test "the winner is sworn in, and then it's time for the next town" {
 
   some(:won(side)) = world.election.race.outcome() else panic("nobody won")
   run_for(edit world, 45)
-  expect world.bulletin.starts_with("{world.names.candidate(side)} wins for {side.label}")
+  expect world.report().bulletin
+    .starts_with("{world.crier.names.candidate(side)} wins for {side.label}")
   on_steps = world.figures().filter(it => (it.foot - world.steps()).length() < 0.01)
-  expect on_steps.map(it => it.kind.name) == [side.name] and not world.is_over
+  expect on_steps.map(it => it.kind.name) == [side.name] and world.leaving_for is none
 
   run_for(edit world, 330)
-  expect world.bulletin.starts_with("Word comes from the next town") and not world.is_over
+  expect world.report().bulletin.starts_with("Word comes from the next town")
+    and world.leaving_for is none
   run_for(edit world, 10)
-  expect world.is_over
+  expect world.leaving_for == :next_town
 }
 
 test "with no winner, the goose goes under the hat" {
@@ -208,7 +210,7 @@ test "a beat makes one noise, and so does each bounce" {
 test "town 7 left alone makes 271 and 269 bounces, one fanfare and seven honks" {
   set_time_limit(4m)
   var world = World(Election(7, votes: 3000))
-  while not world.is_over { play_frame(edit world) }
+  while world.leaving_for is none { play_frame(edit world) }
   noises = world.take_noises()
   kinds = [Noise.bounce(:rhubarb), :bounce(:custard), :fanfare, :honk, :drum, :soft_drum]
   expect kinds.map(kind => noises.count(noise => noise == kind)) == [271, 269, 1, 7, 0, 0]
@@ -224,7 +226,7 @@ test "a bounce isn't heard again in a frame that takes no time" {
 test "frames that take no time add no noise, from the starting line to the next town" {
   set_time_limit(4m)
   var rng = random.new(1), world = World(Election(7, votes: 3000)), heard = Set<Noise>()
-  while not world.is_over {
+  while world.leaving_for is none {
     if rng.chance(0.2) { world.obey(any_command(edit rng)) }
     world.count_on()
     world.advance(F32(1 + rng.float() * 130))
@@ -371,7 +373,7 @@ test "town 19's leader is in sight on a phone, however long the lead" {
   var world = World(Election(19))
   show_on(edit world, screens[0])
   run_for(edit world, 1300)
-  expect world.bulletin.starts_with("Uncle Monty Dollop leads")
+  expect world.report().bulletin.starts_with("Uncle Monty Dollop leads")
     and screens[0].shows_candidates(world)
 }
 
@@ -472,7 +474,7 @@ pub fn race_to_finish(edit world: World, drumming_on: Camp? = none, gap: Int = 6
 
 fn await_verdict(edit world: World) -> Text {
   while world.verdict is none {
-    expect world.ceremony_seconds < 200 and not world.is_over
+    expect world.ceremony.seconds < 200 and world.leaving_for is none
     play_frame(edit world)
   }
 
@@ -494,7 +496,7 @@ test "with no beat before the finish there are no ghosts, and I slept through it
   expect await_verdict(edit world)
     == "You slept through it. Rhubarb won in {time}, with you or without you."
   expect world.report().score == Score { swung: 0, towns: 1 }
-  expect news.stopwatch(world.report().stopwatch) == time and 24.9 < world.ceremony_seconds < 25.2
+  expect news.stopwatch(world.report().stopwatch) == time and 24.9 < world.ceremony.seconds < 25.2
 }
 
 fn swing_town_6() -> World {
@@ -511,9 +513,9 @@ test "a swung town stays on my record if I leave its recount before the verdict"
   set_time_limit(8m)
   var world = swing_town_6().recount(3000)
   race_to_finish(edit world)
-  while world.ceremony_seconds < 24.85 { world.advance(100) }
+  while world.ceremony.seconds < 24.85 { world.advance(100) }
   expect world.verdict is none
-  world.obey(:leave_town)
+  world.obey(:leave(:next_town))
   run_for(edit world, 2)
   expect world.report().score == Score { swung: 1, towns: 1 }
 
@@ -577,9 +579,9 @@ test "at full size, the town goes on while the historians count, and then waits 
   said = await_verdict(edit world)
   expect said.contains("Without you, Rhubarb would have won") and said.ends_with("in 250.4 s.")
   for _ in 0..79 { play_frame(edit world) }
-  expect world.report().bulletin == said and not world.is_over
+  expect world.report().bulletin == said and world.leaving_for is none
   for _ in 0..53 { play_frame(edit world) }
-  expect world.is_over
+  expect world.leaving_for == :next_town
 }
 
 fn flying(world: World) -> List<Family> { flights.all.filter(it => world.election.is_flying(it)) }

@@ -6,7 +6,7 @@ import ./figure { Figure }
 
 // Each line of the ceremony lasts this many seconds, and there are this many.
 const line_seconds = 5
-pub const line_count = 7
+const line_count = 7
 
 // This line is the exception. It waits for the verdict, and then stays for this many seconds.
 pub const verdict_line = 5
@@ -14,14 +14,28 @@ const verdict_seconds = 8
 
 const hat_lands = 13
 
-// `since_verdict` is in seconds too, and is 0 until there is one.
-pub fn line_at(seconds: F32, since_verdict: F32) -> Int {
-  if since_verdict < verdict_seconds {
-    min((seconds / line_seconds).to_int_clamped(), verdict_line)
+// How long it has gone on for, and how much of that was after the verdict. Both are in seconds.
+pub type Ceremony { pub readonly seconds: F32 = 0, since_verdict: F32 = 0 }
+
+pub fn Ceremony.new() -> Ceremony { Ceremony {} }
+
+pub fn Ceremony.advance(edit self, seconds: F32, has_verdict: Bool) {
+  @seconds += seconds
+  if has_verdict { @since_verdict += seconds }
+}
+
+// The line that it has got to, counting from 0.
+pub fn Ceremony.line(self) -> Int {
+  if @since_verdict < verdict_seconds {
+    min((@seconds / line_seconds).to_int_clamped(), verdict_line)
   } else {
-    verdict_line + 1 + ((since_verdict - verdict_seconds) / line_seconds).to_int_clamped()
+    verdict_line + 1 + ((@since_verdict - verdict_seconds) / line_seconds).to_int_clamped()
   }
 }
+
+pub fn Ceremony.has_begun(self) -> Bool { @seconds > 0 }
+
+pub fn Ceremony.is_over(self) -> Bool { @line() >= line_count }
 
 // If there's no winner, the goose takes the hat itself.
 pub fn figures(winner: Figure?, steps: Vec2, seconds: F32) -> List<Figure> {

@@ -58,7 +58,7 @@ pub fn Scene.draw(edit self, canvas: HTMLCanvasElement, world: World) {
     latecomer.draw_earshot(edit pass, world.drummer, eye)
     figures.draw(edit pass, world.figures(), eye)
     if vote.race.outcome() is some(outcome) {
-      pomp.draw_confetti(edit pass, outcome, world.ceremony_seconds, eye)
+      pomp.draw_confetti(edit pass, outcome, world.ceremony.seconds, eye)
     }
   })
 }
