@@ -7,7 +7,6 @@ import ./cast/drummer { Drummer, Mood }
 import ./cast/figure { Figure }
 import ./cast/gaggle
 import ./cast/ghosts { Ghosts }
-import ./draw/goose
 import ./election/election { Election }
 import ./geometry { nearest_spot }
 import ./news { Crier, Names }
@@ -287,12 +286,9 @@ fn World.strike(edit self, at: Spot, volume: Volume, ago: Size = 0) {
   @election.strike_drum(at, volume, ago)
 }
 
-// The grown goose on the street that's drawn at this place in the window.
+// The goose that a tap would shoo, if it began at this place in the window.
 fn World.goose_under(self, place: Vec2) -> Family? {
-  (boost, point) = (figure.boost(@camera.view()), @camera.to_town(place))
-  @election.walking_geese().first_where(
-    family => goose.covers(gaggle.grown_goose(@election, family, @seconds(), boost), boost, point)
-  )
+  gaggle.goose_at(@election, @seconds(), figure.boost(@camera.view()), @camera.to_town(place))
 }
 
 fn World.shoo(edit self, family: Family) {

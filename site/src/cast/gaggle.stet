@@ -1,9 +1,10 @@
 // Each goose, and the goslings that follow in its footsteps.
-import shading { abs, sign, sin, smoothstep }
+import shading { Vec2, abs, sign, sin, smoothstep }
 import ../election/election { Election }
 import ../election/geese
 import ../rules/flights { Family }
 import ./figure { Figure }
+import ./goose_shape
 
 const family_size = 4
 
@@ -32,8 +33,11 @@ pub fn figures(vote: Election, seconds: F32, boost: F32) -> List<Figure> {
   })
 }
 
-pub fn grown_goose(vote: Election, family: Family, seconds: F32, boost: F32) -> Figure {
-  figures(vote, seconds, boost)[family * family_size]
+// The grown goose on the street that's drawn over this point of the town.
+pub fn goose_at(vote: Election, seconds: F32, boost: F32, point: Vec2) -> Family? {
+  birds = figures(vote, seconds, boost)
+  vote.walking_geese()
+    .first_where(family => goose_shape.covers(birds[family * family_size], boost, point))
 }
 
 // It runs from 0 on the ground to 1 at the ceiling.
