@@ -46,7 +46,7 @@ pub type World {
   pub readonly camera: Camera,
   subject: Subject? = :race,
   crier: Crier,
-  played_at: Int = 0,
+  tempo_shows_until: Int = 0,
   noises: List<Noise> = [],
 }
   // No command touches a voter or a candidate. Only time does that, a step of the election at a
@@ -68,7 +68,7 @@ pub type World {
   }
 
   // The ghosts set out only for a beat or a shoo before the finish, and are never forgotten.
-  claim every method except [before_beat, send_ghosts] {
+  claim every method except [send_ghosts] {
     if old @ghosts is none and @ghosts is not none {
       old @election.ending() is none and not @election.is_left_alone()
     }

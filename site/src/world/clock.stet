@@ -63,11 +63,7 @@ fn World.tick(edit self) {
   prove if @ghosts is some(other) { other.election.is_undrummed(@start) }
   @election.step()
   prove if @election.is_left_alone() { @election.is_undrummed(@start) }
-  if @drummer.mood == :keeping_time and @election.drum.is_due(@election.crowd.now) {
-    @before_beat()
-    @election.repeat_beat(nearest_spot(@drummer.at), @drummer.volume)
-    @boom()
-  }
+  @keep_time()
 }
 
 // The noises that have been made since this was last called.
