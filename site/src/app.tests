@@ -2,16 +2,22 @@ import math
 import shading { Vec2, abs, direction, fract, random, sin, vec2 }
 import test_tabs { BrowserTab, becomes_true, css, open_tab, role, wait }
 import ./cast/figure { Kind }
+import ./controls
+import ./election/election { Election }
 import ./election/geese
 import ./geometry { box, middle_of }
+import ./helpers/screens { screens, windows }
+import ./helpers/speakers { FakeSpeakers, beats_heard, honks_heard, noises_heard }
+import ./helpers/tabs { ghost_marks, open_town, pressed, tap_at }
+import ./helpers/visit { Visit, looks_like, shows_drummer }
 import ./news { Names }
 import ./rules/camp { Camp }
 import ./rules/spot { Spot }
 import ./rules/voter { Voter }
+import ./sound { Speakers }
 import ./town/buildings
 import ./town/plan
-import ./visit { Visit, looks_like }
-import ./world { Noise }
+import ./world { Noise, World }
 
 with test_tabs
 
@@ -273,7 +279,7 @@ test "the drum's buttons keep time and put it down" {
 
 test "Keep time picks up a drum that's never been played, and the hint follows both buttons" {
   set_time_limit(4m)
-  tab = visit.open_town(7, 960, 600, votes: 3000)
+  tab = open_town(7, 960, 600, votes: 3000)
   wait(200ms)
   tab.click("Drum down")
   wait(200ms)
@@ -294,7 +300,7 @@ test "Keep time picks up a drum that's never been played, and the hint follows b
 
 test "only the main button picks the drum up" {
   set_time_limit(4m)
-  tab = visit.open_town(1, 480, 400, votes: 3000)
+  tab = open_town(1, 480, 400, votes: 3000)
   wait(200ms)
   for target in [css("canvas"), "Beat"] {
     tab.click("Drum down")
@@ -397,7 +403,7 @@ test "the scoreboard and the crier follow the race" {
 
 test "left alone, the crier sees town 7 through its race and swearing-in, and town 8 follows" {
   set_time_limit(15m)
-  tab = visit.open_town(7, 960, 600, votes: 3000)
+  tab = open_town(7, 960, 600, votes: 3000)
   began = Clock.now()
   for (time, words) in [
     (25s, "The latest poll finds 214 on the floor, giggling."),
@@ -521,7 +527,7 @@ test "on a phone that's on its side, both candidates are in sight" {
 
 test "the tempo's label fits in the room that the Race view leaves for it" {
   set_time_limit(4m)
-  tab = visit.open_town(7, 760, 390, votes: 3000, has_touch: each(true, false))
+  tab = open_town(7, 760, 390, votes: 3000, has_touch: each(true, false))
   wait(200ms)
   tab.press("space")
   wait(200ms)
@@ -544,7 +550,7 @@ test "the keyboard zooms in and out, as the wheel does" {
 
 test "a key that's pressed with Ctrl or Alt is left to the browser" {
   set_time_limit(4m)
-  tab = visit.open_town(7, 960, 600, votes: 3000)
+  tab = open_town(7, 960, 600, votes: 3000)
   wait(200ms)
   for keys in ["ctrl+space", "alt+l", "ctrl+l", "ctrl+-"] {
     tab.press(keys)
@@ -564,7 +570,7 @@ fn hold_key(tab: BrowserTab, name: Str) {
 
 test "walking by key picks the drum up and takes the view from Race, but isn't taking part" {
   set_time_limit(15m)
-  tab = visit.open_town(7, 960, 600, votes: 3000)
+  tab = open_town(7, 960, 600, votes: 3000)
   wait(200ms)
   for button in ["Drum down", "Town"] { tab.click(button) }
   hold_key(tab, "d")
@@ -580,7 +586,7 @@ test "walking by key picks the drum up and takes the view from Race, but isn't t
 
 test "a key that's still held walks the drummer in the next town too" {
   set_time_limit(4m)
-  tab = visit.open_town(1, 480, 400, votes: 3000)
+  tab = open_town(1, 480, 400, votes: 3000)
   wait(200ms)
   tab.key_down("left")
   tab.click(role(:button, "Next town"))
@@ -605,24 +611,9 @@ test "the race carries on where it was once a lost GPU is back" {
   expect looks_like(page.color_at(page.twin.election.town.plan.route(0.54, aside: 12)), 0x352f55)
 }
 
-// They only come on if they're asked to while the browser allows it, and then not while `is_slow`.
-data FakeSpeakers { is_allowed: Bool = true, is_slow: Bool = false, is_asked: Bool = false }
-
-FakeSpeakers is Speakers {
-  fn switch_on(edit self) { @is_asked = @is_asked or @is_allowed }
-
-  fn are_on(self) -> Bool { @is_asked and not @is_slow }
-
-  fn play(self, noise: Noise) {
-    if not @are_on() { panic("{noise} came before the speakers were on") }
-  }
-}
-
-fn beats_heard() -> Int { Speakers.play.calls.count(call => call.args.noise == :drum) }
-
 test "a beat is heard, unless the page is muted" with Speakers = FakeSpeakers {} {
   set_time_limit(4m)
-  tab = visit.open_town(1, 480, 400, votes: 3000)
+  tab = open_town(1, 480, 400, votes: 3000)
   wait(200ms)
   for heard in [1, 1, 2] {
     tab.press("space")
@@ -638,7 +629,7 @@ test "the first beat is heard, however it's played" with Speakers = FakeSpeakers
   set_time_limit(4m)
   way = each(Way.all)
   Speakers.is_slow = each(false, true)
-  tab = visit.open_town(1, 480, 400, votes: 3000)
+  tab = open_town(1, 480, 400, votes: 3000)
   wait(200ms)
   match way {
     :space => tab.key_down("space")
@@ -662,7 +653,7 @@ test "a finger's first tap is heard as it's lifted, and the next at the touch"
     with Speakers = FakeSpeakers { is_allowed: false } {
   set_time_limit(4m)
   (target, held) = (each(css("canvas"), "Beat"), each(200ms, 1500ms))
-  tab = visit.open_town(7, 390, 760, votes: 3000, has_touch: true)
+  tab = open_town(7, 390, 760, votes: 3000, has_touch: true)
   wait(200ms)
   for earlier in [0, 1] {
     tab.finger_down(target, 30.0, if target == "Beat" { 20.0 } else { 400.0 })
@@ -675,8 +666,6 @@ test "a finger's first tap is heard as it's lifted, and the next at the touch"
   }
 }
 
-fn noises_heard() -> List<Noise> { Speakers.play.calls.map(call => call.args.noise) }
-
 // What else happens before a finger is lifted.
 type Meanwhile = nothing | lullaby_key | lullaby_button | mute | drag | pinch | phone_call | recount
 
@@ -685,7 +674,7 @@ test "a touch that the browser won't let sound is heard once if it's a tap, and 
   set_time_limit(10m)
   (target, held) = (each(css("canvas"), "Beat"), each(100ms, 2s))
   y = if target == "Beat" { 20.0 } else { 400.0 }
-  tab = visit.open_town(7, 390, 760, votes: 200, has_touch: true)
+  tab = open_town(7, 390, 760, votes: 200, has_touch: true)
   wait(200ms)
   for meanwhile in Meanwhile.all {
     if target == "Beat" and meanwhile is :drag | :pinch { continue }
@@ -743,7 +732,7 @@ test "sounds that the browser holds back are never heard, and new ones are"
 
 test "beats aren't saved up while the GPU is away" with Speakers = FakeSpeakers {} {
   set_time_limit(4m)
-  tab = visit.open_town(1, 480, 400, votes: 3000)
+  tab = open_town(1, 480, 400, votes: 3000)
   wait(200ms)
   tab.lose_gpu(missing_for: 3s)
   wait(200ms)
@@ -757,26 +746,9 @@ test "beats aren't saved up while the GPU is away" with Speakers = FakeSpeakers 
   expect beats_heard() == 1
 }
 
-// Clicks or taps whatever is at this pixel of the window.
-fn tap_at(tab: BrowserTab, x: F64, y: F64, by_finger: Bool = false) {
-  if by_finger {
-    tab.finger_down(css("body"), x, y)
-    tab.finger_up()
-  } else {
-    tab.point_at(css("body"), x, y)
-    tab.pointer_down()
-    tab.pointer_up()
-  }
-}
-
 fn click_on(tab: BrowserTab, selector: Str) {
   panel = tab.bounding_box(css(selector))
   tap_at(tab, panel.x + panel.width / 2, panel.y + panel.height / 2)
-}
-
-fn shows_drummer(edit page: Visit) -> Bool {
-  page.draw()
-  looks_like(page.color_on(:drummer, vec2(-3.4, -9.8)), 0x4df3ff)
 }
 
 test "I can click the scoreboard and the crier, and still have slept through it"
@@ -798,7 +770,7 @@ test "I can click the scoreboard and the crier, and still have slept through it"
 
 test "a click on the scoreboard or the crier leaves the drum down" {
   set_time_limit(4m)
-  tab = visit.open_town(7, 960, 600, votes: 3000)
+  tab = open_town(7, 960, 600, votes: 3000)
   wait(200ms)
   tab.click("Drum down")
   for panel in [".scoreboard", ".crier"] {
@@ -835,9 +807,9 @@ test "a click between the scoreboard and the crier is a beat and a walk, and so 
 test "a tap counts just where the town or the tempo's label shows, on either side of every edge"
     with Speakers = FakeSpeakers {} {
   set_time_limit(15m)
-  device = each(world.screens)
+  device = each(screens)
   (width, height) = (device.window.x.to_int_clamped(), device.window.y.to_int_clamped())
-  tab = visit.open_town(7, width, height, votes: 200, has_touch: device.has_touch)
+  tab = open_town(7, width, height, votes: 200, has_touch: device.has_touch)
   wait(200ms)
   tab.press("space")  // The tempo's label shows from now on.
   wait(100ms)
@@ -871,7 +843,7 @@ test "a tap counts just where the town or the tempo's label shows, on either sid
 
 test "a drag, a pinch or the wheel still moves the view from over the scoreboard" {
   set_time_limit(4m)
-  tab = visit.open_town(7, 390, 760, votes: 200)
+  tab = open_town(7, 390, 760, votes: 200)
   wait(200ms)
   body = css("body")
   match each(0..3) {
@@ -890,8 +862,6 @@ test "a drag, a pinch or the wheel still moves the view from over the scoreboard
   wait(100ms)
   expect tab.attribute("Race", "aria-pressed") == "false"
 }
-
-fn honks_heard() -> Int { Speakers.play.calls.count(call => call.args.noise == :honk) }
 
 test "G sends a goose flapping up over its shadow, with one honk" with Speakers = FakeSpeakers {} {
   set_time_limit(8m)
@@ -975,15 +945,11 @@ test "a drag that begins on a goose moves the view, and leaves it on the ground"
   expect honks_heard() == 0 and beats_heard() == 0 and ghost_marks(page.tab) == []
 }
 
-fn pressed(tab: BrowserTab) -> List<Bool> {
-  ["Keep time", "Drum down"].map(button => tab.attribute(button, "aria-pressed") == "true")
-}
-
 test "in the next town the drum is still down, but isn't keeping time"
     with Speakers = FakeSpeakers {} {
   set_time_limit(4m)
   button = each("Drum down", "Keep time")
-  tab = visit.open_town(7, 480, 400, votes: 3000)
+  tab = open_town(7, 480, 400, votes: 3000)
   wait(200ms)
   tab.click(button)
   wait(200ms)
@@ -1002,7 +968,7 @@ test "in the next town the drum is still down, but isn't keeping time"
 test "the button and the L key switch the lullaby, whose beats sound softer"
     with Speakers = FakeSpeakers {} {
   set_time_limit(4m)
-  tab = visit.open_town(7, 390, 760, votes: 3000)  // A low window has no hint.
+  tab = open_town(7, 390, 760, votes: 3000)  // A low window has no hint.
   wait(200ms)
   tab.click("Lullaby")
   wait(200ms)
@@ -1021,7 +987,7 @@ test "the button and the L key switch the lullaby, whose beats sound softer"
 test "beats 1,200 ms apart show 60 a minute when they're soft, and 100 when they're loud" {
   set_time_limit(4m)
   is_soft = each(true, false)
-  tab = visit.open_town(7, 480, 400, votes: 3000)
+  tab = open_town(7, 480, 400, votes: 3000)
   wait(200ms)
   if is_soft { tab.press("l") }
   expect tab.count(css(".tempo")) == 0
@@ -1056,11 +1022,6 @@ test "with the lullaby on, rings show its reach and where each candidate's thump
       expect (ring_seen(page, center, 12, [0xff3d7f, 0xffcf33][Int(side)]) > 8) == is_soft
     }
   }
-}
-
-fn ghost_marks(tab: BrowserTab) -> List<Text?> {
-  if tab.count(css(".bar i")) == 0 { return [] }
-  Camp.all.map(side => tab.attribute(css(".{side.name} .bar i"), "aria-label"))
 }
 
 test "a ghost is pale, hides no candidate, and is marked on the scoreboard" {
@@ -1101,7 +1062,7 @@ test "a ghost is pale, hides no candidate, and is marked on the scoreboard" {
 test "a recount is the same town, and treats the drum's buttons as the next town does"
     with Speakers = FakeSpeakers {} {
   set_time_limit(4m)
-  tab = visit.open_town(7, 480, 400, votes: 3000)
+  tab = open_town(7, 480, 400, votes: 3000)
   wait(200ms)
   tab.press("space")
   wait(1s)
@@ -1161,7 +1122,7 @@ test "a tap that began in an earlier race does nothing, and the next is as usual
 
 test "Recount and Next town both count when they come in one frame, or with the GPU away" {
   set_time_limit(4m)
-  tab = visit.open_town(7, 480, 400, votes: 3000)
+  tab = open_town(7, 480, 400, votes: 3000)
   wait(200ms)
   for button in ["Next town", "Recount"] { tab.click(role(:button, button)) }
   wait(100ms)
@@ -1176,7 +1137,7 @@ test "Recount and Next town both count when they come in one frame, or with the 
 
 test "town 0 comes after the last town, and the page stays muted" {
   set_time_limit(4m)
-  tab = visit.open_town(4_294_967_295, 960, 600, votes: 100)
+  tab = open_town(4_294_967_295, 960, 600, votes: 100)
   wait(200ms)
   expect tab.texts(css("h1")) == ["The Chipping Muddling Sack Race"]
   expect tab.texts(css(".crier"))
@@ -1204,7 +1165,7 @@ fn everything_fits(tab: BrowserTab, width: Int, height: Int) -> Bool {
 test "the hint says that I can shoo a goose, and everything still fits" {
   set_time_limit(4m)
   (width, height) = each((960, 600), (390, 760))
-  tab = visit.open_town(7, width, height, votes: 3000)
+  tab = open_town(7, width, height, votes: 3000)
   wait(200ms)
   tab.press("space")
   wait(200ms)
@@ -1216,7 +1177,7 @@ test "the hint says that I can shoo a goose, and everything still fits" {
 
 test "the page answers while the historians count, and then has room for the verdict and my record" {
   set_time_limit(15m)
-  tab = visit.open_town(4, 390, 760, votes: 3000)
+  tab = open_town(4, 390, 760, votes: 3000)
   wait(200ms)
   tab.press("space")
   wait(500ms)
@@ -1240,7 +1201,7 @@ test "the page answers while the historians count, and then has room for the ver
 
   // No town has a longer name than the next. Its panels end where the opening view expects.
   expect becomes_true(6s, () => tab.texts(css("h1")) == ["The Chipping Quibbling Sack Race"])
-  for (window, panels) in world.windows {
+  for (window, panels) in windows {
     tab.resize(window.x.to_int_clamped(), window.y.to_int_clamped())
     wait(100ms)
     expect tab.bounding_boxes(css(".top .panel")).all(it => it.y + it.height < F64(panels))

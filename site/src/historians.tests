@@ -1,5 +1,6 @@
 import clock
 import ./election/election { Election }
+import ./helpers/racing { race_to_finish }
 
 // It moves on by `step` microseconds each time that it's read, as if a tick took that long.
 data BusyClock { step: Int, micros: Int = 0 }
@@ -27,7 +28,7 @@ test "the historians wait for the finish, and then take half of each frame until
   page.obey(:beat)
   expect ticks_counted(edit page, 16, micros_a_tick: 100) == 0
 
-  world.race_to_finish(edit page, drumming_on: :custard)
+  race_to_finish(edit page, drumming_on: :custard)
   expect ticks_counted(edit page, 16, micros_a_tick: 100) == 80
   expect ticks_counted(edit page, 16, micros_a_tick: 30_000) == 1
   expect ticks_counted(edit page, 16, micros_a_tick: 0) == 10

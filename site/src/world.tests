@@ -1,23 +1,17 @@
-import random { Rng }
+import random
 import shading { direction }
-import ./geometry
-import ./historians
-
-fn small_world() -> World { World(Election(1, votes: 200)) }
-
-fn run_for(edit world: World, tenths: Int) {
-  for _ in 0..tenths { world.advance(100) }
+import ./geometry { middle_of }
+import ./helpers/racing {
+  any_command, are_alike, await_verdict, has_ghosts, last_beat, play_frame, race_to_finish, run_for,
+  small_world, tap,
 }
+import ./helpers/screens { Screen, screens, windows }
 
-fn tap(edit world: World, tenths: Int = 0, place: Vec2 = vec2(0.5, 0.5)) {
-  world.obey(:touch(place))
-  run_for(edit world, tenths)
-  world.obey(:tap(place))
-}
-
-fn last_beat(world: World) -> (Int, Int)? {
-  beat = try world.election.drum.last
-  (beat.time, beat.period)
+// Saves a test the walk. This isn't in helpers/, since only World's own files can set its fields.
+pub fn put_drummer(edit world: World, at: Vec2) {
+  (mood, volume) = (world.drummer.mood, world.drummer.volume)
+  world.drummer = Drummer(at)
+  (world.drummer.mood, world.drummer.volume) = (mood, volume)
 }
 
 test "the drummer walks to a tap, and the drum is heard from where they are" {
@@ -238,9 +232,6 @@ test "frames that take no time add no noise, from the starting line to the next 
   expect heard.size == 6  // That's every noise there is.
 }
 
-// The panels at the top of the page reach this far down these two windows, in pixels.
-pub const windows = [(vec2(960, 600), F32(135)), (vec2(390, 760), F32(200))]
-
 test "in any town, the opening view has both candidates whole, below the panels" (seed: u32) {
   set_time_limit(120s)
   vote = Election(seed, votes: 1)
@@ -258,18 +249,6 @@ test "in any town, the opening view has both candidates whole, below the panels"
     }
   }
 }
-
-// A window, whose panels leave the town clear from `top` to `bottom`. All are in pixels.
-pub data Screen { window: Vec2, has_touch: Bool, top: F32, bottom: F32 }
-
-pub const screens = [
-  Screen { window: vec2(390, 760), has_touch: true, top: 204, bottom: 507 },
-  Screen { window: vec2(390, 760), has_touch: false, top: 196, bottom: 586 },
-  Screen { window: vec2(760, 390), has_touch: true, top: 130, bottom: 231 },
-  Screen { window: vec2(760, 390), has_touch: false, top: 126, bottom: 258 },
-  Screen { window: vec2(960, 600), has_touch: true, top: 140, bottom: 465 },
-  Screen { window: vec2(960, 600), has_touch: false, top: 131, bottom: 481 },
-]
 
 fn show_on(edit world: World, screen: Screen) {
   (width, height) = (screen.window.x, screen.window.y)
@@ -394,29 +373,6 @@ test "on a phone, I can tap a lullaby at a candidate's feet for the whole race" 
   expect world.election.race.outcome() == some(:won(:custard))
 }
 
-fn any_command(edit rng: Rng) -> Command {
-  (x, y) = rng.float32_pair()
-  commands: List<Command> = [
-    :beat,
-    :touch(vec2(x, y)),
-    :tap(vec2(x, y)),
-    :shoo,
-    :steer(vec2(x, y) - 0.5),
-    :steer(Vec2.zero()),
-    :toggle(:keeping_time),
-    :toggle(:napping),
-    :toggle_lullaby,
-    :watch(:you),
-  ]
-  commands[rng.below(commands.size)]
-}
-
-fn are_alike(first: Election, second: Election) -> Bool {
-  first.crowd.voters == second.crowd.voters
-    and first.race == second.race
-    and first.stopwatch == second.stopwatch
-}
-
 test "whatever is played, at any frame rate, the ghosts run the race with the drum down" {
   set_time_limit(4m)
   seed = each(0..6)
@@ -451,37 +407,6 @@ test "the ghosts leave the real race just as it would be without them" {
     alone.strike_drum(nearest_spot(world.drummer.at))
   }
 }
-
-// A frame as the page plays it, with a beat on a candidate's spot if one is due.
-pub fn play_frame(edit world: World, drumming_on: Camp? = none, gap: Int = 600) {
-  if drumming_on is some(side) and world.election.crowd.now % gap == 0 {
-    volume = world.drummer.volume
-    world.drummer = Drummer(world.election.whereabouts(side))
-    world.drummer.volume = volume
-    world.obey(:beat)
-  }
-
-  historians.count(edit world, 100)
-  world.advance(100)
-}
-
-pub fn race_to_finish(edit world: World, drumming_on: Camp? = none, gap: Int = 600) {
-  while world.election.ending() is none {
-    expect world.seconds() < 1200
-    play_frame(edit world, drumming_on, gap)
-  }
-}
-
-fn await_verdict(edit world: World) -> Text {
-  while world.verdict is none {
-    expect world.ceremony.seconds < 200 and world.leaving_for is none
-    play_frame(edit world)
-  }
-
-  world.report().bulletin
-}
-
-fn has_ghosts(world: World) -> Bool { world.figures().any(it => it.is_ghost) }
 
 test "with no beat before the finish there are no ghosts, and I slept through it" {
   set_time_limit(10m)
@@ -588,9 +513,7 @@ fn flying(world: World) -> List<Family> { flights.all.filter(it => world.electio
 
 // Puts the drummer this many spots to the right of a goose.
 fn stand_by(edit world: World, family: Family, spots: F32 = 0) {
-  mood = world.drummer.mood
-  world.drummer = Drummer(geometry.middle_of(world.election.goose(family)) + vec2(spots, 0))
-  world.drummer.mood = mood
+  put_drummer(edit world, middle_of(world.election.goose(family)) + vec2(spots, 0))
 }
 
 // Town 7, after a second of drumming.

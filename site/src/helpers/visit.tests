@@ -1,39 +1,16 @@
-// Helpers for the page's tests. A world depends only on its seed and its commands, so a test keeps
+// A world depends only on its seed and its commands, so a test keeps
 // a twin of the one in the tab, and asks the twin where to look in the picture.
 import shading { Vec2, direction, exp, vec2 }
-import test_tabs { BoundingBox, BrowserTab, TestColor, css, open_blank_tab, wait }
-import ./camera { Strip }
-import ./cast/figure
-import ./controls
-import ./election/election { Election }
-import ./world { Command, World }
+import test_tabs { BoundingBox, BrowserTab, TestColor, css, wait }
+import ../camera { Strip }
+import ../cast/figure
+import ../controls
+import ../election/election { Election }
+import ../world { Command, World }
+import ./tabs { open_town }
 
 // `began` is when the page's stopwatch would have shown 0.
 pub data Visit { tab: BrowserTab, twin: World, window: Vec2, began: Moment }
-
-pub fn open_town(
-  seed: u32,
-  width: Int,
-  height: Int,
-  votes: Size = 20_000,
-  has_touch: Bool = false,
-) -> BrowserTab {
-  tab = open_blank_tab()
-  tab.add_gpu()
-  if has_touch { tab.add_touch_screen() }
-  tab.resize(width, height)
-  tab.set_frame_rate(10)
-  tab.set_gpu_drawing(false)
-  tab.visit("/?town={seed}&votes={votes}")
-  tab
-}
-
-// Drawing is slow in a test, so it's off except for these two frames.
-pub fn draw_frames(tab: BrowserTab) {
-  tab.set_gpu_drawing(true)
-  wait(200ms)
-  tab.set_gpu_drawing(false)
-}
 
 pub fn Visit.new(
   seed: u32,
@@ -65,8 +42,11 @@ pub fn Visit.catch_up(edit self) {
   while @twin.election.crowd.now < (Clock.now() - @began).ms() { @twin.advance(100) }
 }
 
+// Drawing is slow in a test, so it's off except for these two frames.
 pub fn Visit.draw(edit self) {
-  draw_frames(@tab)
+  @tab.set_gpu_drawing(true)
+  wait(200ms)
+  @tab.set_gpu_drawing(false)
   @catch_up()
 }
 
@@ -126,6 +106,11 @@ pub fn Visit.hides(self, kind: figure.Kind, point: Vec2) -> Bool {
   pixel = BoundingBox { x: F64(seen.x), y: F64(seen.y), width: 1, height: 1 }
   not pixel.overlaps(@tab.bounding_box(css("canvas")))
     or @tab.bounding_boxes(css(".panel")).any(panel => panel.overlaps(pixel))
+}
+
+pub fn shows_drummer(edit page: Visit) -> Bool {
+  page.draw()
+  looks_like(page.color_on(:drummer, vec2(-3.4, -9.8)), 0x4df3ff)
 }
 
 // Whether a color is close to one that's written as in CSS. There's slack for shading.
