@@ -39,3 +39,17 @@ pub fn ghost_marks(tab: BrowserTab) -> List<Text?> {
   if tab.count(css(".bar i")) == 0 { return [] }
   Camp.all.map(side => tab.attribute(css(".{side.name} .bar i"), "aria-label"))
 }
+
+// Every panel and button is inside the window, and clear of the others of its kind.
+pub fn everything_fits(tab: BrowserTab, width: Int, height: Int) -> Bool {
+  [".panel", "button"].all(kind => {
+    boxes = tab.bounding_boxes(css(kind))
+    boxes.all(
+      it => it.x >= 0
+        and it.x + it.width <= F64(width)
+        and it.y >= 0
+        and it.y + it.height <= F64(height)
+        and boxes.count(other => other.overlaps(it)) == 1
+    )
+  })
+}

@@ -113,6 +113,11 @@ pub fn shows_drummer(edit page: Visit) -> Bool {
   looks_like(page.color_on(:drummer, vec2(-3.4, -9.8)), 0x4df3ff)
 }
 
+// Twelve points in a line, closer together than voters are.
+pub fn sweep(middle: Vec2) -> List<Vec2> {
+  List.filled_by(12, k => middle + vec2(0.45, 0.2) * F32(k - 6))
+}
+
 // Whether a color is close to one that's written as in CSS. There's slack for shading.
 pub fn looks_like(seen: TestColor, hex: Int, slack: Int = 32) -> Bool {
   [seen.r - (hex >> 16), seen.g - ((hex >> 8) & 255), seen.b - (hex & 255)].all(
