@@ -1,17 +1,20 @@
 // The windows that the page has to fit.
 import shading { Vec2, vec2 }
 
-// The panels at the top of the page reach this far down these two windows, in pixels.
-pub const windows = [(vec2(960, 600), F32(135)), (vec2(390, 760), F32(200))]
+// The panels leave the town clear from `top` to `bottom`, as they were once measured on the page.
+// All are in pixels. A touch screen has larger panels than the same window has with a mouse.
+pub table Screen | width: Int | height: Int | has_touch: Bool | top: F32 | bottom: F32 {
+  phone          | 390        | 760         | true            | 204      | 507
+  narrow_window  | 390        | 760         | false           | 196      | 586
+  sideways_phone | 760        | 390         | true            | 130      | 231
+  low_window     | 760        | 390         | false           | 126      | 258
+  tablet         | 960        | 600         | true            | 140      | 465
+  laptop         | 960        | 600         | false           | 131      | 481
+}
 
-// A window, whose panels leave the town clear from `top` to `bottom`. All are in pixels.
-pub data Screen { window: Vec2, has_touch: Bool, top: F32, bottom: F32 }
+pub fn Screen.window(self) -> Vec2 { vec2(F32(@width), F32(@height)) }
 
-pub const screens = [
-  Screen { window: vec2(390, 760), has_touch: true, top: 204, bottom: 507 },
-  Screen { window: vec2(390, 760), has_touch: false, top: 196, bottom: 586 },
-  Screen { window: vec2(760, 390), has_touch: true, top: 130, bottom: 231 },
-  Screen { window: vec2(760, 390), has_touch: false, top: 126, bottom: 258 },
-  Screen { window: vec2(960, 600), has_touch: true, top: 140, bottom: 465 },
-  Screen { window: vec2(960, 600), has_touch: false, top: 131, bottom: 481 },
-]
+// The opening view doesn't measure the panels, as the Race view does. It was fitted to these two
+// screens, where it keeps at least this many pixels below `top`.
+pub const opening_screens = [Screen.laptop, :narrow_window]
+pub const opening_gap = 4.0

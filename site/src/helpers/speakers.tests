@@ -17,6 +17,4 @@ pub FakeSpeakers is Speakers {
 
 pub fn noises_heard() -> List<Noise> { Speakers.play.calls.map(call => call.args.noise) }
 
-pub fn beats_heard() -> Int { Speakers.play.calls.count(call => call.args.noise == :drum) }
-
-pub fn honks_heard() -> Int { Speakers.play.calls.count(call => call.args.noise == :honk) }
+pub fn times_heard(noise: Noise) -> Int { noises_heard().count(it => it == noise) }

@@ -31,10 +31,12 @@ pub fn tap_at(tab: BrowserTab, x: F64, y: F64, by_finger: Bool = false) {
   }
 }
 
+// Whether Keep time and Drum down are pressed, in that order.
 pub fn pressed(tab: BrowserTab) -> List<Bool> {
   ["Keep time", "Drum down"].map(button => tab.attribute(button, "aria-pressed") == "true")
 }
 
+// The labels of the ghosts' marks on the scoreboard.
 pub fn ghost_marks(tab: BrowserTab) -> List<Text?> {
   if tab.count(css(".bar i")) == 0 { return [] }
   Camp.all.map(side => tab.attribute(css(".{side.name} .bar i"), "aria-label"))

@@ -7,6 +7,7 @@ import ../cast/figure
 import ../controls
 import ../election/election { Election }
 import ../world { Command, World }
+import ./looks { drum_blue, figure_of }
 import ./tabs { open_town }
 
 // `began` is when the page's stopwatch would have shown 0.
@@ -84,8 +85,7 @@ pub fn Visit.color_at(self, in_town: Vec2) -> TestColor {
 
 // Where a point of the first figure of this kind is drawn, however it's being thrown about.
 fn Visit.place_on(self, kind: figure.Kind, point: Vec2, is_ghost: Bool = false) -> Vec2 {
-  shown = @twin.figures().first_where(it => it.kind == kind and it.is_ghost == is_ghost)
-    else panic("there's no such figure")
+  shown = figure_of(@twin, kind, is_ghost)
   from_waist = point * vec2(1 + shown.squash, 1 - shown.squash) + vec2(0, 5)
   turned = (from_waist.rotate(direction(shown.tilt)) - vec2(0, 5)) * vec2(shown.facing, 1)
   shown.foot + turned * shown.scale * figure.boost(@twin.camera.view()) - vec2(0, shown.lift)
@@ -108,9 +108,16 @@ pub fn Visit.hides(self, kind: figure.Kind, point: Vec2) -> Bool {
     or @tab.bounding_boxes(css(".panel")).any(panel => panel.overlaps(pixel))
 }
 
-pub fn shows_drummer(edit page: Visit) -> Bool {
-  page.draw()
-  looks_like(page.color_on(:drummer, vec2(-3.4, -9.8)), 0x4df3ff)
+// Draws the page, and looks for the drummer's blue where the twin has them.
+pub fn Visit.shows_drummer(edit self, is_asleep: Bool = false) -> Bool {
+  @draw()
+  seen = if is_asleep {
+    @color_on(:sleeper, vec2(-5.5, -0.8))
+  } else {
+    @color_on(:drummer, vec2(-3.4, -9.8))
+  }
+
+  looks_like(seen, drum_blue)
 }
 
 // Twelve points in a line, closer together than voters are.

@@ -3,7 +3,8 @@ import math
 import shading { Vec2, direction, vec2 }
 import test_tabs { BrowserTab, css, wait }
 import ../geometry { middle_of }
-import ../helpers/speakers { FakeSpeakers, beats_heard }
+import ../helpers/looks { color_of, drum_blue }
+import ../helpers/speakers { FakeSpeakers, times_heard }
 import ../helpers/tabs { ghost_marks, open_town, pressed }
 import ../helpers/visit { Visit, looks_like }
 import ../rules/camp { Camp }
@@ -35,8 +36,7 @@ test "a tap beats the drum and walks the drummer there, and the keys do as much"
   page.act(:steer(vec2(0, 1)), tab => tab.key_down("down"))
   page.act(:steer(Vec2.zero()), tab => tab.key_up("down"))
   page.act(:beat, tab => tab.press("space"))
-  page.draw()
-  expect looks_like(page.color_on(:drummer, vec2(-3.4, -9.8)), 0x4df3ff)
+  expect page.shows_drummer()
 
   // Three tenths of a second after a beat, its ripple is 28 spots out.
   ripple = page.color_at(page.twin.drummer.at - vec2(27.8, 0))
@@ -106,11 +106,10 @@ test "the drum's buttons keep time and put it down" {
   }
 
   page.act(:toggle(:napping), tab => tab.click("Drum down"))
-  page.draw()
+  expect page.shows_drummer(is_asleep: true)
   page.tab.click("Mute")
   expect page.tab.attribute("Mute", "aria-pressed") == "true"
   expect page.tab.attribute("Keep time", "aria-pressed") == "false"
-  expect looks_like(page.color_on(:sleeper, vec2(-5.5, -0.8)), 0x4df3ff)
 }
 
 test "Keep time picks up a drum that's never been played, and the hint follows both buttons" {
@@ -149,8 +148,8 @@ test "the button and the L key switch the lullaby, whose beats sound softer"
   wait(200ms)
   expect tab.attribute("Lullaby", "aria-pressed") == "false"
   expect tab.has_text(css(".hint"), "Tap a beat on the town")
-  expect beats_heard() == 0
-  expect Speakers.play.calls.count(call => call.args.noise == :soft_drum) == 1
+  expect times_heard(:drum) == 0
+  expect times_heard(:soft_drum) == 1
 }
 
 test "beats 1,200 ms apart show 60 a minute when they're soft, and 100 when they're loud" {
@@ -179,10 +178,10 @@ test "with the lullaby on, rings show its reach and where each candidate's thump
   for is_soft in [true, false] {
     page.act(:toggle_lullaby, tab => tab.click("Lullaby"))
     page.draw()
-    expect (ring_seen(page, page.twin.drummer.at, 8, 0x4df3ff) > 5) == is_soft
+    expect (ring_seen(page, page.twin.drummer.at, 8, drum_blue) > 5) == is_soft
     for side in Camp.all {
       center = middle_of(page.twin.election.candidate(side))
-      expect (ring_seen(page, center, 12, [0xff3d7f, 0xffcf33][Int(side)]) > 8) == is_soft
+      expect (ring_seen(page, center, 12, color_of(side)) > 8) == is_soft
     }
   }
 }

@@ -1,6 +1,6 @@
 // Which sounds are heard, and when.
 import test_tabs { css, role, wait }
-import ../helpers/speakers { FakeSpeakers, beats_heard, noises_heard }
+import ../helpers/speakers { FakeSpeakers, noises_heard, times_heard }
 import ../helpers/tabs { open_town, pressed }
 import ../helpers/visit { Visit }
 import ../sound { Speakers }
@@ -15,7 +15,7 @@ test "a beat is heard, unless the page is muted" with Speakers = FakeSpeakers {}
   for heard in [1, 1, 2] {
     tab.press("space")
     wait(200ms)
-    expect beats_heard() == heard
+    expect times_heard(:drum) == heard
     tab.click(role(:button, "Mute"))
   }
 }
@@ -40,10 +40,10 @@ test "the first beat is heard, however it's played" with Speakers = FakeSpeakers
   }
 
   wait(200ms)
-  expect beats_heard() == (if Speakers.is_slow { 0 } else { 1 })
+  expect times_heard(:drum) == (if Speakers.is_slow { 0 } else { 1 })
   Speakers.is_slow = false
   wait(100ms)
-  expect beats_heard() == 1
+  expect times_heard(:drum) == 1
 }
 
 test "a finger's first tap is heard as it's lifted, and the next at the touch"
@@ -55,11 +55,11 @@ test "a finger's first tap is heard as it's lifted, and the next at the touch"
   for earlier in [0, 1] {
     tab.finger_down(target, 30.0, if target == "Beat" { 20.0 } else { 400.0 })
     wait(held)
-    expect beats_heard() == earlier * 2
+    expect times_heard(:drum) == earlier * 2
     Speakers.is_allowed = true
     tab.finger_up()
     wait(100ms)
-    expect beats_heard() == earlier + 1
+    expect times_heard(:drum) == earlier + 1
   }
 }
 
@@ -71,7 +71,7 @@ test "a touch that the browser won't let sound is heard once if it's a tap, and 
   set_time_limit(10m)
   (target, held) = (each(css("canvas"), "Beat"), each(100ms, 2s))
   y = if target == "Beat" { 20.0 } else { 400.0 }
-  tab = open_town(7, 390, 760, votes: 200, has_touch: true)
+  tab = open_town(7, 390, 760, votes: 3000, has_touch: true)
   wait(200ms)
   for meanwhile in Meanwhile.all {
     if target == "Beat" and meanwhile is :drag | :pinch { continue }
@@ -137,8 +137,8 @@ test "beats aren't saved up while the GPU is away" with Speakers = FakeSpeakers 
   tab.click("Beat")
   tab.click(css("canvas"))
   wait(5s)
-  expect beats_heard() == 0
+  expect times_heard(:drum) == 0
   tab.press("space")
   wait(200ms)
-  expect beats_heard() == 1
+  expect times_heard(:drum) == 1
 }

@@ -1,10 +1,9 @@
 // Next town and Recount.
 import shading { vec2 }
 import test_tabs { css, role, wait }
-import ../cast/figure { Kind }
-import ../helpers/speakers { FakeSpeakers, beats_heard }
+import ../helpers/speakers { FakeSpeakers, times_heard }
 import ../helpers/tabs { ghost_marks, open_town, pressed, tap_at }
-import ../helpers/visit { Visit, looks_like, shows_drummer }
+import ../helpers/visit { Visit }
 import ../news { Names }
 import ../sound { Speakers }
 
@@ -20,14 +19,14 @@ test "in the next town the drum is still down, but isn't keeping time"
   wait(200ms)
   tab.click(role(:button, "Next town"))
   wait(200ms)
-  heard = beats_heard()
+  heard = times_heard(:drum)
   wait(2s)
   expect tab.texts(css("h1")) == ["The {Names(8).town} Sack Race"]
-  expect pressed(tab) == [false, button == "Drum down"] and beats_heard() == heard
+  expect pressed(tab) == [false, button == "Drum down"] and times_heard(:drum) == heard
 
   tab.press("space")
   wait(200ms)
-  expect pressed(tab) == [false, false] and beats_heard() == heard + 1
+  expect pressed(tab) == [false, false] and times_heard(:drum) == heard + 1
 }
 
 test "a recount is the same town, and treats the drum's buttons as the next town does"
@@ -54,10 +53,12 @@ test "a recount is the same town, and treats the drum's buttons as the next town
   tab.click("Lullaby")
   tab.click("Keep time")
   wait(1s)
-  heard = beats_heard()
+  heard = times_heard(:drum)
   tab.click("Recount")
   wait(2s)
-  expect pressed(tab) == [false, false] and beats_heard() == heard > 1 and ghost_marks(tab) == []
+  expect pressed(tab) == [false, false]
+    and times_heard(:drum) == heard > 1
+    and ghost_marks(tab) == []
 }
 
 test "a key that's still held walks the drummer in the next town too" {
@@ -90,21 +91,14 @@ test "a tap that began in an earlier race does nothing, and the next is as usual
   page.tab.finger_up()
   wait(1s)
   expect pressed(page.tab) == [false, is_down] and ghost_marks(page.tab) == []
-  page.draw()
-  (kind, point) = if is_down {
-    (Kind.sleeper, vec2(-5.5, -0.8))
-  } else {
-    (Kind.drummer, vec2(-3.4, -9.8))
-  }
-
-  expect looks_like(page.color_on(kind, point), 0x4df3ff)
+  expect page.shows_drummer(is_asleep: is_down)
 
   place = vec2(300, 400) / page.window
   page.twin.obey(:touch(place))
   page.act(:tap(place), tab => tap_at(tab, 300.0, 400.0, by_finger: true))
   wait(1s)
   expect pressed(page.tab) == [false, false] and ghost_marks(page.tab).is_empty() == is_down
-  expect shows_drummer(edit page)
+  expect page.shows_drummer()
 }
 
 test "Recount and Next town both count when they come in one frame, or with the GPU away" {

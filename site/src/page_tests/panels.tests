@@ -2,10 +2,10 @@
 import shading { vec2 }
 import test_tabs { BrowserTab, becomes_true, css, wait }
 import ../controls
-import ../helpers/screens { screens }
-import ../helpers/speakers { FakeSpeakers, beats_heard }
+import ../helpers/screens { Screen }
+import ../helpers/speakers { FakeSpeakers, times_heard }
 import ../helpers/tabs { everything_fits, ghost_marks, open_town, pressed, tap_at }
-import ../helpers/visit { Visit, shows_drummer }
+import ../helpers/visit { Visit }
 import ../rules/camp { Camp }
 import ../sound { Speakers }
 
@@ -68,10 +68,10 @@ test "I can click the scoreboard and the crier, and still have slept through it"
   for panel in [".scoreboard", ".crier"] {
     click_on(page.tab, panel)
     wait(2s)
-    expect beats_heard() == 0 and page.tab.count(css(".tempo")) == 0
+    expect times_heard(:drum) == 0 and page.tab.count(css(".tempo")) == 0
   }
 
-  expect ghost_marks(page.tab) == [] and shows_drummer(edit page)
+  expect ghost_marks(page.tab) == [] and page.shows_drummer()
   wait(175s)
   expect page.tab.texts(css(".crier"))
     == ["You slept through it. Rhubarb won in 162.9 s, with you or without you."]
@@ -105,8 +105,8 @@ test "a click between the scoreboard and the crier is a beat and a walk, and so 
     page.twin.obey(:touch(pixel / page.window))
     page.act(:tap(pixel / page.window), tab => tap_at(tab, F64(pixel.x), F64(pixel.y)))
     wait(700ms)
-    expect shows_drummer(edit page) and (page.twin.drummer.at - from).length() > 20
-    expect beats_heard() == k + 1
+    expect page.shows_drummer() and (page.twin.drummer.at - from).length() > 20
+    expect times_heard(:drum) == k + 1
   }
 
   expect page.tab.texts(css(".tempo")) == ["60 beats a minute"]
@@ -116,9 +116,8 @@ test "a click between the scoreboard and the crier is a beat and a walk, and so 
 test "a tap counts just where the town or the tempo's label shows, on either side of every edge"
     with Speakers = FakeSpeakers {} {
   set_time_limit(15m)
-  device = each(screens)
-  (width, height) = (device.window.x.to_int_clamped(), device.window.y.to_int_clamped())
-  tab = open_town(7, width, height, votes: 200, has_touch: device.has_touch)
+  device = each(Screen.all)
+  tab = open_town(7, device.width, device.height, votes: 3000, has_touch: device.has_touch)
   wait(200ms)
   tab.press("space")  // The tempo's label shows from now on.
   wait(100ms)
@@ -134,10 +133,10 @@ test "a tap counts just where the town or the tempo's label shows, on either sid
           if device.has_touch and outside < 0 and k == panels.size - 1 { continue }
           x = panel.x + panel.width / 2 + across * (panel.width / 2 + outside)
           y = panel.y + panel.height / 2 + down * (panel.height / 2 + outside)
-          heard = beats_heard()
+          heard = times_heard(:drum)
           tap_at(tab, x, y, by_finger: device.has_touch)
           wait(100ms)
-          expect beats_heard() == heard + (if outside > 0 and not is_down { 1 } else { 0 })
+          expect times_heard(:drum) == heard + (if outside > 0 and not is_down { 1 } else { 0 })
           if not is_down { continue }
           expect tab.attribute("Drum down", "aria-pressed") == "{outside < 0}"
           if outside > 0 {

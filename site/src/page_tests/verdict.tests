@@ -2,7 +2,8 @@
 import shading { Vec2, abs, fract, random, sin, vec2 }
 import test_tabs { becomes_true, css, wait }
 import ../election/election { Election }
-import ../helpers/screens { windows }
+import ../helpers/looks { color_of, figure_of }
+import ../helpers/screens { opening_gap, opening_screens }
 import ../helpers/tabs { everything_fits, ghost_marks, open_town, pressed }
 import ../helpers/visit { Visit, looks_like }
 import ../news { Names }
@@ -37,12 +38,12 @@ test "a ghost is pale, hides no candidate, and is marked on the scoreboard" {
   // The first beat finds each ghost just where their candidate is.
   page.act(:toggle(:keeping_time), tab => tab.click("Keep time"))
   page.draw()
-  expect looks_like(page.color_on(:rhubarb, vec2(-1.5, -3.5)), 0xff3d7f)
-  expect looks_like(page.color_on(:custard, vec2(-1.5, -3.5)), 0xffcf33)
+  expect looks_like(page.color_on(:rhubarb, vec2(-1.5, -3.5)), color_of(:rhubarb))
+  expect looks_like(page.color_on(:custard, vec2(-1.5, -3.5)), color_of(:custard))
 
   wait(40s)
   page.catch_up()
-  page.zoom_in_on(page.twin.figures()[2].foot, 2)
+  page.zoom_in_on(figure_of(page.twin, :rhubarb, is_ghost: true).foot, 2)
   page.draw()
   expect looks_like(page.color_on(:rhubarb, vec2(-1.3, -4), is_ghost: true), 0xe08aa8)
   expect looks_like(page.color_on(:custard, vec2(-1.6, -3.5), is_ghost: true), 0xe0c890)
@@ -79,8 +80,8 @@ test "a race ends with confetti and the winner under the hat, and the next town 
   expect page.tab.texts(css("time")) == ["162.9 s"]
   expect page.tab.has_text(css(".crier"), "nothing but the honk")
   sack = page.twin.steps() + vec2(1.5, -3.8)
-  expect looks_like(page.color_at(sack), [0xff3d7f, 0xffcf33][Int(side)])
-  expect scraps_seen(page, [0xff3d7f, 0xffcf33][Int(side)]) == 8
+  expect looks_like(page.color_at(sack), color_of(side))
+  expect scraps_seen(page, color_of(side)) == 8
 
   wait(11s)
   page.draw()
@@ -154,9 +155,10 @@ test "the page answers while the historians count, and then has room for the ver
 
   // No town has a longer name than the next. Its panels end where the opening view expects.
   expect becomes_true(6s, () => tab.texts(css("h1")) == ["The Chipping Quibbling Sack Race"])
-  for (window, panels) in windows {
-    tab.resize(window.x.to_int_clamped(), window.y.to_int_clamped())
+  for screen in opening_screens {
+    tab.resize(screen.width, screen.height)
     wait(100ms)
-    expect tab.bounding_boxes(css(".top .panel")).all(it => it.y + it.height < F64(panels))
+    expect tab.bounding_boxes(css(".top .panel"))
+      .all(it => it.y + it.height < F64(screen.top + opening_gap))
   }
 }

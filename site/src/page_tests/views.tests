@@ -2,6 +2,7 @@
 import shading { Vec2, direction, vec2 }
 import test_tabs { css, wait }
 import ../cast/figure { Kind }
+import ../helpers/looks { color_of }
 import ../helpers/tabs { open_town, pressed }
 import ../helpers/visit { Visit, looks_like }
 import ../rules/camp { Camp }
@@ -11,7 +12,7 @@ with test_tabs
 // Both candidates are drawn where the twin has them, and nothing hides their heads or their feet.
 fn shows_both_candidates(edit page: Visit) -> Bool {
   page.draw()
-  [(Kind.rhubarb, 0xff3d7f), (Kind.custard, 0xffcf33)].all(
+  [(Kind.rhubarb, color_of(:rhubarb)), (Kind.custard, color_of(:custard))].all(
     ((kind, sack)) => looks_like(page.color_on(kind, vec2(-1.5, -3.5)), sack)
       and not [vec2(0, -13), vec2(0, 0)].any(point => page.hides(kind, point))
   )
@@ -24,8 +25,8 @@ test "each candidate is drawn in their own color, as far on as they've been thum
   wait(8s)
   page.draw()
   expect page.twin.election.race.paces(:rhubarb) > 600
-  expect looks_like(page.color_on(:rhubarb, vec2(-1.3, -4)), 0xff3d7f)
-  expect looks_like(page.color_on(:custard, vec2(-1.6, -3.5)), 0xffcf33)
+  expect looks_like(page.color_on(:rhubarb, vec2(-1.3, -4)), color_of(:rhubarb))
+  expect looks_like(page.color_on(:custard, vec2(-1.6, -3.5)), color_of(:custard))
 }
 
 // Town 7 runs clockwise, and town 2 the other way.
@@ -36,8 +37,8 @@ test "both candidates' faces and sacks can be seen on the starting line" {
   page.draw()
   expect Camp.all.all(side => page.twin.election.race.paces(side) < 50)  // That's half a spot.
   for (kind, head, skin, sack) in [
-    (Kind.rhubarb, vec2(0, -8.4), 0xf6d3b8, 0xff3d7f),
-    (Kind.custard, vec2(0, -7.4), 0xb18c74, 0xffcf33),
+    (Kind.rhubarb, vec2(0, -8.4), 0xf6d3b8, color_of(:rhubarb)),
+    (Kind.custard, vec2(0, -7.4), 0xb18c74, color_of(:custard)),
   ] {
     // A face is only a few pixels wide, and has eyes and more on it.
     face = List.filled_by(12, k => head + direction(F32(k) / 2) * 1.4)
@@ -88,13 +89,12 @@ test "the keyboard zooms in and out, as the wheel does" {
     page.act(:look(vec2(0.5, 0.5), Vec2.zero(), scale), tab => tab.press(name))
   }
 
-  page.draw()
-  expect looks_like(page.color_on(:drummer, vec2(-3.4, -9.8)), 0x4df3ff)
+  expect page.shows_drummer()
 }
 
 test "a drag, a pinch or the wheel still moves the view from over the scoreboard" {
   set_time_limit(4m)
-  tab = open_town(7, 390, 760, votes: 200)
+  tab = open_town(7, 390, 760, votes: 3000)
   wait(200ms)
   body = css("body")
   match each(0..3) {

@@ -1,10 +1,11 @@
 import random
 import shading { direction }
+import ../helpers/looks { candidate_of, figure_of }
 import ../helpers/racing { play_frame, run_for, small_world, tap }
-import ../helpers/screens { Screen, screens, windows }
+import ../helpers/screens { Screen, opening_gap, opening_screens }
 
 fn show_on(edit world: World, screen: Screen) {
-  (width, height) = (screen.window.x, screen.window.y)
+  (width, height) = (F32(screen.width), F32(screen.height))
   world.resize(width / height, clear: Strip {
     top: screen.top / height,
     bottom: screen.bottom / height,
@@ -12,14 +13,13 @@ fn show_on(edit world: World, screen: Screen) {
 }
 
 fn Screen.shows(self, world: World, point: Vec2) -> Bool {
-  pixel = world.camera.to_window(point) * @window
-  0 < pixel.x < @window.x and @top < pixel.y < @bottom
+  pixel = world.camera.to_window(point) * @window()
+  0 < pixel.x < @window().x and @top < pixel.y < @bottom
 }
 
 // The nearest pixel to the ground at someone's feet.
 fn Screen.pixel_under(self, world: World, kind: figure.Kind) -> Vec2 {
-  shown = world.figures().first_where(it => it.kind == kind) else panic("there's no such figure")
-  (world.camera.to_window(shown.foot) * @window).map(F32.round)
+  (world.camera.to_window(figure_of(world, kind).foot) * @window()).map(F32.round)
 }
 
 // Each candidate as they're drawn, however they're tilted, with their shadow and their ring's
@@ -27,7 +27,7 @@ fn Screen.pixel_under(self, world: World, kind: figure.Kind) -> Vec2 {
 fn Screen.shows_candidates(self, world: World) -> Bool {
   boost = figure.boost(world.camera.view())
   Camp.all.all(side => {
-    hopeful = world.figures()[Int(side)]
+    hopeful = candidate_of(world, side)
     waist = hopeful.foot + figure.waist * boost - vec2(0, hopeful.lift)
     body = [vec2(0, -9), vec2(-4, 5), vec2(4, 5)].map(
       point => waist + point.rotate(direction(hopeful.tilt)) * vec2(hopeful.facing, 1) * boost
@@ -40,14 +40,15 @@ fn Screen.shows_candidates(self, world: World) -> Bool {
 test "in any town, the opening view has both candidates whole, below the panels" (seed: u32) {
   set_time_limit(120s)
   vote = Election(seed, votes: 1)
-  for (window, panels) in windows {
+  for screen in opening_screens {
+    window = screen.window()
     var world = World(vote)
     world.resize(window.x / window.y)
     for _ in 0..50 {
       size = 15 * figure.boost(world.camera.view())
-      for hopeful in world.figures()[..2] {
-        top = world.camera.to_window(hopeful.foot - vec2(0, size)) * window
-        expect top.y > panels and 20 < top.x < window.x - 20
+      for side in Camp.all {
+        top = world.camera.to_window(candidate_of(world, side).foot - vec2(0, size)) * window
+        expect top.y > screen.top + opening_gap and 20 < top.x < window.x - 20
       }
 
       world.advance(100)
@@ -62,7 +63,7 @@ test "the Race view has both candidates in sight on any screen, and closes in wh
   seed = u32(each(0..6))
   lulled = [none, some(Camp.rhubarb), some(Camp.custard)][seed % 3]
   var rng = random.new(seed), world = World(Election(seed, votes: 3000))
-  var cameras = screens.map(_ => world.camera), due: F32 = 10, last_apart: F32 = 5
+  var cameras = Screen.all.map(_ => world.camera), due: F32 = 10, last_apart: F32 = 5
   world.obey(:toggle_lullaby)
   while world.election.ending() is none {
     if world.seconds() > 20 and rng.chance(0.01) {
@@ -74,7 +75,7 @@ test "the Race view has both candidates in sight on any screen, and closes in wh
 
     gap = world.election.whereabouts(:rhubarb) - world.election.whereabouts(:custard)
     if gap.length() > 20 { last_apart = world.seconds() }
-    for k, screen in screens {
+    for k, screen in Screen.all {
       world.camera = cameras[k]
       show_on(edit world, screen)
       world.aim_camera(0.1)
@@ -93,7 +94,7 @@ test "the Race view has both candidates in sight on any screen, and closes in wh
 test "the Race view frames town 7 to the pixel, in the race and at the swearing-in" {
   set_time_limit(4m)
   var world = World(Election(7, votes: 3000))
-  screen = screens[5]
+  screen = Screen.laptop
   show_on(edit world, screen)
   run_for(edit world, 600)
   expect world.camera.view().size.x.round() == 304
@@ -107,7 +108,7 @@ test "the Race view frames town 7 to the pixel, in the race and at the swearing-
 
 test "a drummer who keeps time is in sight too, from any corner of town" {
   set_time_limit(120s)
-  screen = each(screens)
+  screen = each(Screen.all)
   var world = small_world()
   show_on(edit world, screen)
   world.obey(:toggle(:keeping_time))
@@ -121,21 +122,21 @@ test "a drummer who keeps time is in sight too, from any corner of town" {
 test "town 19's leader is in sight on a phone, however long the lead" {
   set_time_limit(10m)
   var world = World(Election(19))
-  show_on(edit world, screens[0])
+  show_on(edit world, Screen.phone)
   run_for(edit world, 1300)
   expect world.report().bulletin.starts_with("Uncle Monty Dollop leads")
-    and screens[0].shows_candidates(world)
+    and Screen.phone.shows_candidates(world)
 }
 
 test "on a phone, I can tap a lullaby at a candidate's feet for the whole race" {
   set_time_limit(10m)
   var world = World(Election(6, votes: 3000))
-  show_on(edit world, screens[0])
+  show_on(edit world, Screen.phone)
   world.obey(:toggle_lullaby)
   while world.election.ending() is none {
-    if world.seconds() >= 10 { expect screens[0].shows_candidates(world) }
+    if world.seconds() >= 10 { expect Screen.phone.shows_candidates(world) }
     if world.election.crowd.now % 1000 == 0 {
-      tap(edit world, place: world.camera.to_window(world.figures()[0].foot))
+      tap(edit world, place: world.camera.to_window(candidate_of(world, :rhubarb).foot))
     }
 
     world.advance(100)

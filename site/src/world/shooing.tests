@@ -1,4 +1,6 @@
+import ../election/geese
 import ../geometry { middle_of }
+import ../helpers/looks { belly, figure_of }
 import ../helpers/racing {
   await_verdict, has_ghosts, last_beat, play_frame, race_to_finish, run_for, small_world, tap,
 }
@@ -18,13 +20,12 @@ fn drummed_world(votes: Size = 3000) -> World {
   world
 }
 
-// Each grown goose on the street, followed by its three goslings.
-fn birds(world: World) -> List<Figure> {
-  cast = world.figures()
-  cast[cast.size - 16..].map(it => it)
+// The grown goose that's drawn on a family's round, or the gosling that's so many places behind it.
+fn bird_of(world: World, family: Family, behind: Int = 0) -> Figure {
+  foot = geese.whereabouts(world.election.town.plan, family, world.seconds() - F32(behind) * 1.6)
+  world.figures().first_where(it => it.kind == :goose and it.foot == foot)
+    else panic("no bird is there")
 }
-
-const belly = vec2(-0.4, -3.8)
 
 // Where a point of a bird's drawing is in the window, if it isn't tilted.
 fn place_on(world: World, bird: Figure, point: Vec2 = belly) -> Vec2 {
@@ -32,7 +33,7 @@ fn place_on(world: World, bird: Figure, point: Vec2 = belly) -> Vec2 {
   world.camera.to_window(bird.foot + offset - vec2(0, bird.lift))
 }
 
-fn on_goose(world: World, family: Family) -> Vec2 { place_on(world, birds(world)[family * 4]) }
+fn on_goose(world: World, family: Family) -> Vec2 { place_on(world, bird_of(world, family)) }
 
 // Taps, and says whether that was heard as a beat, gave the crowd one and set the drummer off.
 fn is_ordinary_tap(edit world: World, place: Vec2) -> Bool {
@@ -144,13 +145,15 @@ test "geese shooed four seconds apart come down as far apart, where they'd have 
     expect flying(world)
       == flights.all.filter(it => (it == 2 and tenths < 100) or (it == 0 and 40 <= tenths < 140))
 
-    for k, bird in birds(world) {
-      walking = birds(left_alone)[k]
-      expect bird.foot == walking.foot
-      if not flying(world).has(k / 4) {
-        expect bird.wings == 0 and bird.lift <= 0.3
-      } else if (k / 4 == 2 and 5 <= tenths <= 95) or (k / 4 == 0 and 45 <= tenths <= 135) {
-        expect bird.wings > 0 and bird.lift >= 8
+    for family in flights.all {
+      for behind in 0..=3 {
+        bird = bird_of(world, family, behind)
+        expect bird.foot == bird_of(left_alone, family, behind).foot
+        if not flying(world).has(family) {
+          expect bird.wings == 0 and bird.lift <= 0.3
+        } else if (family == 2 and 5 <= tenths <= 95) or (family == 0 and 45 <= tenths <= 135) {
+          expect bird.wings > 0 and bird.lift >= 8
+        }
       }
     }
 
@@ -225,7 +228,7 @@ test "at any zoom, a tap has to begin on the grown goose as it's drawn" {
   world.obey(:look(on_goose(world, 1), Vec2.zero(), scale))
   for _ in 0..2 {
     run_for(edit world, 200)  // It has turned round by the second time.
-    bird = birds(world)[4]
+    bird = bird_of(world, 1)
     for point in [belly, vec2(2.9, -9.4), vec2(-4.4, -5.2), vec2(0.5, -1)] {
       expect world.goose_under(place_on(world, bird, point)) == 1
     }
@@ -241,9 +244,9 @@ test "a tap on a gosling is an ordinary one, even if it ends on the goose" {
   var world = drummed_world()
   run_for(edit world, 150)  // Before that, the family is bunched up at the curb.
   world.obey(:look(on_goose(world, 2), Vec2.zero(), 4))
-  expect is_ordinary_tap(edit world, place_on(world, birds(world)[11]))
+  expect is_ordinary_tap(edit world, place_on(world, bird_of(world, 2, behind: 3)))
 
-  world.obey(:touch(place_on(world, birds(world)[11])))
+  world.obey(:touch(place_on(world, bird_of(world, 2, behind: 3))))
   world.obey(:tap(on_goose(world, 2)))
   expect flying(world) == []
 }
@@ -265,7 +268,7 @@ test "the goose that reads the oath can't be shooed" {
   expect news.stopwatch(world.report().stopwatch) == "94.8 s"
 
   run_for(edit world, 60)
-  clerk = world.figures().first_where(it => it.kind == :goose) else panic("no goose")
+  clerk = figure_of(world, :goose)
   expect clerk.foot == world.steps() - vec2(17, 0)
   expect is_ordinary_tap(edit world, place_on(world, clerk))
   run_for(edit world, 20)
