@@ -58,9 +58,7 @@ task play {
     if world.leaving_for is not none { move_on(edit world, edit picture, votes) }
     if @has_gpu != true {
       if @report is not none { @report = world.report() }
-      picture = none
-      _ = world.take_noises()  // Or they'd all sound at once when it's back.
-      sound.forget()
+      interrupt(edit world, edit picture)
       continue
     }
 
@@ -88,34 +86,32 @@ fn move_on(edit world: World, edit picture: Scene?, votes: Size) {
   proved require votes <= election.votes_each
 
   world = if world.leaving_for == :recount { world.recount(votes) } else { world.next_town(votes) }
-  picture = none
-  sound.forget()
+  interrupt(edit world, edit picture)
   input.resend_held_keys()
 }
 
-// A browser treats a pen like a finger, and may allow no sound until it's lifted.
-fn is_finger(event: PointerEvent) -> Bool { event.touch or event.pen }
+// A lost GPU or a new race needs a new picture, and no noise from before it may sound later.
+fn interrupt(edit world: World, edit picture: Scene?) {
+  picture = none
+  _ = world.take_noises()
+  sound.forget()
+}
 
 view Page() {
   <main
     class="light"
-    on.pointerdown={sound.press(by_finger: is_finger(event))}
-    on.mousedown={sound.wake()}
-    on.pointerup={sound.release(by_finger: is_finger(event))}
-    on.pointercancel={
-      sound.forget()
-      sound.release(by_finger: is_finger(event))
-    }
+    on.mousedown={input.mouse_down()}
     on.keydown={input.key_down(event)}
     on.keyup={input.key_up(event)}
   >
-    // A drag, a pinch or the wheel moves the view from over these panels too.
+    // A drag, a pinch or the wheel moves the view from over these panels too. This element holds on
+    // to any pointer that goes down in it, so the controls have to be outside it.
     <div
       class="scene"
-      on.pointerdown={input.press(event)}
+      on.pointerdown={input.press(:scene, event)}
       on.pointermove={input.move(event)}
-      on.pointerup={input.lift(event)}
-      on.pointercancel={input.cancel(event)}
+      on.pointerup={input.lift(:scene, event)}
+      on.pointercancel={input.cancel(:scene, event)}
       on.wheel.prevent={input.turn_wheel(event)}
     >
       <canvas

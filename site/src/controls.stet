@@ -18,7 +18,12 @@ table hint(mood: Mood, volume: Volume) -> Str {
 }
 
 pub view Controls(mood: Mood, volume: Volume, tempo: Int?, subject: Subject?) {
-  <footer class="panel controls">
+  <footer
+    class="panel controls"
+    on.pointerdown={input.press(:controls, event)}
+    on.pointerup={input.lift(:controls, event)}
+    on.pointercancel={input.cancel(:controls, event)}
+  >
     if tempo is some(beats) { <p class="panel tempo">"{beats} beats a minute"</p> }
     <small class="hint">{hint(mood, volume)}</small>
     <button

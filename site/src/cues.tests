@@ -25,9 +25,22 @@ test "a finger's beat waits however long it's held, and then for up to a second"
   cues.press(by_finger: true)
   expect cues.due([:soft_drum], 100, are_on: false) == []
   expect cues.due([:honk], 60_000, are_on: false) == []
-  cues.release(by_finger: true)
+  cues.lift(by_finger: true)
   expect cues.due([], tenths * 100, are_on: false) == []
   expect cues.due([], 100, are_on: true) == (if tenths < 10 { [:soft_drum] } else { [] })
+}
+
+test "a press that's canceled is never heard, and doesn't hold up the next" {
+  by_finger = each(true, false)
+  var cues = Cues()
+  cues.press(by_finger)
+  expect cues.due([:drum], 100, are_on: false) == []
+  cues.cancel(by_finger)
+  expect cues.due([], 100, are_on: true) == []
+
+  cues.press(by_finger: false)
+  expect cues.due([:honk], 100, are_on: false) == []
+  expect cues.due([], 100, are_on: true) == [:honk]
 }
 
 test "a finger on a goose gives its own honk, and not the swearing-in's" {
@@ -35,7 +48,7 @@ test "a finger on a goose gives its own honk, and not the swearing-in's" {
   var cues = Cues()
   cues.press(by_finger: true)
   expect cues.due([:fanfare, :honk], 100, are_on: false) == []
-  cues.release(by_finger: true)
+  cues.lift(by_finger: true)
   if is_shooed { expect cues.due([:honk], 100, are_on: false) == [] }
   expect cues.due([], 100, are_on: true) == (if is_shooed { [:honk] } else { [] })
 }
@@ -47,10 +60,10 @@ test "a finger's beat sounds at the touch if it can, and otherwise not before th
   expect cues.due([:drum], 100, are_on: false) == []
   if not is_allowed {
     cues.press(by_finger: false)
-    cues.release(by_finger: false)
+    cues.lift(by_finger: false)
   }
 
   expect cues.due([], 100, are_on: true) == (if is_allowed { [:drum] } else { [] })
-  cues.release(by_finger: true)
+  cues.lift(by_finger: true)
   expect cues.due([], 100, are_on: true) == (if is_allowed { [] } else { [:drum] })
 }

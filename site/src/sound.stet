@@ -23,8 +23,13 @@ pub fn press(by_finger: Bool = false) {
   wake()
 }
 
-pub fn release(by_finger: Bool) {
-  @cued.release(by_finger)
+pub fn lift(by_finger: Bool) {
+  @cued.lift(by_finger)
+  wake()
+}
+
+pub fn cancel(by_finger: Bool) {
+  @cued.cancel(by_finger)
   wake()
 }
 

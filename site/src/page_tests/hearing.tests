@@ -115,7 +115,10 @@ test "sounds that the browser holds back are never heard, and new ones are"
     with Speakers = FakeSpeakers { is_allowed: false } {
   set_time_limit(8m)
   var page = Visit(7, votes: 3000)
-  page.tab.fire_event(css("main"), "pointerup")  // The button was pressed before the page loaded.
+
+  // The button was pressed before the page loaded.
+  page.tab.fire_event(css("canvas"), "pointerup")
+  expect Speakers.switch_on.calls.size == 1
   wait(30s)
   page.catch_up()
   expect page.twin.take_noises().size > 90
