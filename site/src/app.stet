@@ -130,7 +130,7 @@ view Page() {
             ghosts={report.ghosts}
             stopwatch={report.stopwatch}
           />
-          <p class="panel crier" role="status">{report.bulletin}</p>
+          <p class="panel crier" role="status">{report.crier}</p>
         </div>
       }
     </div>

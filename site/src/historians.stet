@@ -10,12 +10,12 @@ const unclocked_ticks = 10
 const longest_turn = 16.0
 
 // They take half as long as the last frame did, which leaves the rest for moving and answering.
-pub fn count(edit page: World, last_frame: F32) {
+pub fn count(edit world: World, last_frame: F32) {
   allowed = (min(last_frame / 2, longest_turn) * 1000).to_int_clamped()
   began = Clock.monotonic_micros()
   var ticks = 0
-  while page.is_counting() {
-    page.count_on()
+  while world.is_counting() {
+    world.count_on()
     ticks += 1
     spent = Clock.monotonic_micros() - began
     if spent >= allowed or (spent == 0 and ticks == unclocked_ticks) { return }

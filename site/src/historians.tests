@@ -16,22 +16,22 @@ BusyClock is Clock {
   }
 }
 
-fn ticks_counted(edit page: World, last_frame: F32, micros_a_tick: Int) -> Int {
-  before = page.ghosts?.election.crowd.now else panic("there are no ghosts")
-  with Clock = BusyClock { step: micros_a_tick } { count(edit page, last_frame) }
-  ((page.ghosts?.election.crowd.now else panic("the ghosts have gone")) - before) / 20
+fn ticks_counted(edit world: World, last_frame: F32, micros_a_tick: Int) -> Int {
+  before = world.ghosts?.election.crowd.now else panic("there are no ghosts")
+  with Clock = BusyClock { step: micros_a_tick } { count(edit world, last_frame) }
+  ((world.ghosts?.election.crowd.now else panic("the ghosts have gone")) - before) / 20
 }
 
 test "the historians wait for the finish, and then take half of each frame until they're done" {
   set_time_limit(4m)
-  var page = World(Election(7, votes: 3000))
-  page.obey(:beat)
-  expect ticks_counted(edit page, 16, micros_a_tick: 100) == 0
+  var world = World(Election(7, votes: 3000))
+  world.obey(:beat)
+  expect ticks_counted(edit world, 16, micros_a_tick: 100) == 0
 
-  race_to_finish(edit page, drumming_on: :custard)
-  expect ticks_counted(edit page, 16, micros_a_tick: 100) == 80
-  expect ticks_counted(edit page, 16, micros_a_tick: 30_000) == 1
-  expect ticks_counted(edit page, 16, micros_a_tick: 0) == 10
-  expect ticks_counted(edit page, 100, micros_a_tick: 1000) == 16
-  expect ticks_counted(edit page, 16, micros_a_tick: 1) < 4000 and not page.is_counting()
+  race_to_finish(edit world, drumming_on: :custard)
+  expect ticks_counted(edit world, 16, micros_a_tick: 100) == 80
+  expect ticks_counted(edit world, 16, micros_a_tick: 30_000) == 1
+  expect ticks_counted(edit world, 16, micros_a_tick: 0) == 10
+  expect ticks_counted(edit world, 100, micros_a_tick: 1000) == 16
+  expect ticks_counted(edit world, 16, micros_a_tick: 1) < 4000 and not world.is_counting()
 }

@@ -57,12 +57,12 @@ pub type World {
 
   // The race without you is the one that the line-up gives if it's left alone. It's the real race
   // until the crowd gets a beat or a goose is shooed, and the ghosts' after that.
-  claim if @election.is_left_alone() { @election.is_undrummed(@start) }
+  claim if @election.is_left_alone() { @election.is_left_alone_since(@start) }
   claim if @ghosts is some(other) {
-    other.election.is_undrummed(@start)
+    other.election.is_left_alone_since(@start)
       and (other.election.ending() is none or other.election.stopwatch == other.election.crowd.now)
   } else if @election.ending() is some(real) {
-    @start.ends_undrummed(real)
+    @start.ends_if_left_alone(real)
   } else {
     @election.is_left_alone()
   }
@@ -100,7 +100,7 @@ pub type World {
   // A verdict has the true endings of both races, and gives credit just if their results differ.
   claim if @verdict is some(judged) {
     @election.ending() == judged.with_you
-      and @start.ends_undrummed(judged.without_you)
+      and @start.ends_if_left_alone(judged.without_you)
       and (judged.credit == :swung) == (judged.with_you.outcome != judged.without_you.outcome)
       and (judged.credit == :slept) == (@ghosts is none)
       and @record.credits.get(@election.town.seed) == judged.credit

@@ -9,11 +9,11 @@ const spots_a_second = 48.0
 // While `keeping_time`, the drummer repeats the last tempo without being tapped.
 pub type Mood = ready | keeping_time | napping
 
-// `steering` is the way that the keys point, and `since_tap` is in seconds. `volume` is for the
+// `steering` is the way that the keys point, and `since_beat` is in seconds. `volume` is for the
 // next beat, and `last_volume` is that of the last.
 pub type Drummer {
   pub readonly at: Vec2,
-  pub readonly since_tap: F32 = 60,
+  pub readonly since_beat: F32 = 60,
   pub readonly last_volume: Volume = :loud,
   pub mood: Mood = :ready,
   pub volume: Volume = :loud,
@@ -33,10 +33,10 @@ pub fn Drummer.steer(edit self, way: Vec2) { (@steering, @goal) = (way, @at) }
 
 pub fn Drummer.is_steered(self) -> Bool { @steering != Vec2.zero() }
 
-pub fn Drummer.swing(edit self) { (@since_tap, @last_volume) = (0, @volume) }
+pub fn Drummer.swing(edit self) { (@since_beat, @last_volume) = (0, @volume) }
 
 pub fn Drummer.advance(edit self, seconds: F32) {
-  @since_tap += seconds
+  @since_beat += seconds
   if @is_steered() { @walk_to(@at + @steering * spots_a_second) }
   if @mood == :napping { @goal = @at }
 
@@ -48,7 +48,7 @@ pub fn Drummer.advance(edit self, seconds: F32) {
 pub fn Drummer.figure(self, time: F32) -> Figure {
   if @mood == :napping { return Figure { kind: :sleeper, foot: @at, scale: 0.9 } }
   waddle = if @at == @goal { 0 } else { sin(time * 18) }
-  boom = exp(@since_tap * -9)
+  boom = exp(@since_beat * -9)
   Figure {
     kind: :drummer,
     foot: @at,

@@ -59,7 +59,7 @@ fn town_drum(edit paint: Paint, point: Vec2) {
 pub fn draw_earshot(edit pass: RenderPass, you: Drummer, eye: Lens) {
   if you.mood == :napping { return }
   (earshot, ripple) = (F32(you.volume.reach), F32(you.last_volume.reach))
-  age = saturate(you.since_tap / 0.45)
+  age = saturate(you.since_beat / 0.45)
   pass.draw_quads(
     gpu.Buffer.of([you.at]),
     :premultiplied,

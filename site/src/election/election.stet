@@ -130,15 +130,15 @@ pub fn stepped(take vote: Election) -> Election? {
 // Whether the crowd has had no beat, and no goose has been shooed.
 pub fn Election.is_left_alone(self) -> Bool { @drum.last is none and @flights.is_empty() }
 
-// Whether `start` would have come to just this, to the last voter, if it had been left alone.
-pub spec fn Election.is_undrummed(self, start: Election) -> Bool {
+// Whether this is just what `start` comes to, to the last voter, if it's left alone.
+pub spec fn Election.is_left_alone_since(self, start: Election) -> Bool {
   @is_left_alone()
     and start.crowd.now <= @crowd.now
     and identical(start.left_until(@crowd.now), some(self))
 }
 
 // Whether this election would end in just that way, and at just that time, if it were left alone.
-pub spec fn Election.ends_undrummed(self, end: Ending) -> Bool {
+pub spec fn Election.ends_if_left_alone(self, end: Ending) -> Bool {
   @left_until(end.time) is some(later) and later.ending() == end
 }
 

@@ -175,13 +175,14 @@ fn fingerprint(election: Election) -> Int {
   election.crowd.voters.sum(it => it.at.index() * it.until % 1_000_003)
 }
 
-// The numbers are from before geese could be shooed.
-test "a race with no shoo goes just as it used to, with the drum or without" {
+// The numbers were recorded from a run. Any change to how voters move changes them, and with them
+// the race that each address gives.
+test "town 7's voters are on their recorded spots and beats at 90 seconds, with the drum or without" {
   set_time_limit(120s)
-  (side, before) = each((none, 2_995_680_675), (some(Camp.custard), 2_987_558_158))
+  (side, recorded) = each((none, 2_995_680_675), (some(Camp.custard), 2_987_558_158))
   var election = Election(7, votes: 3000)
   run_for(edit election, 90, drumming_for: side)
-  expect fingerprint(election) == before
+  expect fingerprint(election) == recorded
 }
 
 // Takes a drummed step, and returns those who landed within 4 spots of a goose, as they now are.

@@ -36,7 +36,7 @@ pub fn await_verdict(edit world: World) -> Text {
     play_frame(edit world)
   }
 
-  world.report().bulletin
+  world.report().crier
 }
 
 pub fn tap(edit world: World, tenths: Int = 0, place: Vec2 = vec2(0.5, 0.5)) {

@@ -60,9 +60,9 @@ fn World.tick(edit self) {
 
   @crier.follow_race(@election)
   if @election.race.outcome() is none and edit @ghosts is some(other) { other.keep_up() }
-  prove if @ghosts is some(other) { other.election.is_undrummed(@start) }
+  prove if @ghosts is some(other) { other.election.is_left_alone_since(@start) }
   @election.step()
-  prove if @election.is_left_alone() { @election.is_undrummed(@start) }
+  prove if @election.is_left_alone() { @election.is_left_alone_since(@start) }
   @keep_time()
 }
 

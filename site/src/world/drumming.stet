@@ -20,7 +20,7 @@ fn World.keep_time(edit self) {
   @boom()
 }
 
-// The sight and the sound of a beat, which mean nothing to the crowd.
+// The sight and the sound of a beat. The crowd gets nothing from this.
 fn World.boom(edit self) {
   @drummer.swing()
   @noises.push(if @drummer.volume == :loud { :drum } else { :soft_drum })

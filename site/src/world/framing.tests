@@ -124,7 +124,7 @@ test "town 19's leader is in sight on a phone, however long the lead" {
   var world = World(Election(19))
   show_on(edit world, Screen.phone)
   run_for(edit world, 1300)
-  expect world.report().bulletin.starts_with("Uncle Monty Dollop leads")
+  expect world.report().crier.starts_with("Uncle Monty Dollop leads")
     and Screen.phone.shows_candidates(world)
 }
 

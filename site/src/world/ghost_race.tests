@@ -3,7 +3,7 @@ import ../helpers/racing {
   any_command, are_alike, await_verdict, has_ghosts, last_beat, play_frame, race_to_finish, run_for,
 }
 
-test "whatever is played, at any frame rate, the ghosts run the race with the drum down" {
+test "whatever is played, at any frame rate, the ghosts run the race that's left alone" {
   set_time_limit(4m)
   seed = each(0..6)
   var rng = random.new(u32(seed)), world = World(Election(u32(seed), votes: 1500))

@@ -11,7 +11,7 @@ pub data Report {
   race: Race,
   ghosts: Race?,
   stopwatch: Int,
-  bulletin: Text,
+  crier: Text,
   mood: Mood,
   volume: Volume,
   tempo: Int?,
@@ -26,7 +26,7 @@ pub fn World.report(self) -> Report {
     race: @election.race,
     ghosts: @ghosts?.shown,
     stopwatch: @election.stopwatch,
-    bulletin: @crier.words,
+    crier: @crier.words,
     mood: @drummer.mood,
     volume: @drummer.volume,
     tempo: @tempo(),

@@ -11,13 +11,13 @@ test "the winner is sworn in, and then it's time for the next town" {
 
   some(:won(side)) = world.election.race.outcome() else panic("nobody won")
   run_for(edit world, 45)
-  expect world.report().bulletin
+  expect world.report().crier
     .starts_with("{world.crier.names.candidate(side)} wins for {side.label}")
   on_steps = world.figures().filter(it => (it.foot - world.steps()).length() < 0.01)
   expect on_steps.map(it => it.kind.name) == [side.name] and world.leaving_for is none
 
   run_for(edit world, 330)
-  expect world.report().bulletin.starts_with("Word comes from the next town")
+  expect world.report().crier.starts_with("Word comes from the next town")
     and world.leaving_for is none
   run_for(edit world, 10)
   expect world.leaving_for == :next_town
@@ -49,14 +49,14 @@ test "at full size, the town goes on while the historians count, and then waits 
   var world = World(Election(7))
   race_to_finish(edit world, drumming_on: :custard)
   for _ in 0..450 { play_frame(edit world) }
-  expect world.report().bulletin == "Did you swing it? The historians are still counting."
+  expect world.report().crier == "Did you swing it? The historians are still counting."
   expect world.next_town(200).report().score is none
   expect world.election.crowd.voters.any(it => it.since > world.election.crowd.now - 20)
 
   said = await_verdict(edit world)
   expect said.contains("Without you, Rhubarb would have won") and said.ends_with("in 250.4 s.")
   for _ in 0..79 { play_frame(edit world) }
-  expect world.report().bulletin == said and world.leaving_for is none
+  expect world.report().crier == said and world.leaving_for is none
   for _ in 0..53 { play_frame(edit world) }
   expect world.leaving_for == :next_town
 }
